@@ -1,0 +1,162 @@
+// The rug before the first flick: its rucks, what was left lying on it, and the tea.
+import random { Rng }
+import ./geometry { Point, direction, distance, distance_to, point }
+import ./luck
+
+pub type Count = Int where it >= 1, "has to be at least 1"
+
+// A player's position in the family, which is also the order of play.
+pub type Player = Int
+
+// The width is fixed, like a bolt of cloth's, and a larger game unrolls more length.
+pub const width = 1800.0
+const shortest_length = 1260.0
+const length_per_bone = 140.0
+const length_per_ruck = 315.0
+
+pub const hem = 46.0  // A bone turns back this far from the edge.
+pub const ruck_radius = 40.0
+pub const hazard_radius = 78.0
+const lowland_radius = 310.0
+
+pub type Habit = knee | elbow | sitting | tugging | sweeping | dancing | cat
+
+// `culprit` made the ruck, or let in the cat that did.
+pub data Ruck { spine: List<Point>, habit: Habit, culprit: Player }
+
+// A bone keeps the fraction `spring` of its reach, and leaves up to `scatter` radians off true.
+pub table Clutter | spring: F64 | scatter: F64 {
+  tea             | 0.8         | 0.0
+  cat             | 1.0         | 0.7
+  slipper         | 0.7         | 0.1
+  dumplings       | 0.75        | 0.2
+  wool            | 0.9         | 0.5
+}
+
+pub data Hazard { clutter: Clutter, at: Point, culprit: Player }
+
+pub data Rug {
+  length: F64,
+  lowland: Point,         // This is the middle of the flat felt where the tea will run.
+  hazards: List<Hazard>,  // The tea comes first.
+  rucks: List<Ruck>,
+}
+
+pub fn Rug.tea(self) -> Point { @hazards[0].at }
+
+// This is negative for a point that's off the rug.
+pub fn Rug.distance_to_edge(self, at: Point) -> F64 {
+  min(min(at.x, width - at.x), min(at.y, @length - at.y))
+}
+
+// Returns the distance to the foot of the nearest ruck or hazard, which is negative inside one.
+pub fn Rug.distance_to_obstacle(self, at: Point) -> F64 {
+  var least = F64.infinity()
+  for hazard in @hazards { least = min(least, distance(hazard.at, at) - hazard_radius) }
+  for ruck in @rucks {
+    least = min(least, distance_to(ruck.spine, at) - ruck_radius)
+  }
+
+  least
+}
+
+pub fn Rug.anywhere(self, edit rng: Rng, margin: F64) -> Point {
+  x = luck.between(edit rng, margin, width - margin)
+  point(x, luck.between(edit rng, margin, @length - margin))
+}
+
+// Returns a place to flick from.
+pub fn Rug.anywhere_on_hem(self, edit rng: Rng) -> Point {
+  inner = @anywhere(edit rng, 150.0)
+  is_near_side = rng.chance(0.5)
+  if rng.chance(width / (width + @length)) {
+    point(inner.x, if is_near_side { hem } else { @length - hem })
+  } else {
+    point(if is_near_side { hem } else { width - hem }, inner.y)
+  }
+}
+
+// Says how much space something new would have at this point.
+fn Rug.room_at(self, at: Point) -> F64 {
+  open = min(@distance_to_obstacle(at), distance(at, @lowland) - lowland_radius)
+  min(open, @distance_to_edge(at) - 70.0)
+}
+
+fn Rug.room_along(self, spine: [Point]) -> F64 {
+  spine.map(at => @room_at(at)).min() else panic("a spine has points")
+}
+
+fn wrinkle(edit rng: Rng, start: Point) -> List<Point> {
+  var spine: List<Point> = [start], heading = luck.angle(edit rng)
+  curl = luck.between(edit rng, -0.2, 0.2)
+  for _ in 0..rng.between(5, 8) {
+    heading += curl + luck.between(edit rng, -0.15, 0.15)
+    spine.push(spine[spine.size - 1] + direction(heading) * 48.0)
+  }
+
+  spine
+}
+
+fn Rug.drop(edit self, edit rng: Rng, clutter: Clutter, culprit: Player) -> Point {
+  at = luck.best_of(edit rng, 60, (edit dice) => @anywhere(edit dice, 190.0), at => @room_at(at))
+  @hazards.push(Hazard { clutter, at, culprit })
+  at
+}
+
+// The cat lies at the end of the ruck that it kneaded up.
+fn Rug.let_cat_in(edit self, edit rng: Rng, culprit: Player) {
+  cat = @drop(edit rng, :cat, culprit)
+  spine = luck.best_of(
+    edit rng,
+    300,
+    (edit dice) => {
+      paws = cat + direction(luck.angle(edit dice)) * 145.0
+      wrinkle(edit dice, paws)
+    },
+    spine => min(@room_along(spine), @room_along(spine[2..]) - 50.0),
+  )
+  @rucks.push(Ruck { spine, habit: :cat, culprit })
+}
+
+fn Rug.roomiest_wrinkle(self, edit rng: Rng) -> List<Point> {
+  luck.best_of(
+    edit rng,
+    400,
+    (edit dice) => {
+      start = @anywhere(edit dice, 120.0)
+      wrinkle(edit dice, start)
+    },
+    spine => @room_along(spine),
+  )
+}
+
+pub fn lay_out(seed: Int, players: Count, bones: Count) -> Rug {
+  var rng = luck.stream(seed, :rug)
+  ruck_count = max(players, max(3, bones / 3))
+  length =
+    max(shortest_length, max(F64(bones) * length_per_bone, F64(ruck_count) * length_per_ruck))
+  lowland = point(
+    width / 2.0 + luck.between(edit rng, -280.0, 280.0),
+    length / 2.0 + luck.between(edit rng, -90.0, 90.0),
+  )
+  bowl = lowland + direction(luck.angle(edit rng)) * 270.0
+  tea = Hazard { clutter: :tea, at: bowl, culprit: rng.below(players) }
+  var rug = Rug { length, lowland, hazards: [tea], rucks: [] }
+
+  cat_owner = rng.below(players)
+  rug.let_cat_in(edit rng, cat_owner)
+  for clutter in rng.sample([Clutter.slipper, :dumplings, :wool], if bones > 12 { 3 } else { 2 }) {
+    culprit = rng.below(players)
+    _ = rug.drop(edit rng, clutter, culprit)
+  }
+
+  // Everyone rucks the felt in turn, so even someone who never gets a flick is to blame.
+  var habits = Habit.all.filter(habit => habit != :cat)
+  rng.shuffle(edit habits)
+  for turn in 0..ruck_count {
+    spine = rug.roomiest_wrinkle(edit rng)
+    rug.rucks.push(Ruck { spine, habit: habits[turn % habits.size], culprit: turn % players })
+  }
+
+  rug
+}
