@@ -17,12 +17,18 @@ const length_per_ruck = 315.0
 pub const hem = 46.0  // A bone turns back this far from the edge.
 pub const ruck_radius = 40.0
 pub const hazard_radius = 78.0
+const spine_step = 48.0
 const lowland_radius = 310.0
 
 pub type Habit = knee | elbow | sitting | tugging | sweeping | dancing | cat
 
 // `culprit` made the ruck, or let in the cat that did.
 pub data Ruck { spine: List<Point>, habit: Habit, culprit: Player }
+
+// A quick test that's only false if the spine is more than `radius` from the point.
+pub fn Ruck.may_reach(self, at: Point, radius: F64) -> Bool {
+  (at - @spine[0]).max_abs_component() <= F64(@spine.size) * spine_step + radius
+}
 
 // A bone keeps the fraction `spring` of its reach, and leaves up to `scatter` radians off true.
 pub table Clutter | spring: F64 | scatter: F64 {
@@ -91,7 +97,7 @@ fn wrinkle(edit rng: Rng, start: Point) -> List<Point> {
   curl = luck.between(edit rng, -0.2, 0.2)
   for _ in 0..rng.between(5, 8) {
     heading += curl + luck.between(edit rng, -0.15, 0.15)
-    spine.push(spine[spine.size - 1] + direction(heading) * 48.0)
+    spine.push(spine[spine.size - 1] + direction(heading) * spine_step)
   }
 
   spine
