@@ -1,0 +1,40 @@
+import ./geometry { distance }
+import ./rug { hem, ruck_radius }
+import ./skid { stride }
+
+type Few = Int where 1 <= it <= 12
+
+test "the players take turns" {
+  turns = play(7, 3, 5).bones.map(bone => (bone.player, bone.attempt))
+  expect turns == [(0, 1), (1, 1), (2, 1), (0, 2), (1, 2)]
+}
+
+test "every road runs from the hem to a rest, with no jumps" (seed: Int, players: Few, bones: Few) {
+  game = play(seed, players, bones)
+  for bone in game.bones {
+    expect game.rug.distance_to_edge(bone.start) == hem
+    expect bone.legs.last()?.ending == :at_rest
+    for i, leg in bone.legs {
+      // The longest step is the climb from the foot of a ruck to its pass.
+      points = leg.points(bone.leg_start(i))
+      for j in 1..points.size {
+        expect distance(points[j - 1], points[j]) <= ruck_radius + stride
+      }
+    }
+  }
+}
+
+test "a bone only moves again if another one strikes it" (seed: Int, bones: Few) {
+  game = play(seed, 4, bones)
+  for number, bone in game.bones {
+    rests = bone.legs.filter(leg => leg.ending == :at_rest).map(leg => leg.to)
+    blows = game.bones.flat_map(other => other.legs.filter(leg => leg.ending == :into_bone(number)))
+    expect blows.size == rests.size - 1
+    for rest in rests[..rests.size - 1] { expect blows.any(blow => blow.to == rest) }
+  }
+}
+
+test "the seed decides the game" {
+  expect play(3, 4, 9) == play(3, 4, 9)
+  expect play(3, 4, 9).bones != play(4, 4, 9).bones
+}
