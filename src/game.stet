@@ -3,7 +3,12 @@ import random { Rng }
 import ./geometry { Point, angle_of }
 import ./luck
 import ./rug { Count, Player, Rug, lay_out }
-import ./skid { Leg, Motion, Skid, play_out }
+import ./skid { Ending, Leg, Motion, Skid, play_out }
+import ./survey { Survey }
+
+// A turn is rehearsed until it has this many clear flicks to choose from, or runs out of tries.
+const shortlist = 14
+const max_rehearsals = 20_000
 
 pub type Animal = horse | camel | sheep | goat
 
@@ -46,6 +51,51 @@ fn aim(edit rng: Rng, rug: Rug, resting: [Point]) -> Motion {
   }
 }
 
+table drama(ending: Ending) -> F64 {
+  :into_bone(_)         => 2.2
+  :over_ruck(_)         => 1.8
+  :off_hazard(_)        => 2.0
+  :off_ruck(_)          => 0.9
+  :off_hem              => 0.7
+  :into_tea or :at_rest => 0.0
+}
+
+// A flick is worth retelling if it has accidents, and reaches empty country.
+fn appeal(survey: Survey, skids: [Skid]) -> F64 {
+  var accidents = 0.0, solitude = 0.0
+  for skid in skids {
+    accidents += drama(skid.leg.ending)
+    solitude += min(survey.solitude(skid.leg.to), 400.0) / F64(skids.size)
+  }
+
+  min(accidents, 4.5) + solitude / 100.0
+}
+
+// Tries many flicks, and returns the skids of the best one that's clear to follow. If none is, it
+// settles for the least tangled.
+fn Game.rehearse(self, edit rng: Rng, survey: Survey) -> List<Skid> {
+  resting = @bones.map(bone => bone.place())
+  var best = List<Skid>(), best_tangles = Int.max_value(), best_appeal = 0.0, clear_flicks = 0
+  for _ in 0..max_rehearsals {
+    flick = aim(edit rng, @rug, resting)
+    skids = play_out(edit rng, @rug, resting, flick)
+    tangles = survey.count_tangles(@rug, skids, enough: max(best_tangles, 1))
+    if tangles > 0 and tangles >= best_tangles { continue }
+
+    score = appeal(survey, skids)
+    if tangles < best_tangles or score > best_appeal {
+      best = skids
+      best_tangles = tangles
+      best_appeal = score
+    }
+
+    if tangles == 0 { clear_flicks += 1 }
+    if clear_flicks == shortlist { break }
+  }
+
+  best
+}
+
 // Adds the next player's bone to the game, and extends the road of each bone that its flick moved.
 fn Game.record(edit self, edit rng: Rng, players: Count, skids: [Skid]) {
   turn = @bones.size
@@ -63,10 +113,10 @@ pub fn play(seed: Int, players: Count, bones: Count) -> Game {
 
   var rng = luck.stream(seed, :game)
   var game = Game { seed, rug: lay_out(seed, players, bones), bones: [] }
+  var survey = Survey.new()
   for _ in 0..bones {
-    resting = game.bones.map(bone => bone.place())
-    flick = aim(edit rng, game.rug, resting)
-    skids = play_out(edit rng, game.rug, resting, flick)
+    skids = game.rehearse(edit rng, survey)
+    survey.add(skids)
     game.record(edit rng, players, skids)
   }
 

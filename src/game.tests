@@ -1,6 +1,7 @@
-import ./geometry { distance }
+import ./geometry { distance, distance_to }
 import ./rug { hem, ruck_radius }
 import ./skid { stride }
+import ./survey { herd_radius }
 
 type Few = Int where 1 <= it <= 12
 
@@ -31,6 +32,19 @@ test "a bone only moves again if another one strikes it" (seed: Int, bones: Few)
     blows = game.bones.flat_map(other => other.legs.filter(leg => leg.ending == :into_bone(number)))
     expect blows.size == rests.size - 1
     for rest in rests[..rests.size - 1] { expect blows.any(blow => blow.to == rest) }
+  }
+}
+
+test "no herd is on another herd, or on another bone's road" (seed: Int, players: Few, bones: Few) {
+  game = play(seed, players, bones)
+  for i, bone in game.bones {
+    for j, other in game.bones {
+      if i == j { continue }
+      expect distance(bone.place(), other.place()) > 2.0 * herd_radius
+      for k, leg in other.legs {
+        expect distance_to(leg.points(other.leg_start(k)), bone.place()) > herd_radius
+      }
+    }
   }
 }
 

@@ -1,0 +1,127 @@
+// Judges whether a flick would leave roads that a finger can follow.
+import ./geometry { Point, distance, distance_to }
+import ./rug { Rug }
+import ./skid { Ending, Skid }
+
+// These are the sizes at which things are printed.
+pub const flick_radius = 26.0
+pub const herd_radius = 70.0
+pub const town_radius = 54.0
+pub const medallion_radius = 40.0
+pub const pass_radius = 26.0
+
+const road_clearance = 14.0
+
+// Two roads this close have to cross at more than about 35 degrees, or a finger could change roads.
+const lane_width = 30.0
+const parallel_cosine = 0.82
+
+pub table site_radius(ending: Ending) -> F64 {
+  :at_rest      => herd_radius
+  :into_bone(_) => town_radius
+  :over_ruck(_) => pass_radius
+  :off_hem or :off_ruck(_) or :off_hazard(_) or :into_tea => medallion_radius
+}
+
+data Site { at: Point, radius: F64 }
+
+// A skid, with the site at each end, and the corners of a box that holds all that it prints.
+data Track { points: List<Point>, sites: [Site; 2], low: Point, high: Point }
+
+fn Track.of(skid: Skid) -> Track {
+  points = skid.leg.points(skid.from)
+  var low = skid.from, high = skid.from
+  for at in points {
+    low = low.min(at)
+    high = high.max(at)
+  }
+
+  // If something larger than a flick's mark is at the start, the track before this one has it.
+  sites = [
+    Site { at: skid.from, radius: flick_radius },
+    Site { at: skid.leg.to, radius: site_radius(skid.leg.ending) },
+  ]
+  Track { points, sites, low: low - 80.0, high: high + 80.0 }
+}
+
+fn Site.crowds(self, other: Site) -> Bool {
+  distance(@at, other.at) < @radius + other.radius + road_clearance
+}
+
+fn Track.ends_at(self, at: Point) -> Bool { @sites.any(site => site.at == at) }
+
+// Whether a site of this track is in the way of a road or a site that it has nothing to do with.
+fn Track.obstructs(self, other: Track) -> Bool {
+  @sites.any(site => {
+    other.sites.any(neighbor => neighbor.at != site.at and site.crowds(neighbor))
+      or (not other.ends_at(site.at)
+        and distance_to(other.points, site.at) < site.radius + road_clearance)
+  })
+}
+
+fn Track.heading_into(self, i: Int) -> Point { (@points[i] - @points[i - 1]).normalize_or_zero() }
+
+// Whether the two run side by side anywhere, apart from at a junction where they meet.
+fn Track.shadows(self, other: Track) -> Bool {
+  for i in 1..@points.size {
+    at = @points[i]
+    if @sites.any(site => distance(site.at, at) < town_radius and other.ends_at(site.at)) {
+      continue
+    }
+
+    for j in 1..other.points.size {
+      is_close = (at - other.points[j]).length_squared() < lane_width * lane_width
+      if is_close and @heading_into(i).dot(other.heading_into(j)).abs() > parallel_cosine {
+        return true
+      }
+    }
+  }
+
+  false
+}
+
+fn Track.tangles_with(self, other: Track) -> Bool {
+  is_apart =
+    @high.x < other.low.x or other.high.x < @low.x or @high.y < other.low.y or other.high.y < @low.y
+  not is_apart and (@obstructs(other) or other.obstructs(self) or @shadows(other))
+}
+
+fn has_room_to_graze(rug: Rug, at: Point) -> Bool {
+  min(rug.distance_to_edge(at), rug.distance_to_obstacle(at)) > herd_radius + 8.0
+}
+
+// The roads so far.
+pub type Survey { tracks: List<Track> = [] }
+
+pub fn Survey.new() -> Survey { Survey {} }
+
+pub fn Survey.add(edit self, skids: [Skid]) {
+  for skid in skids { @tracks.push(Track.of(skid)) }
+}
+
+// Counts the places where these skids would be hard to read. To save time, it stops soon after it
+// has found `enough`.
+pub fn Survey.count_tangles(self, rug: Rug, skids: [Skid], enough: Int = Int.max_value()) -> Int {
+  var tangles = skids.count(skid => {
+    skid.leg.ending is :at_rest and not has_room_to_graze(rug, skid.leg.to)
+  })
+
+  var fresh = List<Track>()
+  for skid in skids {
+    if tangles >= enough { break }
+    track = Track.of(skid)
+    if track.sites[0].crowds(track.sites[1]) { tangles += 1 }
+    tangles += fresh.count(other => track.tangles_with(other))
+    tangles += @tracks.count(other => track.tangles_with(other))
+    fresh.push(track)
+  }
+
+  tangles
+}
+
+// Returns the distance from a point to the closest site.
+pub fn Survey.solitude(self, at: Point) -> F64 {
+  var least = F64.infinity()
+  for track in @tracks { least = min(least, distance(track.sites[1].at, at)) }
+  least
+}
