@@ -5,6 +5,7 @@ import ./luck
 import ./rug { Count, Player, Rug, lay_out }
 import ./skid { Ending, Leg, Motion, Skid, play_out }
 import ./survey { Survey }
+import ./wild_flick
 
 // A turn is rehearsed until it has this many clear flicks to choose from, or runs out of tries.
 const shortlist = 14
@@ -113,12 +114,17 @@ pub fn play(seed: Int, players: Count, bones: Count) -> Game {
 
   var rng = luck.stream(seed, :game)
   var game = Game { seed, rug: lay_out(seed, players, bones), bones: [] }
+
+  // The wild flick comes last, but it's surveyed first, so that the others keep out of its way.
+  wild_skids = wild_flick.plan(edit rng, game.rug, bones - 1)
   var survey = Survey.new()
-  for _ in 0..bones {
+  survey.add(wild_skids)
+  for _ in 1..bones {
     skids = game.rehearse(edit rng, survey)
     survey.add(skids)
     game.record(edit rng, players, skids)
   }
 
+  game.record(edit rng, players, wild_skids)
   game
 }

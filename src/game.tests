@@ -1,5 +1,5 @@
 import ./geometry { distance, distance_to }
-import ./rug { hem, ruck_radius }
+import ./rug { hazard_radius, hem, ruck_radius }
 import ./skid { stride }
 import ./survey { herd_radius }
 
@@ -46,6 +46,18 @@ test "no herd is on another herd, or on another bone's road" (seed: Int, players
       }
     }
   }
+}
+
+test "the last flick upsets the tea, and no other does" (seed: Int, players: Few, bones: Few) {
+  game = play(seed, players, bones)
+  for number, bone in game.bones {
+    expect bone.legs.count(leg => leg.ending == :into_tea)
+      == if number == bones - 1 { 1 } else { 0 }
+  }
+
+  wild = game.bones[bones - 1]
+  expect distance(wild.legs[0].to, game.rug.tea()).is_near(hazard_radius, 0.001)
+  expect wild.legs[0].bends.all(at => game.rug.distance_to_edge(at) > 0.0)
 }
 
 test "the seed decides the game" {

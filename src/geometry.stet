@@ -39,3 +39,10 @@ expect reflect(point(3.0, 4.0), point(0.0, -1.0)) == point(3.0, -4.0)
 expect nearest_on([point(0.0, 0.0), point(8.0, 0.0)], point(2.0, 5.0)) == point(2.0, 0.0)
 expect distance_to([point(0.0, 0.0), point(8.0, 0.0)], point(11.0, 4.0)) == 5.0
 expect distance_to([point(1.0, 1.0), point(1.0, 1.0)], point(1.0, 3.0)) == 2.0
+
+// Returns the point that's the fraction `t` of the way along a quadratic Bezier curve.
+pub fn on_arc(from: Point, control: Point, to: Point, t: F64) -> Point {
+  from.mix(control, t).mix(control.mix(to, t), t)
+}
+
+expect on_arc(point(0.0, 0.0), point(4.0, 4.0), point(8.0, 0.0), 0.5) == point(4.0, 2.0)
