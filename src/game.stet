@@ -3,6 +3,7 @@ import random { Rng }
 import ./geometry { Point, angle_of }
 import ./luck
 import ./rug { Count, Player, Rug, lay_out }
+import ./sea { Spill }
 import ./skid { Ending, Leg, Motion, Skid, play_out }
 import ./survey { Survey }
 import ./wild_flick
@@ -15,7 +16,14 @@ pub type Animal = horse | camel | sheep | goat
 
 // `attempt` counts this player's flicks from 1. `legs` is the bone's whole road, including what it
 // did when later bones struck it.
-pub data Bone { player: Player, attempt: Int, start: Point, legs: List<Leg>, face: Animal }
+pub data Bone {
+  player: Player,
+  attempt: Int,
+  start: Point,
+  legs: List<Leg>,
+  face: Animal,
+  is_marooned: Bool = false,
+}
 
 pub fn Bone.place(self) -> Point {
   if @legs.last() is some(leg) { leg.to } else { @start }
@@ -25,7 +33,7 @@ pub fn Bone.leg_start(self, leg: Int) -> Point {
   if leg == 0 { @start } else { @legs[leg - 1].to }
 }
 
-pub data Game { seed: Int, rug: Rug, bones: List<Bone> }
+pub data Game { seed: Int, rug: Rug, bones: List<Bone>, coast: List<List<Point>> = [] }
 
 // Chooses the face that a bone lands on. The bones are loaded in favor of whichever animals are
 // scarce, because a country of nothing but sheep makes a dull map.
@@ -109,6 +117,20 @@ fn Game.record(edit self, edit rng: Rng, players: Count, skids: [Skid]) {
   }
 }
 
+// The tea rolls each bone that it reaches onto its camel side, and it always reaches the wild one.
+fn Game.upset_tea(edit self) {
+  spill = Spill.new(@seed, @rug)
+  wild = @bones.size - 1
+  for number, edit bone in @bones {
+    bone.is_marooned = number == wild or spill.reaches(@rug, bone.place())
+    if bone.is_marooned { bone.face = :camel }
+  }
+
+  islands = @bones.filter(bone => bone.is_marooned).map(bone => bone.place())
+  pastures = @bones.filter(bone => not bone.is_marooned).map(bone => bone.place())
+  @coast = spill.coast(@rug, islands, pastures)
+}
+
 pub fn play(seed: Int, players: Count, bones: Count) -> Game {
   claim result.bones.size == bones
 
@@ -126,5 +148,6 @@ pub fn play(seed: Int, players: Count, bones: Count) -> Game {
   }
 
   game.record(edit rng, players, wild_skids)
+  game.upset_tea()
   game
 }

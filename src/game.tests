@@ -1,5 +1,6 @@
-import ./geometry { distance, distance_to }
+import ./geometry { direction, distance, distance_to }
 import ./rug { hazard_radius, hem, ruck_radius }
+import ./sea { is_at_sea }
 import ./skid { stride }
 import ./survey { herd_radius }
 
@@ -58,6 +59,26 @@ test "the last flick upsets the tea, and no other does" (seed: Int, players: Few
   wild = game.bones[bones - 1]
   expect distance(wild.legs[0].to, game.rug.tea()).is_near(hazard_radius, 0.001)
   expect wild.legs[0].bends.all(at => game.rug.distance_to_edge(at) > 0.0)
+}
+
+test "camels are marooned in an inland sea, and other herds are dry" (
+  seed: Int,
+  players: Few,
+  bones: Few,
+) {
+  game = play(seed, players, bones)
+  expect game.bones.any(bone => bone.is_marooned)
+  for ring in game.coast { expect ring.all(at => game.rug.distance_to_edge(at) > 0.0) }
+  for bone in game.bones {
+    expect is_at_sea(game.coast, bone.place()) == bone.is_marooned
+    if not bone.is_marooned { continue }
+
+    expect bone.face == :camel
+    for step in 0..63 {
+      offshore = bone.place() + direction(F64(step) / 10.0) * (herd_radius + 20.0)
+      expect is_at_sea(game.coast, offshore)
+    }
+  }
 }
 
 test "the seed decides the game" {
