@@ -1,6 +1,6 @@
 // The family's game. Each turn flicks one new bone onto the rug.
 import random { Rng }
-import ./geometry { Point, angle_of }
+import ./geometry { Point, angle_of, distance }
 import ./luck
 import ./rug { Count, Player, Rug, lay_out }
 import ./sea { Spill }
@@ -8,9 +8,12 @@ import ./skid { Ending, Leg, Motion, Skid, play_out }
 import ./survey { Survey }
 import ./wild_flick
 
-// A turn is rehearsed until it has this many clear flicks to choose from, or runs out of tries.
-const shortlist = 14
-const max_rehearsals = 20_000
+// A turn is rehearsed until it has a shortlist of clear flicks, or runs out of tries.
+table Plan  | shortlist: Int | tries: Int {
+  collision | 4              | 3000
+  pass      | 4              | 1000
+  anything  | 14             | 20_000
+}
 
 pub type Animal = horse | camel | sheep | goat
 
@@ -36,27 +39,40 @@ pub fn Bone.leg_start(self, leg: Int) -> Point {
 pub data Game { seed: Int, rug: Rug, bones: List<Bone>, coast: List<List<Point>> = [] }
 
 // Chooses the face that a bone lands on. The bones are loaded in favor of whichever animals are
-// scarce, because a country of nothing but sheep makes a dull map.
-fn tumble(edit rng: Rng, bones: [Bone]) -> Animal {
-  weights =
-    Animal.all.map(animal => 1.0 / F64(1 + bones.count(bone => bone.face == animal)).powi(3))
+// scarce outside the lowland, because a country of nothing but sheep makes a dull map. Camels get
+// less help, since the tea will make more.
+fn Game.tumble(self, edit rng: Rng) -> Animal {
+  upland =
+    @bones.filter(bone => distance(bone.place(), @rug.lowland) > 300.0).map(bone => bone.face)
+  weights = Animal.all.map(animal => {
+    plenty = upland.count(face => face == animal) + if animal is :camel { 2 } else { 1 }
+    1.0 / F64(plenty).powi(5)
+  })
+
   Animal.all[rng.weighted(weights) else panic("every weight is positive")]
 }
 
-fn aim(edit rng: Rng, rug: Rug, resting: [Point]) -> Motion {
-  at = rug.anywhere_on_hem(edit rng)
-  target = if resting.size > 0 and rng.chance(0.4) {
-    luck.pick(edit rng, resting)
-  } else {
+// Flicks hard at one of the `targets`, or anywhere if there are none.
+fn aim(edit rng: Rng, rug: Rug, bone: Int, targets: [Point]) -> Motion {
+  target = if targets.is_empty() {
     rug.anywhere(edit rng, 200.0)
+  } else {
+    luck.pick(edit rng, targets)
   }
 
+  at = luck.best_of(
+    edit rng,
+    1 + (rug.length / 1000.0).to_int_clamped(),
+    (edit dice) => rug.anywhere_on_hem(edit dice),
+    at => -(distance(at, target) - 500.0).abs(),
+  )
+  shortest = if targets.is_empty() { 450.0 } else { distance(at, target) + 300.0 }
   Motion {
-    bone: resting.size,
+    bone,
     at,
-    heading: angle_of(target - at) + luck.between(edit rng, -0.3, 0.3),
+    heading: angle_of(target - at) + luck.between(edit rng, -0.5, 0.5),
     spin: luck.sign(edit rng) * luck.between(edit rng, 0.006, 0.03),
-    reach: luck.between(edit rng, 450.0, 1500.0),
+    reach: shortest + luck.between(edit rng, 0.0, 800.0),
   }
 }
 
@@ -69,51 +85,74 @@ table drama(ending: Ending) -> F64 {
   :into_tea or :at_rest => 0.0
 }
 
-// A flick is worth retelling if it has accidents, and reaches empty country.
-fn appeal(survey: Survey, skids: [Skid]) -> F64 {
+// A flick is worth retelling if it has accidents, and reaches empty country. The lowland is
+// empty too, but a sea that's full of islands isn't much of a sea.
+fn appeal(rug: Rug, survey: Survey, skids: [Skid]) -> F64 {
   var accidents = 0.0, solitude = 0.0
   for skid in skids {
     accidents += drama(skid.leg.ending)
-    solitude += min(survey.solitude(skid.leg.to), 400.0) / F64(skids.size)
+    room = min(survey.solitude(skid.leg.to), distance(skid.leg.to, rug.lowland) - 200.0)
+    solitude += min(room, 400.0) / F64(skids.size)
   }
 
-  min(accidents, 4.5) + solitude / 100.0
+  min(accidents, 3.6) + solitude / 100.0
 }
 
-// Tries many flicks, and returns the skids of the best one that's clear to follow. If none is, it
-// settles for the least tangled.
-fn Game.rehearse(self, edit rng: Rng, survey: Survey) -> List<Skid> {
+table fulfills(ending: Ending, plan: Plan) -> Bool {
+  :into_bone(_) | :collision => true
+  :over_ruck(_) | :pass      => true
+  _             | :anything  => true
+  _             | _          => false
+}
+
+data Rehearsal { skids: List<Skid>, tangles: Int, appeal: F64 }
+
+// Tries many flicks, and returns the best one that's clear to follow, or else the least tangled.
+fn Game.rehearse(self, edit rng: Rng, survey: Survey, plan: Plan) -> Rehearsal {
   resting = @bones.map(bone => bone.place())
-  var best = List<Skid>(), best_tangles = Int.max_value(), best_appeal = 0.0, clear_flicks = 0
-  for _ in 0..max_rehearsals {
-    flick = aim(edit rng, @rug, resting)
+  targets: List<Point> = match plan {
+    :collision => copy resting
+    :pass => @rug.rucks.map(ruck => ruck.middle())
+    :anything => []
+  }
+
+  var best = Rehearsal { skids: [], tangles: Int.max_value(), appeal: 0.0 }, clear_flicks = 0
+  for _ in 0..plan.tries {
+    flick = aim(edit rng, @rug, resting.size, targets)
     skids = play_out(edit rng, @rug, resting, flick)
-    tangles = survey.count_tangles(@rug, skids, enough: max(best_tangles, 1))
-    if tangles > 0 and tangles >= best_tangles { continue }
+    if not skids.any(skid => fulfills(skid.leg.ending, plan)) { continue }
+    tangles = survey.count_tangles(@rug, skids, enough: max(best.tangles, 1))
+    if tangles > 0 and tangles >= best.tangles { continue }
 
-    score = appeal(survey, skids)
-    if tangles < best_tangles or score > best_appeal {
-      best = skids
-      best_tangles = tangles
-      best_appeal = score
-    }
-
+    rehearsal = Rehearsal { skids, tangles, appeal: appeal(@rug, survey, skids) }
+    if tangles < best.tangles or rehearsal.appeal > best.appeal { best = rehearsal }
     if tangles == 0 { clear_flicks += 1 }
-    if clear_flicks == shortlist { break }
+    if clear_flicks == plan.shortlist { break }
   }
 
   best
 }
 
+// Clear collisions and passes are too rare to turn up by luck, so each turn looks for one first.
+fn Game.take_turn(self, edit rng: Rng, survey: Survey) -> List<Skid> {
+  ambition: Plan = if @bones.size >= 2 and rng.chance(0.85) { :collision } else { :pass }
+  ambitious = @rehearse(edit rng, survey, ambition)
+  if ambitious.tangles == 0 {
+    ambitious.skids
+  } else {
+    @rehearse(edit rng, survey, :anything).skids
+  }
+}
+
 // Adds the next player's bone to the game, and extends the road of each bone that its flick moved.
 fn Game.record(edit self, edit rng: Rng, players: Count, skids: [Skid]) {
   turn = @bones.size
-  face = tumble(edit rng, @bones)
+  face = @tumble(edit rng)
   start = skids[0].from
   @bones.push(Bone { player: turn % players, attempt: turn / players + 1, start, legs: [], face })
   for skid in skids {
     @bones[skid.bone].legs.push(skid.leg)
-    if skid.leg.ending is :into_bone(other) { @bones[other].face = tumble(edit rng, @bones) }
+    if skid.leg.ending is :into_bone(other) { @bones[other].face = @tumble(edit rng) }
   }
 }
 
@@ -142,7 +181,7 @@ pub fn play(seed: Int, players: Count, bones: Count) -> Game {
   var survey = Survey.new()
   survey.add(wild_skids)
   for _ in 1..bones {
-    skids = game.rehearse(edit rng, survey)
+    skids = game.take_turn(edit rng, survey)
     survey.add(skids)
     game.record(edit rng, players, skids)
   }

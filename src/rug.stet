@@ -10,9 +10,9 @@ pub type Player = Int
 
 // The width is fixed, like a bolt of cloth's, and a larger game unrolls more length.
 pub const width = 1800.0
-const shortest_length = 1260.0
-const length_per_bone = 140.0
-const length_per_ruck = 315.0
+const shortest_length = 1440.0
+const length_per_bone = 160.0
+const length_per_ruck = 360.0
 
 pub const hem = 46.0  // A bone turns back this far from the edge.
 pub const ruck_radius = 40.0
@@ -24,6 +24,8 @@ pub type Habit = knee | elbow | sitting | tugging | sweeping | dancing | cat
 
 // `culprit` made the ruck, or let in the cat that did.
 pub data Ruck { spine: List<Point>, habit: Habit, culprit: Player }
+
+pub fn Ruck.middle(self) -> Point { @spine[@spine.size / 2] }
 
 // A quick test that's only false if the spine is more than `radius` from the point.
 pub fn Ruck.may_reach(self, at: Point, radius: F64) -> Bool {

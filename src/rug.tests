@@ -31,7 +31,7 @@ test "a flick starts on the hem" (seed: Int) {
 }
 
 test "a larger game gets a longer rug" {
-  expect lay_out(1, 4, 9).length == 1260.0
-  expect lay_out(1, 4, 20).length == 2800.0
-  expect lay_out(1, 10, 1).length == 3150.0
+  expect lay_out(1, 4, 9).length == 1440.0
+  expect lay_out(1, 4, 20).length == 3200.0
+  expect lay_out(1, 10, 1).length == 3600.0
 }

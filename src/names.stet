@@ -1,0 +1,165 @@
+// Names that record the damage.
+import random { Rng }
+import ./country { Landmark }
+import ./family { Family }
+import ./game { Bone, Game }
+import ./luck
+import ./rug { Clutter, Habit }
+import ./sea { is_at_sea }
+
+const ordinals: List<Text> = ["First", "Second", "Third", "Fourth", "Fifth", "Sixth", "Seventh"]
+
+fn range_names(habit: Habit, who: Str) -> List<Text> {
+  match habit {
+    :knee => ["{who}’s Knee Alps", "Mount {who}’s Knee", "The Bad Knee Range"]
+    :elbow => ["{who}’s Elbow Ridge", "The Elbows of {who}", "Sierra Elbow"]
+    :sitting => ["The {who} Sat Here Massif", "The Seat of {who}", "The Sitting-Down Hills"]
+    :tugging => ["{who}’s Improvements", "The Straightened Mountains", "The Only Helping Range"]
+    :sweeping => ["{who}’s Hidden Crumb Hills", "The Nothing-Under-There Range"]
+    :dancing => ["{who}’s Victory Highlands", "The Premature Celebrations"]
+    :cat => ["The Kneaded Mountains", "The Clawback Range", "The High Purrenees"]
+  }
+}
+
+fn pass_names(habit: Habit, who: Str) -> List<Text> {
+  if habit is :cat { return ["Great Cat Pass"] }
+  [
+    "{who}’s Leap",
+    "{who}’s Shortcut",
+    "Too Hard Pass",
+    "Meant-to-Do-That Gap",
+    "Is That Allowed Pass",
+    "Mind Out Saddle",
+    "Gently {who} Pass",
+  ]
+}
+
+fn hazard_names(clutter: Clutter, who: Str) -> List<Text> {
+  match clutter {
+    :tea => ["{who}’s Empty Bowl", "The Source of the Tea", "Port I’d Only Just Poured That"]
+    :cat => ["The Great Cat", "The Immovable Cat", "Sovereign Territory of the Cat"]
+    :slipper => ["Cape Slipper", "{who}’s Other Slipper", "The Lost Slipper of {who}"]
+    :dumplings => ["The Dumpling Uplands", "{who}’s Supper Plateau", "The Five-Second Dumplings"]
+    :wool => ["{who}’s Impenetrable Wool", "The Unfinished Scarf", "The Great Tangle"]
+  }
+}
+
+fn sea_names(who: Str) -> List<Text> {
+  [
+    "The Sea of {who}’s Regret",
+    "The Lukewarm Sea",
+    "The Sea of It Was Already Wobbling",
+    "The Gulf of Fetch a Cloth",
+    "The Sea of Oh, {who}",
+  ]
+}
+
+fn town_names(who: Str, victim: Str) -> List<Text> {
+  if who == victim { return ["{who}’s Own Fault", "Self-Inflicted", "Nobody Saw"] }
+  [
+    "{who}-upon-{victim}",
+    "{victim}’s Grievance",
+    "Fort {victim} Saw That",
+    "Not My Fault",
+    "Doesn’t Count",
+    "Great Clack",
+    "Much Arguing",
+    "You Jogged Me",
+  ]
+}
+
+fn road_names(game: Game, bone: Bone, who: Str) -> List<Text> {
+  endings = bone.legs.map(leg => leg.ending)
+  if endings.has(:into_tea) {
+    return ["{who}’s Wild Flick", "{who}’s “Watch This”", "{who}’s Last Turn Ever"]
+  }
+
+  var names = List<Text>()
+  if bone.attempt == 1 {
+    names += ["{who}’s Practice Go", "{who}’s Demonstration"]
+  } else {
+    ordinal = ordinals.get(bone.attempt - 1) else "Umpteenth"
+    names.grow_by(3, "{who}’s {ordinal} Attempt")  // This one is the likeliest.
+  }
+
+  if endings.size >= 4 { names.push("{who}’s Scenic Route") }
+  if endings.has(:off_hem) { names.push("{who}’s Overshoot") }
+  if endings.any(ending => ending is :into_bone(_)) { names.push("{who}’s So-Called Accident") }
+  if endings.count(ending => ending is :at_rest) > 1 { names.push("{who}’s Eviction") }
+  if endings.any(ending => ending is :off_hazard(i) and game.rug.hazards[i].clutter is :cat) {
+    names.push("{who}’s Apology to the Cat")
+  }
+
+  names
+}
+
+fn candidates(game: Game, family: Family, landmark: Landmark) -> List<Text> {
+  who = family[landmark.culprit]
+  match landmark.feature {
+    :sea(_) => sea_names(who)
+    :road(bone) => road_names(game, game.bones[bone], who)
+    :town(event) => town_names(who, family[game.bones[event.struck_bone(game)].player])
+    :pass(event) => pass_names(game.rug.rucks[event.crossed_ruck(game)].habit, who)
+    :range(ruck) => range_names(game.rug.rucks[ruck].habit, who)
+    :hazard(hazard) => hazard_names(game.rug.hazards[hazard].clutter, who)
+  }
+}
+
+// Picks a name that's free. If none is, it adds a word or a number to one, as settlers do.
+fn christen(edit rng: Rng, choices: [Text], taken: Set<Text>) -> Text {
+  claim not taken.has(result)
+
+  free = choices.filter(name => not taken.has(name))
+  wanted = luck.pick(edit rng, if free.is_empty() { choices } else { free[..] })
+  var name = copy wanted, number = 1
+  while taken.has(name) {
+    number += 1
+    name = if number == 2 and wanted.starts_with("Great ") {
+      wanted.replace("Great ", "Lesser ")
+    } else {
+      "{wanted} No. {number}"
+    }
+  }
+
+  name
+}
+
+// The southernmost town is named for the apology, and so is the northernmost if there are enough.
+fn apologies(edit rng: Rng, landmarks: [Landmark]) -> Map<Int, Text> {
+  apology = luck.pick(edit rng, ["Sorry", "Sorry", "Sorry", "Oops", "Pardon"])
+  var towns = List<Int>(), names = Map<Int, Text>()
+  for i, landmark in landmarks {
+    if landmark.feature is :town(_) { towns.push(i) }
+  }
+
+  towns.sort_by(i => landmarks[i].at.y)
+  if towns.last() is some(southernmost) { names[southernmost] = "Lower {apology}" }
+  if towns.size >= 4 { names[towns[0]] = "Upper {apology}" }
+  names
+}
+
+// Returns a different name for each landmark, in the same order.
+pub fn name_all(game: Game, family: Family, landmarks: [Landmark]) -> List<Text> {
+  claim result.size == landmarks.size
+
+  var rng = luck.stream(game.seed, :names)
+  reserved = apologies(edit rng, landmarks)
+  var names = List<Text>(), taken = Set<Text>()
+  for i, landmark in landmarks {
+    var choices: List<Text> = if reserved.get(i) is some(name) {
+      [name]
+    } else {
+      candidates(game, family, landmark)
+    }
+
+    if landmark.feature is :town(_) and is_at_sea(game.coast, landmark.at) {
+      choices = choices.map(name => "{name}-under-Tea")
+    }
+
+    name = christen(edit rng, choices, taken)
+    taken.add(name)
+    names.push(name)
+  }
+
+  names
+}

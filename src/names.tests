@@ -1,0 +1,41 @@
+import ./country { Event, landmarks }
+import ./game { play }
+import ./geometry { point }
+
+fn names_for(seed: Int, family: Family) -> List<Text> {
+  game = play(seed, family.size, 9)
+  name_all(game, family, landmarks(game))
+}
+
+test "no two landmarks share a name, even if two players do" {
+  names = names_for(each(1..4), each(["Jo"], ["Jo", "Jo", "Al"]))
+  expect Set.of(names).size == names.size
+}
+
+test "a name that's taken gets a word or a number" {
+  var rng = luck.stream(1, :names)
+  cat: List<Text> = ["Great Cat Pass"]
+  expect christen(edit rng, cat, Set.of(cat)) == "Lesser Cat Pass"
+  expect christen(edit rng, cat, Set.of(cat + ["Lesser Cat Pass"])) == "Great Cat Pass No. 3"
+}
+
+test "the brief's own examples turn up" {
+  var seen = Set<Text>()
+  for seed in 1..6 {
+    seen.extend(names_for(seed, ["Grandmother", "Uncle", "Saraa", "Little Bat"]))
+  }
+
+  expect seen.has("Uncle’s Second Attempt")
+    and seen.has("Great Cat Pass")
+    and seen.has("Lower Sorry")
+}
+
+test "Lower is south of Upper" {
+  towns = [300.0, 900.0, 100.0, 500.0].map(y => {
+    Landmark { feature: :town(Event { bone: 0, leg: 0 }), at: point(0.0, y), culprit: 0 }
+  })
+
+  var rng = luck.stream(1, :names)
+  names = apologies(edit rng, towns)
+  expect names.size == 2 and names[1].starts_with("Lower ") and names[2].starts_with("Upper ")
+}
