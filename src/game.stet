@@ -15,7 +15,12 @@ table Plan  | shortlist: Int | tries: Int {
   anything  | 14             | 20_000
 }
 
-pub type Animal = horse | camel | sheep | goat
+pub table Animal | plural: Str {
+  horse          | "horses"
+  camel          | "camels"
+  sheep          | "sheep"
+  goat           | "goats"
+}
 
 // `attempt` counts this player's flicks from 1. `legs` is the bone's whole road, including what it
 // did when later bones struck it.

@@ -1,0 +1,143 @@
+// The official account: each landmark's name, where to find it, and whose fault it is.
+import ./country { Event, Feature, Landmark, landmarks }
+import ./family { Family }
+import ./game { Game }
+import ./geometry { Point }
+import ./names { name_all }
+import ./rug { Clutter, Habit }
+
+pub const title = "The Country on the Rug"
+pub const grid_square = 180.0
+pub const column_letters = "ABCDEFGHIJ"
+
+pub data Entry { landmark: Landmark, name: Text, cause: Text }
+
+pub fn grid_reference(at: Point) -> Text {
+  column = (at.x / grid_square).to_int(0, column_letters.size - 1) else panic("it's off the rug")
+  row = (at.y / grid_square).to_int(0) else panic("it's off the rug")
+  "{column_letters[column..column + 1]}{row + 1}"
+}
+
+// Bones are numbered from 1 on the map.
+pub fn Entry.heading(self) -> Text {
+  if @landmark.feature is :road(bone) { "{bone + 1}. {@name}" } else { @name }
+}
+
+fn how_raised(habit: Habit, who: Str) -> Text {
+  match habit {
+    :knee => "Raised when {who} knelt on the felt for a better look."
+    :elbow => "Raised when {who} leaned on one elbow to give advice."
+    :sitting => "Raised when {who} sat down all at once."
+    :tugging => "Raised when {who} tried to pull the rug flat."
+    :sweeping => "Raised when {who} swept something under the rug."
+    :dancing => "Raised when {who} danced before the game had begun."
+    :cat => "Kneaded up by the cat, whom {who} let in."
+  }
+}
+
+fn how_left(clutter: Clutter, who: Str) -> Text {
+  match clutter {
+    :tea => "{who} put the tea down here, where it would be safe."
+    :cat => "{who} let the cat in. It has not recognized any border since."
+    :slipper => "Kicked off by {who}, who is still looking for it."
+    :dumplings => "Set down by {who}, just for a moment."
+    :wool => "Dropped by {who} in the middle of a row."
+  }
+}
+
+type Scribe {
+  game: read Game,
+  family: read Family,
+  landmarks: [Landmark],
+  names: Map<Feature, Text>,
+}
+
+// Returns a landmark's name as it's written in the middle of a sentence.
+fn Scribe.mention(self, feature: Feature) -> Text {
+  name = @names[feature]
+  if name.strip_prefix("The ") is some(rest) { "the {rest}" } else { name }
+}
+
+// Tells of the collision that moved a bone on from this resting place.
+fn Scribe.eviction(self, bone: Int, at: Point) -> Text {
+  for landmark in @landmarks {
+    if landmark.feature is :town(event) and landmark.at == at and event.struck_bone(@game) == bone {
+      return "struck by bone {event.bone + 1} at {@mention(landmark.feature)}"
+    }
+  }
+
+  panic("only a collision moves a resting bone")
+}
+
+fn Scribe.stage(self, event: Event) -> Text {
+  bone = @game.bones[event.bone]
+  leg = bone.legs[event.leg]
+  match leg.ending {
+    :off_hem => "off the hem"
+    :off_ruck(ruck) => "off {@mention(:range(ruck))}"
+    :off_hazard(hazard) => "off {@mention(:hazard(hazard))}"
+    :over_ruck(_) => "over {@mention(:pass(event))}"
+    :into_bone(other) => "into bone {other + 1} at {@mention(:town(event))}"
+    :into_tea => "through the air; into the tea"
+    :at_rest if event.leg < bone.legs.size - 1 => @eviction(event.bone, leg.to)
+    :at_rest if bone.is_marooned => "{bone.face.plural}, marooned"
+    :at_rest => "at rest as {bone.face.plural}"
+  }
+}
+
+fn Scribe.itinerary(self, number: Int, who: Str) -> Text {
+  bone = @game.bones[number]
+  stages = List.filled_by(bone.legs.size, leg => @stage(Event { bone: number, leg }))
+  "Flicked by {who} from {grid_reference(bone.start)}; {stages.join("; ")}."
+}
+
+fn Scribe.cause(self, landmark: Landmark) -> Text {
+  who = @family[landmark.culprit]
+  match landmark.feature {
+    :sea(event) => {
+      herds = @game.bones.count(bone => bone.is_marooned).with_noun("herd", "herds")
+      "Tea, until {who} flicked bone {event.bone + 1}. It maroons {herds} of camels."
+    }
+    :road(bone) => @itinerary(bone, who)
+    :town(event) => {
+      other = event.struck_bone(@game)
+      victim = @family[@game.bones[other].player]
+      "Founded when {who}’s bone {event.bone + 1} hit {victim}’s bone {other + 1}."
+    }
+    :pass(event) => {
+      range = @mention(:range(event.crossed_ruck(@game)))
+      "Opened when {who}’s bone {event.bone + 1} went over {range}."
+    }
+    :range(ruck) => how_raised(@game.rug.rucks[ruck].habit, who)
+    :hazard(hazard) => how_left(@game.rug.hazards[hazard].clutter, who)
+  }
+}
+
+table section(feature: Feature) -> Int {
+  :road(_)   => 0
+  :sea(_)    => 1
+  :town(_)   => 2
+  :pass(_)   => 3
+  :range(_)  => 4
+  :hazard(_) => 5
+}
+
+// Returns an entry for every landmark, with those of one kind together.
+pub fn compile(game: Game, family: Family) -> List<Entry> {
+  found = landmarks(game).sorted_by(landmark => section(landmark.feature))
+  var names = Map<Feature, Text>()
+  for i, name in name_all(game, family, found) { names[found[i].feature] = name }
+  scribe = Scribe { game, family, landmarks: found, names }
+  found.map(landmark => {
+    Entry { landmark, name: scribe.names[landmark.feature], cause: scribe.cause(landmark) }
+  })
+}
+
+pub fn as_text(seed: Int, entries: [Entry]) -> Text {
+  var text = "{title}, seed {seed}\n"
+  for entry in entries {
+    text.add("\n{entry.heading()} ({grid_reference(entry.landmark.at)})\n  {entry.cause}\n")
+  }
+
+  text
+}
