@@ -1,6 +1,7 @@
 // The command line. Nothing outside this module uses a port.
 import cli
 import io
+import ./chart
 import ./family
 import ./game
 import ./gazetteer
@@ -13,6 +14,7 @@ data Options {
   names: List<Text>,  // who plays, in turn (default: Grandmother, Uncle, Saraa and Little Bat)
   seed: Int?,         // which game to play (default: a new one)
   bones: Count?,      // how many bones to flick (default: 9, or one each in a larger family)
+  story: Bool,        // write the gazetteer as text, instead of the map as SVG
   out: cli.File?,     // save to this file instead of printing
 }
 
@@ -28,7 +30,8 @@ fn main() -> u8 {
 
   seed = options.seed else Random.below(1_000_000)
   played = game.play(seed, players.size, options.bones else max(usual_bones, players.size))
-  output = gazetteer.as_text(seed, gazetteer.compile(played, players))
+  entries = gazetteer.compile(played, players)
+  output = if options.story { gazetteer.as_text(seed, entries) } else { chart.draw(played) }
   io.save_or_print(options.out?.path(), add => add(output)) catch e {
     return io.report(1, "rug: {e}")
   }

@@ -5,7 +5,7 @@ fn with_tool(scene: fn()) { scenarios.run(main, autostart: false, scene) }
 
 test "the story names the family and numbers the bones" with scenarios {
   with_tool(() => {
-    story = run_command("--seed 4 --bones 3 Ann Bo").stdout
+    story = run_command("--story --seed 4 --bones 3 Ann Bo").stdout
     expect story.starts_with("The Country on the Rug, seed 4\n\n1. Ann’s ")
     expect story.contains("\n2. Bo’s ")
       and story.contains("\n3. Ann’s ")
@@ -15,9 +15,9 @@ test "the story names the family and numbers the bones" with scenarios {
 
 test "a new game says which seed plays it again" with scenarios {
   with_tool(() => {
-    story = run_command("-b 2").stdout
+    story = run_command("--story -b 2").stdout
     seed = story.lines()[0].words().last() else panic("the story has a title")
-    expect run_command("-b 2 -s {seed}").stdout == story
+    expect run_command("--story -b 2 -s {seed}").stdout == story
   })
 }
 
