@@ -2,23 +2,30 @@
 import markup
 import ./cloth { border }
 import ./game { Game }
-import ./gazetteer { title }
+import ./gazetteer { Entry, title }
 import ./geometry { point }
 import ./ink { block, number, pair, stamps }
 import ./luck
 import ./rug { width }
+import ./terrain
 
 const margin = border + 22.0
 
-pub fn draw(game: Game) -> Text {
+pub fn draw(game: Game, entries: [Entry]) -> Text {
   var rng = luck.stream(game.seed, :printing)
   length = game.rug.length
   corner = point(-margin, -margin)
   size = point(width, length) + 2.0 * margin
+  passes =
+    entries.filter(entry => entry.landmark.feature is :pass(_)).map(entry => entry.landmark.at)
+  peaks = terrain.peaks(edit rng, game.rug, passes)
   layers: List<Html> = [
     block(corner, size, :indigo),
     cloth.ground(length),
     cloth.crackle(edit rng, corner, size, :sky, 0.4),
+    terrain.sea(game.coast),
+    terrain.mountains(game.rug, peaks),
+    Html.join(terrain.hazards(game.rug)),
     cloth.border_around(length),
     cloth.crackle(edit rng, corner, size, :indigo, 0.45),
   ]

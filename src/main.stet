@@ -31,7 +31,12 @@ fn main() -> u8 {
   seed = options.seed else Random.below(1_000_000)
   played = game.play(seed, players.size, options.bones else max(usual_bones, players.size))
   entries = gazetteer.compile(played, players)
-  output = if options.story { gazetteer.as_text(seed, entries) } else { chart.draw(played) }
+  output = if options.story {
+    gazetteer.as_text(seed, entries)
+  } else {
+    chart.draw(played, entries)
+  }
+
   io.save_or_print(options.out?.path(), add => add(output)) catch e {
     return io.report(1, "rug: {e}")
   }
