@@ -6,6 +6,7 @@ import ./gazetteer { Entry, title }
 import ./geometry { point }
 import ./ink { block, number, pair, stamps }
 import ./luck
+import ./roads
 import ./rug { width }
 import ./terrain
 
@@ -19,14 +20,19 @@ pub fn draw(game: Game, entries: [Entry]) -> Text {
   passes =
     entries.filter(entry => entry.landmark.feature is :pass(_)).map(entry => entry.landmark.at)
   peaks = terrain.peaks(edit rng, game.rug, passes)
+  ricochets = game.bones.flat_map(bone => roads.ricochets(bone))
   layers: List<Html> = [
     block(corner, size, :indigo),
     cloth.ground(length),
+    Html.join(ricochets.map(at => roads.shock_wave(at))),
     cloth.crackle(edit rng, corner, size, :sky, 0.4),
     terrain.sea(game.coast),
     terrain.mountains(game.rug, peaks),
     Html.join(terrain.hazards(game.rug)),
     cloth.border_around(length),
+    Html.join(ricochets.map(at => roads.medallion(at))),
+    Html.join(List.filled_by(game.bones.size, i => roads.road(i, game.bones[i]))),
+    Html.join(List.filled_by(game.bones.size, i => roads.flick(game, i))),
     cloth.crackle(edit rng, corner, size, :indigo, 0.45),
   ]
   sheet: Html = """

@@ -47,7 +47,18 @@ pub fn centered_text(text: Str, middle: Point, size: F64, ink: Ink) -> Html {
 }
 
 // The carved blocks in stamps.svg, each of which is centered on the origin.
-pub type Stamp = anklebone | bowl | knot | peak | cat | slipper | dumplings | wool
+pub type Stamp =
+  | anklebone
+  | bowl
+  | knot
+  | peak
+  | cat
+  | slipper
+  | dumplings
+  | wool
+  | hand
+  | arrow
+  | gate
 
 pub const stamps: Html = embed "stamps.svg"
 

@@ -57,6 +57,15 @@ pub fn Rug.distance_to_edge(self, at: Point) -> F64 {
   min(min(at.x, width - at.x), min(at.y, @length - at.y))
 }
 
+// Returns the direction that leads away from the nearest edge.
+pub fn Rug.inward_from(self, at: Point) -> Point {
+  if min(at.x, width - at.x) < min(at.y, @length - at.y) {
+    point(if at.x < width / 2.0 { 1.0 } else { -1.0 }, 0.0)
+  } else {
+    point(0.0, if at.y < @length / 2.0 { 1.0 } else { -1.0 })
+  }
+}
+
 // Returns the distance to the foot of the nearest ruck or hazard, which is negative inside one.
 pub fn Rug.distance_to_obstacle(self, at: Point) -> F64 {
   var least = F64.infinity()

@@ -1,9 +1,9 @@
 // How a flicked bone slides over the felt, and what it runs into.
 import math { pi, tau }
 import random { Rng }
-import ./geometry { Point, angle_of, direction, distance, nearest_on, point, reflect }
+import ./geometry { Point, angle_of, direction, distance, nearest_on, reflect }
 import ./luck
-import ./rug { Rug, hazard_radius, hem, ruck_radius, width }
+import ./rug { Rug, hazard_radius, hem, ruck_radius }
 
 pub const stride = 12.0
 
@@ -39,14 +39,8 @@ pub data Motion { bone: Int, at: Point, heading: F64, spin: F64, reach: F64 }
 data Contact { ending: Ending, normal: Point }
 
 fn contact_at(rug: Rug, at: Point, heading: Point) -> Contact? {
-  if at.x < hem { return Contact { ending: :off_hem, normal: point(1.0, 0.0) } }
-  if at.x > width - hem {
-    return Contact { ending: :off_hem, normal: point(-1.0, 0.0) }
-  }
-
-  if at.y < hem { return Contact { ending: :off_hem, normal: point(0.0, 1.0) } }
-  if at.y > rug.length - hem {
-    return Contact { ending: :off_hem, normal: point(0.0, -1.0) }
+  if rug.distance_to_edge(at) < hem {
+    return Contact { ending: :off_hem, normal: rug.inward_from(at) }
   }
 
   for i, hazard in rug.hazards {

@@ -1,3 +1,4 @@
+import ./geometry { point }
 import ./rug { Hazard, Ruck, lay_out }
 
 fn bare_rug() -> Rug {

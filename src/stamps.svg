@@ -54,3 +54,11 @@
   <path d="M-30-18Q0-14 24 25M-22-27Q10-20 30 17M-11-33Q20-22 34 6M-34-6Q-26-6-20-4M-16-13Q-28 4-27 22M-7-8Q-20 10-18 30M2-2Q-10 14-8 34M10 6Q2 20 3 35M20 29C30 50 8 56-2 48S-22 46-18 54" stroke-width="2.4"/>
   <path d="M-42-38h0M38-44h0" stroke-width="11"/>
 </g>
+<g id="hand" stroke="#141b57" stroke-width="3">
+  <path d="M-62-13C-56-19-48-18-42-15H-22C-15-15-15-5-22-5H-34C-28-4-28 4-35 4C-29 5-30 12-37 12C-33 14-35 19-41 19H-52C-57 19-60 16-62 14Z" transform="translate(0 10)" fill="#fcf0d4"/>
+  <path d="M-34 5H-42M-35 14H-44M-37 22H-45M-54 6q4 6 12 4" fill="none" stroke-width="2.2"/>
+  <path d="M-76-9H-60V29H-76Z"/>
+  <path d="M-68-1h0M-68 10h0M-68 21h0" stroke-width="5"/>
+</g>
+<path id="arrow" d="M-9-12L13 0L-9 12L-4 0Z" stroke="#141b57" stroke-width="2.6"/>
+<path id="gate" d="M-21-25Q0-9 21-25M-21 25Q0 9 21 25" fill="none" stroke="#fcf0d4" stroke-width="5"/>

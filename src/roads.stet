@@ -1,0 +1,139 @@
+// Prints each bone's road, from the hand that flicked it, with a medallion at every ricochet.
+import markup
+import math { tau }
+import ./game { Bone, Game }
+import ./geometry { Point, angle_of, direction, distance }
+import ./ink {
+  Ink, Pose, centered_text, disc, fill, group, line, off_register, outline, stamp, stroke,
+}
+import ./skid { Ending }
+import ./survey { medallion_radius }
+
+pub const road_width = 19.0
+const arrow_spacing = 130.0
+
+// Each road has a color and a stitch down its middle, and twelve in a row all differ.
+pub fn road_ink(bone: Int) -> Ink { [Ink.cream, :gold, :sky, :pink][bone % 4] }
+
+fn stitch(bone: Int) -> Str? { [none, some("0 11"), some("9 10")][bone % 3] }
+
+// Returns every point of the road, from the flick to the herd.
+pub fn route(bone: Bone) -> List<Point> {
+  claim result.size >= 1
+  claim identical(result[0], bone.start) and identical(result[result.size - 1], bone.place())
+
+  var points: List<Point> = [bone.start]
+  for leg in bone.legs {
+    points.extend(leg.bends)
+    points.push(leg.to)
+  }
+
+  points
+}
+
+// The road's number, as it's repeated at the flick, at each bounce and at the herd.
+pub fn badge(bone: Int, at: Point, radius: F64) -> Html {
+  label = "{bone + 1}"
+  size = radius * min(1.4, 2.3 / F64(label.size))
+  Html.join([
+    disc(at, radius + 3.0, :indigo),
+    disc(at, radius, road_ink(bone)),
+    centered_text(label, at, size, :indigo),
+  ])
+}
+
+table is_ricochet(ending: Ending) -> Bool {
+  :off_hem or :off_ruck(_) or :off_hazard(_) or :into_tea => true
+  :over_ruck(_) or :into_bone(_) or :at_rest              => false
+}
+
+pub fn ricochets(bone: Bone) -> List<Point> {
+  bone.legs.filter(leg => is_ricochet(leg.ending)).map(leg => leg.to)
+}
+
+pub fn star(at: Point, points: Int, inner: F64, outer: F64) -> Text {
+  outline(List.filled_by(2 * points, i => {
+    at + direction(tau * F64(i) / F64(2 * points)) * if i % 2 == 0 { outer } else { inner }
+  }))
+}
+
+// The wide rings that a ricochet sends across the ground, underneath everything else.
+pub fn shock_wave(at: Point) -> Html {
+  group("shock", [
+    disc(at, 112.0, :indigo),
+    disc(at, 107.0, :blue),
+    disc(at, 100.0, :indigo),
+    fill(star(at, 28, 76.0, 98.0), :blue),
+    disc(at, 72.0, :indigo),
+    off_register(fill(star(at, 14, 42.0, 68.0), :orange)),
+    stroke(star(at, 14, 42.0, 68.0), :cream, 1.6),
+  ])
+}
+
+pub fn medallion(at: Point) -> Html {
+  var marks: List<Html> = [
+    disc(at, medallion_radius + 3.0, :indigo),
+    disc(at, medallion_radius, :cream),
+    off_register(disc(at, medallion_radius - 6.0, :orange)),
+  ]
+  for (radius, ink) in [(29.0, Ink.indigo), (26.0, :gold), (22.0, :indigo), (19.5, :cream)] {
+    marks.push(disc(at, radius, ink))
+  }
+
+  group("medallion", marks)
+}
+
+// Spaces arrows evenly along one leg, keeping clear of its ends.
+fn arrows(points: [Point], ink: Ink) -> List<Html> {
+  var length = 0.0
+  for i in 1..points.size { length += distance(points[i - 1], points[i]) }
+  spacing = length / max((length / arrow_spacing).round(), 2.0)
+
+  var marks = List<Html>(), travelled = 0.0, next = spacing
+  for i in 1..points.size {
+    travelled += distance(points[i - 1], points[i])
+    if travelled >= next and travelled < length - spacing / 2.0 {
+      degrees = angle_of(points[i] - points[i - 1]).to_degrees()
+      marks.push(stamp(:arrow, points[i], ink, Pose { scale: 1.25, degrees }))
+      next += spacing
+    }
+  }
+
+  marks
+}
+
+// A road is one unbroken line, and its dark edge shows which road is on top at a crossing.
+pub fn road(number: Int, bone: Bone) -> Html {
+  path = line(route(bone))
+  ink = road_ink(number)
+  var marks: List<Html> = [stroke(path, :indigo, road_width), stroke(path, ink, road_width - 7.0)]
+  if stitch(number) is some(dashes) {
+    marks.push(stroke(path, :indigo, if dashes.starts_with("0") { 5.0 } else { 2.6 }, dashes))
+  }
+
+  for i, leg in bone.legs {
+    points = leg.points(bone.leg_start(i))
+    marks.append(arrows(points, ink))
+    if leg.ending is :over_ruck(_) {
+      degrees = angle_of(leg.to - points[points.size - 2]).to_degrees()
+      marks.push(stamp(:gate, leg.to, pose: Pose { degrees }))
+    }
+  }
+
+  for at in ricochets(bone) { marks.push(badge(number, at, 14.0)) }
+  group("road", marks)
+}
+
+// The hand reaches in over the border, square to the edge.
+pub fn flick(game: Game, number: Int) -> Html {
+  start = game.bones[number].start
+  inward = game.rug.inward_from(start)
+  pose = if inward.x < 0.0 {
+    Pose { scale: 1.3, is_mirrored: true }
+  } else {
+    Pose { scale: 1.3, degrees: angle_of(inward).to_degrees() }
+  }
+
+  hand = stamp(:hand, start, road_ink(number), pose)
+  group("flick", [hand, badge(number, start, 21.0)])
+}
