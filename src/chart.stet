@@ -1,6 +1,7 @@
 // Prints the whole sheet, one layer after another. The rug's northwest corner is the origin.
 import markup
 import ./cloth { border }
+import ./country
 import ./game { Game }
 import ./gazetteer { Entry, title }
 import ./geometry { point }
@@ -8,9 +9,22 @@ import ./ink { block, number, pair, stamps }
 import ./luck
 import ./roads
 import ./rug { width }
+import ./settlements
 import ./terrain
 
 const margin = border + 22.0
+
+fn herds(game: Game) -> List<Html> {
+  claim result.size == game.bones.size
+
+  var printed = List<Html>()
+  for number, herd in country.herds(game) {
+    bone = game.bones[number]
+    printed.push(settlements.herd(number, herd, roads.pasture_gate(bone), bone.is_marooned))
+  }
+
+  printed
+}
 
 pub fn draw(game: Game, entries: [Entry]) -> Text {
   var rng = luck.stream(game.seed, :printing)
@@ -21,6 +35,8 @@ pub fn draw(game: Game, entries: [Entry]) -> Text {
     entries.filter(entry => entry.landmark.feature is :pass(_)).map(entry => entry.landmark.at)
   peaks = terrain.peaks(edit rng, game.rug, passes)
   ricochets = game.bones.flat_map(bone => roads.ricochets(bone))
+  towns =
+    entries.filter(entry => entry.landmark.feature is :town(_)).map(entry => entry.landmark.at)
   layers: List<Html> = [
     block(corner, size, :indigo),
     cloth.ground(length),
@@ -28,11 +44,13 @@ pub fn draw(game: Game, entries: [Entry]) -> Text {
     cloth.crackle(edit rng, corner, size, :sky, 0.4),
     terrain.sea(game.coast),
     terrain.mountains(game.rug, peaks),
-    Html.join(terrain.hazards(game.rug)),
     cloth.border_around(length),
     Html.join(ricochets.map(at => roads.medallion(at))),
+    Html.join(terrain.hazards(game.rug)),
     Html.join(List.filled_by(game.bones.size, i => roads.road(i, game.bones[i]))),
     Html.join(List.filled_by(game.bones.size, i => roads.flick(game, i))),
+    Html.join(towns.map(at => settlements.town(at))),
+    Html.join(herds(game)),
     cloth.crackle(edit rng, corner, size, :indigo, 0.45),
   ]
   sheet: Html = """

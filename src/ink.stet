@@ -59,6 +59,11 @@ pub type Stamp =
   | hand
   | arrow
   | gate
+  | horse
+  | camel
+  | sheep
+  | goat
+  | ger
 
 pub const stamps: Html = embed "stamps.svg"
 

@@ -7,7 +7,7 @@ import ./ink {
   Ink, Pose, centered_text, disc, fill, group, line, off_register, outline, stamp, stroke,
 }
 import ./skid { Ending }
-import ./survey { medallion_radius }
+import ./survey { herd_radius, medallion_radius }
 
 pub const road_width = 19.0
 const arrow_spacing = 130.0
@@ -29,6 +29,12 @@ pub fn route(bone: Bone) -> List<Point> {
   }
 
   points
+}
+
+// Returns where the road last crosses into the pasture of its herd.
+pub fn pasture_gate(bone: Bone) -> Point {
+  outside = route(bone).last_where(at => distance(at, bone.place()) > herd_radius) else bone.start
+  bone.place() + (outside - bone.place()).normalize_or_zero() * (herd_radius + 2.0)
 }
 
 // The road's number, as it's repeated at the flick, at each bounce and at the herd.

@@ -62,3 +62,32 @@
 </g>
 <path id="arrow" d="M-9-12L13 0L-9 12L-4 0Z" stroke="#141b57" stroke-width="2.6"/>
 <path id="gate" d="M-21-25Q0-9 21-25M-21 25Q0 9 21 25" fill="none" stroke="#fcf0d4" stroke-width="5"/>
+<g id="horse">
+  <path d="M-28-12C-18-17-8-9 5-13C11-24 19-34 29-37L30-46L36-37C42-32 47-24 52-18C53-13 48-10 44-12C40-15 36-16 33-19C30-12 30-4 27 3L39 10L37 25L31 25L32 15L21 11L20 38H13L12 12C2 15-6 14-12 11L-13 22L-8 38H-15L-21 22L-22 15L-28 23L-29 38H-36L-36 20L-32 10C-37 2-36-8-28-12Z"/>
+  <path d="M-30-11C-44-17-50-3-48 8C-47 15-50 20-54 22C-42 25-39 12-39 1C-39-3-36-5-33-5Z"/>
+  <path d="M6-11L-3-19L6-20L1-29L11-28L9-38L18-34L19-44L28-36Z"/>
+  <path d="M39-28h0M-21-3h0M-12-1h0M-3-1h0M6-2h0M15-5h0" stroke="#fcf0d4" stroke-width="4"/>
+</g>
+<g id="camel">
+  <path d="M-38-8C-35-16-32-37-23-37C-15-37-15-19-10-19C-5-19-5-38 4-38C12-38 13-16 19-12C26-8 30-14 30-24C30-30 31-34 33-36L32-42L38-38C44-39 47-36 53-34C57-32 56-25 51-25L43-24C44-6 36 9 20 10L18 22L19 34L23 38H12L11 23L8 12L5 23L4 34L7 38H-3L-1 22L-2 11C-8 12-14 11-18 9L-19 22L-17 34L-13 38H-23L-26 21L-27 14L-32 23L-33 34L-30 38H-39L-39 21L-37 10L-39 0L-44 14L-47 12C-45 2-43-5-38-8Z"/>
+  <path d="M42-32h0M-28-4h0M-19-3h0M-10-3h0M-1-3h0M8-3h0M-23-25h0M3-26h0" stroke="#fcf0d4" stroke-width="4"/>
+</g>
+<g id="sheep">
+  <path d="M-28 12H-21V38H-28ZM-17 14H-10L-9 38H-16ZM5 14H12L11 38H4ZM16 12H23V38H16Z"/>
+  <path d="M-34-16a11 11 0 0 1 16-10a11 11 0 0 1 19-2a11 11 0 0 1 19 5a11 11 0 0 1 11 15a11 11 0 0 1-2 19a11 11 0 0 1-17 9a12 12 0 0 1-19 1a11 11 0 0 1-19-2a11 11 0 0 1-13-14a11 11 0 0 1 5-21Z"/>
+  <ellipse cx="-43" cy="-1" rx="7" ry="10"/>
+  <path d="M24-27C32-36 44-28 48-19L53-9C53-3 45-1 40-4L26-10Z"/>
+  <path d="M36-27C26-36 14-25 20-15C25-8 35-13 32-20C30-24 25-22 26-19M-27-7a5 5 0 1 1 6 5M-9-14a5 5 0 1 1 6 5M-14 6a5 5 0 1 1 6 5M5 3a5 5 0 1 1 6 5" fill="none" stroke="#fcf0d4" stroke-width="2.6"/>
+  <path d="M42-18h0" stroke="#fcf0d4" stroke-width="4"/>
+</g>
+<g id="goat">
+  <path d="M-30-9C-34-13-39-18-37-25C-32-20-28-15-24-12C-12-13 0-10 12-13C16-18 19-22 21-25L9-25L23-31C28-35 35-32 39-27L48-19C49-15 45-13 42-13C43-7 41-2 37 2L35-14L31-15C29-6 27 2 23 9L21 38H15L14 14L11 15L8 38H2L3 15L-1 19L-4 14L-8 19L-11 13L-15 16L-17 23L-13 38H-19L-24 22L-24 15L-29 24L-29 38H-35L-35 21L-32 10C-35 3-34-4-30-9Z"/>
+  <path d="M33-31C30-49 10-54-3-40C9-46 21-43 25-30Z"/>
+  <path d="M34-24h0" stroke="#fcf0d4" stroke-width="4"/>
+  <path d="M-22-4l3 9M-13-4l3 9M-4-4l3 9M5-4l3 9M14-5l3 9" stroke="#fcf0d4" stroke-width="2.4"/>
+</g>
+<g id="ger" stroke="#141b57" stroke-width="2.6">
+  <path d="M-22 16V-1L-6-14H6L22-1V16Z" fill="#fcf0d4"/>
+  <path d="M-5 15V3H5V15Z" fill="#ff5a0a" stroke="none" transform="translate(2 1.5)"/>
+  <path d="M-22-1H22M-5 16V3H5V16M-22 8H-5M5 8H22M-4-14L-11-1M4-14L11-1M-6-14q6-7 12 0" fill="none" stroke-width="2"/>
+</g>
