@@ -57,6 +57,12 @@ fn Game.tumble(self, edit rng: Rng) -> Animal {
   Animal.all[rng.weighted(weights) else panic("every weight is positive")]
 }
 
+// A good place to flick from faces the target, at a comfortable distance.
+fn vantage(rug: Rug, at: Point, target: Point) -> F64 {
+  squareness = (target - at).normalize_or_zero().dot(rug.inward_from(at))
+  3000.0 * min(squareness, 0.5) - max((distance(at, target) - 600.0).abs(), 300.0)
+}
+
 // Flicks hard at one of the `targets`, or anywhere if there are none.
 fn aim(edit rng: Rng, rug: Rug, bone: Int, targets: [Point]) -> Motion {
   target = if targets.is_empty() {
@@ -67,9 +73,9 @@ fn aim(edit rng: Rng, rug: Rug, bone: Int, targets: [Point]) -> Motion {
 
   at = luck.best_of(
     edit rng,
-    1 + (rug.length / 1000.0).to_int_clamped(),
+    1 + (rug.length / 700.0).to_int_clamped(),
     (edit dice) => rug.anywhere_on_hem(edit dice),
-    at => -(distance(at, target) - 500.0).abs(),
+    at => vantage(rug, at, target),
   )
   shortest = if targets.is_empty() { 450.0 } else { distance(at, target) + 300.0 }
   Motion {
@@ -140,7 +146,7 @@ fn Game.rehearse(self, edit rng: Rng, survey: Survey, plan: Plan) -> Rehearsal {
 
 // Clear collisions and passes are too rare to turn up by luck, so each turn looks for one first.
 fn Game.take_turn(self, edit rng: Rng, survey: Survey) -> List<Skid> {
-  ambition: Plan = if @bones.size >= 2 and rng.chance(0.85) { :collision } else { :pass }
+  ambition: Plan = if @bones.size >= 2 and rng.chance(0.9) { :collision } else { :pass }
   ambitious = @rehearse(edit rng, survey, ambition)
   if ambitious.tangles == 0 {
     ambitious.skids

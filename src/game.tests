@@ -41,7 +41,7 @@ test "no herd is on another herd, or on another bone's road" (seed: Int, players
   for i, bone in game.bones {
     for j, other in game.bones {
       if i == j { continue }
-      expect distance(bone.place(), other.place()) > 2.0 * herd_radius
+      expect distance(bone.place(), other.place()) > 2.0 * herd_radius + 50.0
       for k, leg in other.legs {
         expect distance_to(leg.points(other.leg_start(k)), bone.place()) > herd_radius
       }

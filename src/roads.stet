@@ -6,7 +6,6 @@ import ./geometry { Point, angle_of, direction, distance }
 import ./ink {
   Ink, Pose, centered_text, disc, fill, group, line, off_register, outline, stamp, stroke,
 }
-import ./skid { Ending }
 import ./survey { herd_radius, medallion_radius }
 
 pub const road_width = 19.0
@@ -48,13 +47,8 @@ pub fn badge(bone: Int, at: Point, radius: F64) -> Html {
   ])
 }
 
-table is_ricochet(ending: Ending) -> Bool {
-  :off_hem or :off_ruck(_) or :off_hazard(_) or :into_tea => true
-  :over_ruck(_) or :into_bone(_) or :at_rest              => false
-}
-
 pub fn ricochets(bone: Bone) -> List<Point> {
-  bone.legs.filter(leg => is_ricochet(leg.ending)).map(leg => leg.to)
+  bone.legs.filter(leg => leg.ending.is_ricochet()).map(leg => leg.to)
 }
 
 pub fn star(at: Point, points: Int, inner: F64, outer: F64) -> Text {

@@ -24,6 +24,13 @@ pub type Ending =
   | into_tea
   | at_rest
 
+pub fn Ending.is_ricochet(self) -> Bool {
+  match self {
+    :off_hem | :off_ruck(_) | :off_hazard(_) | :into_tea => true
+    :over_ruck(_) | :into_bone(_) | :at_rest => false
+  }
+}
+
 // A stretch of road between two events. It has no start of its own, because it starts where the
 // bone's previous leg ended.
 pub data Leg { bends: List<Point>, to: Point, ending: Ending }

@@ -11,6 +11,11 @@ pub const medallion_radius = 40.0
 pub const pass_radius = 26.0
 
 const road_clearance = 14.0
+const site_gap = 24.0
+const herd_gap = 52.0  // Two islands this far apart have open tea between them.
+
+// A ricochet that turns a road by less than about 40 degrees doesn't look like one.
+const glancing_cosine = 0.77
 
 // Two roads this close have to cross at more than about 35 degrees, or a finger could change roads.
 const lane_width = 30.0
@@ -44,8 +49,20 @@ fn Track.of(skid: Skid) -> Track {
   Track { points, sites, low: low - 80.0, high: high + 80.0 }
 }
 
+// Returns the track as it is once its herd has been knocked away, which leaves a smaller town.
+fn Track.evicted(take self) -> Track {
+  var track = self
+  track.sites[1].radius = town_radius
+  track
+}
+
+fn collisions(skids: [Skid]) -> List<Point> {
+  skids.filter(skid => skid.leg.ending is :into_bone(_)).map(skid => skid.leg.to)
+}
+
 fn Site.crowds(self, other: Site) -> Bool {
-  distance(@at, other.at) < @radius + other.radius + road_clearance
+  gap = if min(@radius, other.radius) == herd_radius { herd_gap } else { site_gap }
+  distance(@at, other.at) < @radius + other.radius + gap
 }
 
 fn Track.ends_at(self, at: Point) -> Bool { @sites.any(site => site.at == at) }
@@ -86,6 +103,10 @@ fn Track.tangles_with(self, other: Track) -> Bool {
   not is_apart and (@obstructs(other) or other.obstructs(self) or @shadows(other))
 }
 
+fn Track.barely_turns_into(self, next: Track) -> Bool {
+  @heading_into(@points.size - 1).dot(next.heading_into(1)) > glancing_cosine
+}
+
 fn has_room_to_graze(rug: Rug, at: Point) -> Bool {
   min(rug.distance_to_edge(at), rug.distance_to_obstacle(at)) > herd_radius + 8.0
 }
@@ -97,6 +118,10 @@ pub fn Survey.new() -> Survey { Survey {} }
 
 pub fn Survey.add(edit self, skids: [Skid]) {
   for skid in skids { @tracks.push(Track.of(skid)) }
+  towns = collisions(skids)
+  for edit track in @tracks {
+    if towns.has(track.sites[1].at) { track = track.evicted() }
+  }
 }
 
 // Counts the places where these skids would be hard to read. To save time, it stops soon after it
@@ -106,13 +131,23 @@ pub fn Survey.count_tangles(self, rug: Rug, skids: [Skid], enough: Int = Int.max
     skid.leg.ending is :at_rest and not has_room_to_graze(rug, skid.leg.to)
   })
 
+  towns = collisions(skids)
   var fresh = List<Track>()
-  for skid in skids {
+  for i, skid in skids {
     if tangles >= enough { break }
     track = Track.of(skid)
+    follows_ricochet = i > 0 and skids[i - 1].leg.ending.is_ricochet()
+    if follows_ricochet and fresh[i - 1].barely_turns_into(track) { tangles += 1 }
     if track.sites[0].crowds(track.sites[1]) { tangles += 1 }
     tangles += fresh.count(other => track.tangles_with(other))
-    tangles += @tracks.count(other => track.tangles_with(other))
+    tangles += @tracks.count(other => {
+      if towns.has(other.sites[1].at) {
+        track.tangles_with(other.evicted())
+      } else {
+        track.tangles_with(other)
+      }
+    })
+
     fresh.push(track)
   }
 

@@ -41,3 +41,13 @@ test "a ricochet may not double back on its own road" {
   expect tangles([out, straight((1200.0, 46.0), (1310.0, 700.0))]) == 1
   expect tangles([out, straight((1200.0, 46.0), (1650.0, 400.0))]) == 0
 }
+
+test "a ricochet has to turn the road" {
+  graze = straight((1000.0, 130.0), (1300.0, 46.0), :off_hem)
+  expect tangles([graze, straight((1300.0, 46.0), (1600.0, 130.0))]) == 1
+}
+
+test "a town needs less room than the herd that it replaces" {
+  blow = straight((800.0, 100.0), (800.0, 600.0), :into_bone(0))
+  expect tangles([blow, straight((800.0, 600.0), (920.0, 720.0))]) == 0
+}
