@@ -6,6 +6,7 @@ import ./game { Game }
 import ./gazetteer { Entry, title }
 import ./geometry { point }
 import ./ink { block, number, pair, stamps }
+import ./labels
 import ./luck
 import ./roads
 import ./rug { width }
@@ -37,6 +38,7 @@ pub fn draw(game: Game, entries: [Entry]) -> Text {
   ricochets = game.bones.flat_map(bone => roads.ricochets(bone))
   towns =
     entries.filter(entry => entry.landmark.feature is :town(_)).map(entry => entry.landmark.at)
+  names = labels.place(game, entries, peaks)
   layers: List<Html> = [
     block(corner, size, :indigo),
     cloth.ground(length),
@@ -45,6 +47,7 @@ pub fn draw(game: Game, entries: [Entry]) -> Text {
     terrain.sea(game.coast),
     terrain.mountains(game.rug, peaks),
     cloth.border_around(length),
+    Html.join(names.map(name => labels.tail(name))),
     Html.join(ricochets.map(at => roads.medallion(at))),
     Html.join(terrain.hazards(game.rug)),
     Html.join(List.filled_by(game.bones.size, i => roads.road(i, game.bones[i]))),
@@ -52,6 +55,7 @@ pub fn draw(game: Game, entries: [Entry]) -> Text {
     Html.join(towns.map(at => settlements.town(at))),
     Html.join(herds(game)),
     cloth.crackle(edit rng, corner, size, :indigo, 0.45),
+    Html.join(names.map(name => labels.print(name))),  // Nothing is printed over a name.
   ]
   sheet: Html = """
     <svg xmlns='http://www.w3.org/2000/svg' viewBox='{pair(corner)} {pair(size)}'

@@ -18,9 +18,9 @@ pub fn grid_reference(at: Point) -> Text {
   "{column_letters[column..column + 1]}{row + 1}"
 }
 
-// Bones are numbered from 1 on the map.
-pub fn Entry.heading(self) -> Text {
-  if @landmark.feature is :road(bone) { "{bone + 1}. {@name}" } else { @name }
+// Bones are numbered from 1 on the map. `space` goes between the number and the name.
+pub fn Entry.heading(self, space: Str = " ") -> Text {
+  if @landmark.feature is :road(bone) { "{bone + 1}.{space}{@name}" } else { @name }
 }
 
 fn how_raised(habit: Habit, who: Str) -> Text {

@@ -9,7 +9,7 @@ pub data Font { size: F64, is_italic: Bool = false }
 // These are close to the widths in ems of Georgia Bold and DejaVu Serif Condensed Bold.
 fn advance(c: Char) -> F64 {
   match c {
-    ' ' | 'i' | 'j' | 'l' | '.' | ',' | ';' | ':' | '!' | '\'' | '’' => 0.32
+    ' ' | '\u{a0}' | 'i' | 'j' | 'l' | '.' | ',' | ';' | ':' | '!' | '\'' | '’' => 0.32
     'f' | 'r' | 't' | 'I' | 'J' | '-' | '(' | ')' => 0.42
     'm' | 'M' | 'W' => 0.96
     'w' | 'A'..='Z' => 0.74

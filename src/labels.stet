@@ -1,0 +1,252 @@
+// Finds a place for each name, and prints it on a solid plate so that no pattern shows through.
+import markup
+import unicode
+import ./country { Feature, Landmark }
+import ./game { Game }
+import ./gazetteer { Entry }
+import ./geometry { Point, distance, nearest_on, point }
+import ./ink { Ink, fill, group, line, number, off_register, outline, stroke }
+import ./page { Page, Rect }
+import ./roads { road_ink, road_width, route }
+import ./rug { hazard_radius, width }
+import ./survey { flick_radius, herd_radius, medallion_radius, pass_radius, town_radius }
+import ./terrain { Peak }
+import ./typeset { Font }
+
+const padding = 15.0  // This includes the plate's rim.
+const leading = 1.14
+const search_step = 10
+
+// Plates are placed in order of `turn`, so the names that have to be closest choose first.
+data Style { turn: Int, font: Font, is_capitals: Bool = false, text: Ink, plate: Ink, rim: Ink }
+
+fn style_of(feature: Feature) -> Style {
+  upright = Font { size: 21.0 }
+  italic = Font { size: 20.0, is_italic: true }
+  match feature {
+    :sea(_) => Style {
+      turn: 0,
+      font: Font { ..italic, size: 28.0 },
+      text: :cream,
+      plate: :indigo,
+      rim: :cream,
+    }
+    :town(_) => Style {
+      turn: 1,
+      font: upright,
+      is_capitals: true,
+      text: :gold,
+      plate: :indigo,
+      rim: :gold,
+    }
+    :pass(_) => Style { turn: 2, font: italic, text: :cream, plate: :indigo, rim: :cream }
+    :road(bone) => Style {
+      turn: 3,
+      font: upright,
+      text: :indigo,
+      plate: road_ink(bone),
+      rim: road_ink(bone),
+    }
+    :hazard(_) => Style { turn: 4, font: italic, text: :cream, plate: :indigo, rim: :sky }
+    :range(_) => Style {
+      turn: 5,
+      font: Font { size: 18.0 },
+      is_capitals: true,
+      text: :cream,
+      plate: :blue,
+      rim: :cream,
+    }
+  }
+}
+
+// The plate's tail points at `target`.
+pub data Label { feature: Feature, lines: List<Text>, plate: Rect, target: Point }
+
+fn whole(value: F64) -> Int { value.round().to_int() else panic("the map is finite") }
+
+fn rect_around(at: Point, half_width: F64, half_height: F64) -> Rect {
+  Rect {
+    left: whole(at.x - half_width),
+    top: whole(at.y - half_height),
+    right: whole(at.x + half_width),
+    bottom: whole(at.y + half_height),
+  }
+}
+
+fn top_left(rect: Rect) -> Point { point(F64(rect.left), F64(rect.top)) }
+
+fn bottom_right(rect: Rect) -> Point { point(F64(rect.right), F64(rect.bottom)) }
+
+fn middle(rect: Rect) -> Point { top_left(rect).mix(bottom_right(rect), 0.5) }
+
+fn nearest_in(rect: Rect, at: Point) -> Point { at.max(top_left(rect)).min(bottom_right(rect)) }
+
+// Three rectangles cover a disc closely enough for a plate to tuck in beside it.
+fn cover_disc(at: Point, radius: F64) -> List<Rect> {
+  [(1.0, 0.5), (0.87, 0.87), (0.5, 1.0)].map(((x, y)) => rect_around(at, radius * x, radius * y))
+}
+
+fn cover_line(points: [Point], half_width: F64) -> List<Rect> {
+  var rects = List<Rect>()
+  for i in 1..points.size {
+    steps = 1 + whole(distance(points[i - 1], points[i]) / 30.0)
+    for step in 1..=steps {
+      at = points[i - 1].mix(points[i], F64(step) / F64(steps))
+      rects.push(rect_around(at, half_width, half_width))
+    }
+  }
+
+  rects
+}
+
+// Returns everything that a name mustn't hide.
+fn marks_of(game: Game, peaks: [Peak]) -> List<Rect> {
+  var marks = List<Rect>()
+  for bone in game.bones {
+    marks += cover_disc(bone.place(), herd_radius + 8.0)
+    marks += cover_disc(roads.pasture_gate(bone), 19.0)
+    marks += cover_disc(bone.start, flick_radius)
+    marks += cover_disc(bone.start - game.rug.inward_from(bone.start) * 50.0, 36.0)
+    marks += cover_line(route(bone), road_width / 2.0 + 4.0)
+    for leg in bone.legs {
+      if leg.ending.is_ricochet() { marks += cover_disc(leg.to, medallion_radius + 8.0) }
+      if leg.ending is :into_bone(_) { marks += cover_disc(leg.to, town_radius + 4.0) }
+      if leg.ending is :over_ruck(_) { marks += cover_disc(leg.to, pass_radius + 4.0) }
+    }
+  }
+
+  for hazard in game.rug.hazards { marks += cover_disc(hazard.at, hazard_radius + 4.0) }
+  for peak in peaks {
+    marks.push(rect_around(peak.at - point(0.0, 6.0), 24.0 * peak.scale, 30.0 * peak.scale))
+  }
+
+  marks
+}
+
+// One way to break a name into lines, and the size of the plate that it needs.
+data Setting { lines: List<Text>, width: Int, height: Int }
+
+fn settings(name: Str, style: Style) -> List<Setting> {
+  text = if style.is_capitals { unicode.upper(name) } else { copy name }
+  longest_word = text.words().map(word => style.font.measure(word)).max() else 0.0
+  var all = List<Setting>()
+  for ems in [17.0, 12.0, 9.0, 6.5] {
+    // A word is only broken if it's too long for the widest plate.
+    lines =
+      style.font.wrap(text, max(ems * style.font.size, min(longest_word, 17.0 * style.font.size)))
+    widest = lines.map(part => style.font.measure(part)).max() else panic("a name isn't blank")
+    height = F64(lines.size) * leading * style.font.size + 20.0
+    all.push_unique(Setting { lines, width: whole(widest + 2.0 * padding), height: whole(height) })
+  }
+
+  all
+}
+
+// Returns the line that a landmark's name may point at.
+fn course_of(game: Game, landmark: Landmark) -> List<Point> {
+  match landmark.feature {
+    :road(bone) => copy route(game.bones[bone]).last_items(40)
+    :range(ruck) => copy game.rug.rucks[ruck].spine
+    :sea(_) | :town(_) | :pass(_) | :hazard(_) => [landmark.at]
+  }
+}
+
+// Returns the free place that's closest to the landmark's course, looking up to `range` away.
+fn search(page: Page, tails: [Rect], entry: Entry, course: [Point], range: Int) -> Label? {
+  window = rect_around(entry.landmark.at, F64(range + 300), F64(range + 300))
+  nearby = [page.plates[..], page.marks[..], tails].flat_map(
+    rects => rects.filter(rect => not rect.misses(window))
+  )
+  var best: Label? = none, least = F64.infinity()
+  for setting in settings(entry.heading(space: "\u{a0}"), style_of(entry.landmark.feature)) {
+    for down in -range..=range by search_step {
+      for across in -range..=range by search_step {
+        left = whole(entry.landmark.at.x) + across - setting.width / 2
+        top = whole(entry.landmark.at.y) + down - setting.height / 2
+        plate = Rect { left, top, right: left + setting.width, bottom: top + setting.height }
+        drift = 0.3 * distance(middle(plate), entry.landmark.at)
+        if drift >= least { continue }
+        if not page.bounds.holds(plate) or not nearby.all(other => plate.misses(other)) { continue }
+
+        target = nearest_on(course, middle(plate))
+        gap = distance(nearest_in(plate, target), target)
+        cost = gap + drift + 9.0 * F64(setting.lines.size)
+        if cost < least {
+          least = cost
+          best = Label { feature: entry.landmark.feature, lines: copy setting.lines, plate, target }
+        }
+      }
+    }
+  }
+
+  best
+}
+
+// Places every name that there's room for. One that fits nowhere is only in the gazetteer.
+pub fn place(game: Game, entries: [Entry], peaks: [Peak]) -> List<Label> {
+  bounds = Rect { left: 4, top: 4, right: whole(width) - 4, bottom: whole(game.rug.length) - 4 }
+  var page = Page.new(bounds, marks_of(game, peaks)), labels = List<Label>(), tails = List<Rect>()
+  for entry in entries.sorted_by(entry => style_of(entry.landmark.feature).turn) {
+    course = course_of(game, entry.landmark)
+    label = search(page, tails, entry, course, 260)
+      else search(page, tails, entry, course, 700)
+      else continue
+    if not page.add(label.plate) { continue }
+    tails += cover_line([nearest_in(label.plate, label.target), label.target], 4.0)
+    labels.push(label)
+  }
+
+  labels
+}
+
+// A tail is printed under the roads and the herds, so it hides neither. The sea needs none.
+pub fn tail(label: Label) -> Html {
+  if label.feature is :sea(_) { return "" }
+  inner = rect_around(
+    middle(label.plate),
+    F64(label.plate.right - label.plate.left) / 2.0 - 18.0,
+    F64(label.plate.bottom - label.plate.top) / 2.0 - 18.0,
+  )
+  root = nearest_in(inner, label.target)
+  toward = (label.target - root).normalize_or_zero()
+  tip = label.target - toward * if label.feature is :range(_) { 24.0 } else { 0.0 }
+
+  // Past a short wedge, a tail is a thread, which can't be mistaken for a road.
+  wedge_tip = root + toward * min(distance(root, tip), 44.0)
+  wedge =
+    outline([root + toward.perpendicular() * 11.0, wedge_tip, root - toward.perpendicular() * 11.0])
+  thread = line([root, tip])
+  rim = style_of(label.feature).rim
+  group("tail", [
+    stroke(thread, :indigo, 7.0),
+    stroke(wedge, :indigo, 6.0),
+    fill(wedge, rim),
+    stroke(thread, rim, 2.2),
+  ])
+}
+
+fn rounded(rect: Rect, inset: F64, ink: Ink) -> Html {
+  corner = top_left(rect) + point(inset, inset)
+  size = bottom_right(rect) - top_left(rect) - point(inset, inset) * 2.0
+  """
+    <rect x='{number(corner.x)}' y='{number(corner.y)}' width='{number(size.x)}' height='{number(size.y)}'
+     rx='{number(15.0 - inset)}' fill='{ink.hex}'/>
+    """
+}
+
+pub fn print(label: Label) -> Html {
+  style = style_of(label.feature)
+  var marks: List<Html> = [
+    rounded(label.plate, 1.0, :indigo),
+    off_register(rounded(label.plate, 4.0, :orange)),
+    rounded(label.plate, 4.0, style.rim),
+    rounded(label.plate, 6.0, style.plate),
+  ]
+  for i, text in label.lines {
+    lines_down = F64(i) - F64(label.lines.size - 1) / 2.0
+    offset = point(-style.font.measure(text) / 2.0, (lines_down * leading + 0.34) * style.font.size)
+    marks.push(style.font.print(text, middle(label.plate) + offset, style.text))
+  }
+
+  group("name", marks)
+}

@@ -1,0 +1,66 @@
+import ./country { Event }
+import ./game { play }
+import ./gazetteer { compile }
+import ./luck
+
+type Few = Int where 1 <= it <= 10
+
+fn place_for(game: Game, entries: [Entry]) -> List<Label> {
+  var rng = luck.stream(game.seed, :printing)
+  place(game, entries, terrain.peaks(edit rng, game.rug, []))
+}
+
+test "every landmark's whole name is on the map, clear of roads, herds and other names" (
+  seed: Int,
+  bones: Few,
+) {
+  game = play(seed, 3, bones)
+  entries = compile(game, ["Grandmother", "Uncle", "Энхтуяа"])
+  labels = place_for(game, entries)
+  for entry in entries {
+    label = labels.first_where(label => label.feature == entry.landmark.feature)
+      else panic("{entry.name} is missing")
+    expect unicode.equals_no_case(
+      label.lines.join("").replace(" ", ""),
+      entry.heading(space: "\u{a0}").replace(" ", ""),
+    )
+  }
+
+  for i, label in labels {
+    expect labels[..i].all(other => other.plate.misses(label.plate))
+    for bone in game.bones {
+      expect distance(nearest_in(label.plate, bone.place()), bone.place()) > herd_radius
+      expect route(bone).all(at => distance(nearest_in(label.plate, at), at) > road_width / 2.0)
+    }
+  }
+}
+
+test "a name that's too big for the map is left off it, and the rest are placed" {
+  game = play(1, 1, 2)
+  entries = compile(game, ["Wa ".repeat(2000)])
+  labels = place_for(game, entries)
+  expect labels.size == entries.count(entry => entry.name.size < 100)
+  expect labels.size < entries.size
+}
+
+// This is relative luminance, as the Web Content Accessibility Guidelines define it.
+fn luminance(ink: Ink) -> F64 {
+  var total = 0.0
+  for i, weight in [0.2126, 0.7152, 0.0722] {
+    level = F64(ink.hex[1 + 2 * i..3 + 2 * i].parse_digits(16) else panic("it's hex")) / 255.0
+    total += weight
+      * if level <= 0.04045 { level / 12.92 } else { ((level + 0.055) / 1.055).pow(2.4) }
+  }
+
+  total
+}
+
+test "every kind of name stands out from its plate by 7 to 1" {
+  event = Event { bone: 0, leg: 0 }
+  others: List<Feature> = [:sea(event), :town(event), :pass(event), :range(0), :hazard(0)]
+  for feature in others + List.filled_by(4, bone => Feature.road(bone)) {
+    style = style_of(feature)
+    (a, b) = (luminance(style.text) + 0.05, luminance(style.plate) + 0.05)
+    expect max(a, b) / min(a, b) >= 7.0
+  }
+}
