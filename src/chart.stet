@@ -2,70 +2,104 @@
 import markup
 import ./cloth { border }
 import ./country
+import ./family { Family }
 import ./game { Game }
 import ./gazetteer { Entry, title }
-import ./geometry { point }
+import ./geometry { Point, point }
 import ./ink { block, number, pair, stamps }
-import ./labels
+import ./labels { Label }
+import ./legend { selvedge, title_height }
 import ./luck
 import ./roads
 import ./rug { width }
 import ./settlements
-import ./terrain
+import ./terrain { Peak }
 
-const margin = border + 22.0
+const margin = 22.0
+const pixels_per_unit = 0.66
 
 fn herds(game: Game) -> List<Html> {
   claim result.size == game.bones.size
 
   var printed = List<Html>()
-  for number, herd in country.herds(game) {
-    bone = game.bones[number]
-    printed.push(settlements.herd(number, herd, roads.pasture_gate(bone), bone.is_marooned))
+  for i, herd in country.herds(game) {
+    bone = game.bones[i]
+    printed.push(settlements.herd(i, herd, roads.pasture_gate(bone), bone.is_marooned))
   }
 
   printed
 }
 
-pub fn draw(game: Game, entries: [Entry]) -> Text {
-  var rng = luck.stream(game.seed, :printing)
-  length = game.rug.length
-  corner = point(-margin, -margin)
-  size = point(width, length) + 2.0 * margin
-  passes =
-    entries.filter(entry => entry.landmark.feature is :pass(_)).map(entry => entry.landmark.at)
-  peaks = terrain.peaks(edit rng, game.rug, passes)
-  ricochets = game.bones.flat_map(bone => roads.ricochets(bone))
-  towns =
-    entries.filter(entry => entry.landmark.feature is :town(_)).map(entry => entry.landmark.at)
-  names = labels.place(game, entries, peaks)
-  layers: List<Html> = [
-    block(corner, size, :indigo),
-    cloth.ground(length),
-    Html.join(ricochets.map(at => roads.shock_wave(at))),
-    cloth.crackle(edit rng, corner, size, :sky, 0.4),
+fn ricochets(game: Game) -> List<Point> { game.bones.flat_map(bone => roads.ricochets(bone)) }
+
+// Returns all that stands on the ground, apart from the names themselves.
+fn scenery(game: Game, entries: [Entry], peaks: [Peak], names: [Label]) -> List<Html> {
+  towns = entries.filter(entry => entry.landmark.feature is :town(_))
+  var layers: List<Html> = [
     terrain.sea(game.coast),
     terrain.mountains(game.rug, peaks),
-    cloth.border_around(length),
-    Html.join(names.map(name => labels.tail(name))),
-    Html.join(ricochets.map(at => roads.medallion(at))),
-    Html.join(terrain.hazards(game.rug)),
-    Html.join(List.filled_by(game.bones.size, i => roads.road(i, game.bones[i]))),
-    Html.join(List.filled_by(game.bones.size, i => roads.flick(game, i))),
-    Html.join(towns.map(at => settlements.town(at))),
-    Html.join(herds(game)),
-    cloth.crackle(edit rng, corner, size, :indigo, 0.45),
-    Html.join(names.map(name => labels.print(name))),  // Nothing is printed over a name.
+    cloth.border_around(game.rug.length),
   ]
-  sheet: Html = """
+  layers += names.map(name => labels.tail(name))
+  layers += ricochets(game).map(at => roads.medallion(at))
+  layers += terrain.hazards(game.rug)
+  for i, bone in game.bones { layers += [roads.road(i, bone), roads.flick(game, i)] }
+
+  layers += towns.map(town => settlements.town(town.landmark.at))
+  layers + herds(game)
+}
+
+pub fn draw(game: Game, family: Family, entries: [Entry]) -> Text {
+  var rng = luck.stream(game.seed, :printing)
+  passes = entries.filter(entry => entry.landmark.feature is :pass(_))
+  peaks = terrain.peaks(edit rng, game.rug, passes.map(pass => pass.landmark.at))
+  names = labels.place(game, entries, peaks)
+
+  panel_top = game.rug.length + border + margin
+  (panel, panel_height) = legend.panel(entries, panel_top)
+  corner = point(-border - margin, -border - title_height - selvedge)
+  foot = point(corner.x, panel_top + panel_height + margin)
+  size = point(width - 2.0 * corner.x, foot.y + selvedge - corner.y)
+
+  var layers: List<Html> = [block(corner, size, :indigo), cloth.ground(game.rug.length)]
+  layers += ricochets(game).map(at => roads.shock_wave(at))
+  layers.push(cloth.crackle(edit rng, corner, size, :sky, 0.4))
+  layers += scenery(game, entries, peaks, names)
+  layers.push(cloth.crackle(edit rng, corner, size, :indigo, 0.45))
+
+  // The words come last, so that nothing is printed over them.
+  layers += names.map(name => labels.print(name))
+  bones = game.bones.size.with_noun("bone", "bones")
+  layers += [
+    legend.heading(family),
+    panel,
+    legend.selvedge_at(
+      corner,
+      size.x,
+      "Guaranteed real felt • Veritable accidents • Colors fast, except in tea",
+    ),
+    legend.selvedge_at(
+      foot,
+      size.x,
+      "Seed {game.seed} • {bones} • Scale: one rug to the rug • North is toward the stove",
+    ),
+  ]
+  sheet(corner, size, layers).xml()
+}
+
+// The cloth is cut to size, or the crackle would run on across a viewer's window.
+fn sheet(corner: Point, size: Point, layers: [Html]) -> Html {
+  shown = size * pixels_per_unit
+  """
     <svg xmlns='http://www.w3.org/2000/svg' viewBox='{pair(corner)} {pair(size)}'
+      width='{number(shown.x)}' height='{number(shown.y)}'
       font-family="Georgia, 'DejaVu Serif Condensed', 'Liberation Serif', serif" font-weight='bold'
       stroke-linecap='round' stroke-linejoin='round' fill-rule='evenodd'>
     <title>{title}</title>
     <defs>{stamps}</defs>
-    {layers}
+    <clipPath id='cut'>{block(corner, size, :indigo)}</clipPath>
+    <g clip-path='url(#cut)'>{layers}</g>
     </svg>
 
     """
-  sheet.xml()
 }

@@ -34,7 +34,7 @@ fn main() -> u8 {
   output = if options.story {
     gazetteer.as_text(seed, entries)
   } else {
-    chart.draw(played, entries)
+    chart.draw(played, players, entries)
   }
 
   io.save_or_print(options.out?.path(), add => add(output)) catch e {
