@@ -4,7 +4,7 @@ import unicode
 import ./country { Feature, Landmark }
 import ./game { Game }
 import ./gazetteer { Entry }
-import ./geometry { Point, distance, nearest_on, point }
+import ./geometry { Point, direction, distance, nearest_on, point }
 import ./ink { Ink, fill, group, line, number, off_register, outline, stroke }
 import ./page { Page, Rect }
 import ./roads { road_ink, road_width, route }
@@ -142,10 +142,13 @@ fn settings(name: Str, style: Style) -> List<Setting> {
   all
 }
 
-// Returns the line that a landmark's name may point at.
+// Returns the line that a landmark's name may point at. A road's includes its herd's pasture.
 fn course_of(game: Game, landmark: Landmark) -> List<Point> {
   match landmark.feature {
-    :road(bone) => copy route(game.bones[bone]).last_items(40)
+    :road(bone) => {
+      rim = List.filled_by(19, i => landmark.at + direction(F64(i * 20).to_radians()) * herd_radius)
+      route(game.bones[bone]) + rim
+    }
     :range(ruck) => copy game.rug.rucks[ruck].spine
     :sea(_) | :town(_) | :pass(_) | :hazard(_) => [landmark.at]
   }
@@ -170,7 +173,7 @@ fn search(page: Page, tails: [Rect], entry: Entry, course: [Point], range: Int) 
 
         target = nearest_on(course, middle(plate))
         gap = distance(nearest_in(plate, target), target)
-        cost = gap + drift + 9.0 * F64(setting.lines.size)
+        cost = 2.0 * gap + drift + 9.0 * F64(setting.lines.size)
         if cost < least {
           least = cost
           best = Label { feature: entry.landmark.feature, lines: copy setting.lines, plate, target }
@@ -188,8 +191,8 @@ pub fn place(game: Game, entries: [Entry], peaks: [Peak]) -> List<Label> {
   var page = Page.new(bounds, marks_of(game, peaks)), labels = List<Label>(), tails = List<Rect>()
   for entry in entries.sorted_by(entry => style_of(entry.landmark.feature).turn) {
     course = course_of(game, entry.landmark)
-    label = search(page, tails, entry, course, 260)
-      else search(page, tails, entry, course, 700)
+    label = search(page, tails, entry, course, 400)
+      else search(page, tails, entry, course, 900)
       else continue
     if not page.add(label.plate) { continue }
     tails += cover_line([nearest_in(label.plate, label.target), label.target], 4.0)

@@ -79,7 +79,8 @@ fn road_names(game: Game, bone: Bone, who: Str) -> List<Text> {
     names += ["{who}’s Practice Go", "{who}’s Demonstration"]
   } else {
     ordinal = ordinals.get(bone.attempt - 1) else "Umpteenth"
-    names.grow_by(3, "{who}’s {ordinal} Attempt")  // This one is the likeliest.
+    names.grow_by(2, "{who}’s {ordinal} Attempt")  // This one is the likeliest.
+    names.push("{who}’s Revenge")
   }
 
   if endings.size >= 4 { names.push("{who}’s Scenic Route") }
