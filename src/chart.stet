@@ -46,6 +46,7 @@ fn scenery(game: Game, entries: [Entry], peaks: [Peak], names: [Label]) -> List<
   for i, bone in game.bones { layers += [roads.road(i, bone), roads.flick(game, i)] }
 
   layers += towns.map(town => settlements.town(town.landmark.at))
+  for i, bone in game.bones { layers += roads.signposts(i, bone) }
   layers + herds(game)
 }
 

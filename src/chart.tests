@@ -20,6 +20,7 @@ test "the printed map has a flick, a road and a herd of the right animal for eac
 
   endings = game.bones.flat_map(bone => bone.legs.map(leg => leg.ending))
   expect svg.count("class='town'") == endings.count(ending => ending is :into_bone(_))
+  expect svg.count("class='signpost'") == 2 * svg.count("class='town'")
 }
 
 test "the sheet gives the seed, and an entry for every landmark" {

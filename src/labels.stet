@@ -110,7 +110,7 @@ fn marks_of(game: Game, peaks: [Peak]) -> List<Rect> {
     marks += cover_line(route(bone), road_width / 2.0 + 4.0)
     for leg in bone.legs {
       if leg.ending.is_ricochet() { marks += cover_disc(leg.to, medallion_radius + 8.0) }
-      if leg.ending is :into_bone(_) { marks += cover_disc(leg.to, town_radius + 4.0) }
+      if leg.ending is :into_bone(_) { marks += cover_disc(leg.to, town_radius + 10.0) }
       if leg.ending is :over_ruck(_) { marks += cover_disc(leg.to, pass_radius + 4.0) }
     }
   }

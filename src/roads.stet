@@ -4,9 +4,9 @@ import math { tau }
 import ./game { Bone, Game }
 import ./geometry { Point, angle_of, direction, distance }
 import ./ink {
-  Ink, Pose, centered_text, disc, fill, group, line, off_register, outline, stamp, stroke,
+  Ink, Pose, centered_text, disc, fill, group, line, off_register, outline, pair, stamp, stroke,
 }
-import ./survey { herd_radius, medallion_radius }
+import ./survey { herd_radius, medallion_radius, town_radius }
 
 pub const road_width = 19.0
 const arrow_spacing = 130.0
@@ -57,16 +57,25 @@ pub fn star(at: Point, points: Int, inner: F64, outer: F64) -> Text {
   }))
 }
 
+fn ring(at: Point, radius: F64) -> Text {
+  "M{pair(at)}m{-radius} 0a{radius} {radius} 0 0 0 {2.0 * radius} 0a{radius} {radius} 0 0 0 {-2.0 * radius} 0"
+}
+
 // The wide rings that a ricochet sends across the ground, underneath everything else.
 pub fn shock_wave(at: Point) -> Html {
   group("shock", [
-    disc(at, 112.0, :indigo),
-    disc(at, 107.0, :blue),
-    disc(at, 100.0, :indigo),
-    fill(star(at, 28, 76.0, 98.0), :blue),
-    disc(at, 72.0, :indigo),
-    off_register(fill(star(at, 14, 42.0, 68.0), :orange)),
-    stroke(star(at, 14, 42.0, 68.0), :cream, 1.6),
+    disc(at, 122.0, :indigo),
+    disc(at, 118.0, :blue),
+    disc(at, 111.0, :indigo),
+    fill(star(at, 32, 92.0, 109.0), :blue),
+    off_register(disc(at, 88.0, :orange)),
+    disc(at, 81.0, :indigo),
+    stroke(ring(at, 88.0), :cream, 1.6),
+    stroke(ring(at, 73.0), :gold, 5.0, "0 11.47"),
+    disc(at, 65.0, :sky),
+    disc(at, 62.0, :blue),
+    off_register(fill(star(at, 14, 42.0, 62.0), :orange)),
+    stroke(star(at, 14, 42.0, 62.0), :cream, 1.6),
   ])
 }
 
@@ -122,6 +131,20 @@ pub fn road(number: Int, bone: Bone) -> Html {
 
   for at in ricochets(bone) { marks.push(badge(number, at, 14.0)) }
   group("road", marks)
+}
+
+// Numbers the road where it leaves each town, since the other road there may look just like it.
+pub fn signposts(number: Int, bone: Bone) -> List<Html> {
+  var posts = List<Html>()
+  for i in 1..bone.legs.size {
+    if bone.legs[i - 1].ending is not (:into_bone(_) | :at_rest) { continue }
+    town = bone.leg_start(i)
+    way_out = bone.legs[i].points(town).first_where(at => distance(at, town) >= town_radius)
+    toward = ((way_out else bone.legs[i].to) - town).normalize_or_zero()
+    posts.push(group("signpost", [badge(number, town + toward * (town_radius - 4.0), 11.0)]))
+  }
+
+  posts
 }
 
 // The hand reaches in over the border, square to the edge.
