@@ -91,7 +91,10 @@ fn Spill.depth(self, rug: Rug, at: Point) -> F64 {
   min(depth + @wander(at), rug.distance_to_edge(at) - dry_margin)
 }
 
-pub fn Spill.reaches(self, rug: Rug, at: Point) -> Bool { @depth(rug, at) > 0.0 }
+// A bone that's only just ashore gets wet too, or its pasture would look like an island of goats.
+pub fn Spill.reaches(self, rug: Rug, at: Point) -> Bool {
+  @depth(rug, at) > -herd_radius / 2.0 and rug.distance_to_edge(at) > dry_margin
+}
 
 // Returns the rings of the coast. The tea surrounds each of the `islands`, which are left to be
 // printed on top of it, and keeps off the `pastures` of the bones that it hasn't reached.
