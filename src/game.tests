@@ -49,6 +49,13 @@ test "no herd is on another herd, or on another bone's road" (seed: Int, players
   }
 }
 
+test "two herds keep their distance even if their roads are far apart" {
+  places = play(3255, 1, 12).bones.map(bone => bone.place())
+  for i, at in places {
+    expect places[..i].all(other => distance(at, other) > 2.0 * herd_radius + 50.0)
+  }
+}
+
 test "the last flick upsets the tea, and no other does" (seed: Int, players: Few, bones: Few) {
   game = play(seed, players, bones)
   for number, bone in game.bones {

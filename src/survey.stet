@@ -1,5 +1,5 @@
 // Judges whether a flick would leave roads that a finger can follow.
-import ./geometry { Point, distance, distance_to }
+import ./geometry { Point, distance, distance_to, point }
 import ./rug { Rug }
 import ./skid { Ending, Skid }
 
@@ -30,7 +30,7 @@ pub table site_radius(ending: Ending) -> F64 {
 
 data Site { at: Point, radius: F64 }
 
-// A skid, with the site at each end, and the corners of a box that holds all that it prints.
+// A skid, with the site at each end, and the corners of a box that holds all the room it needs.
 data Track { points: List<Point>, sites: [Site; 2], low: Point, high: Point }
 
 fn Track.of(skid: Skid) -> Track {
@@ -46,7 +46,8 @@ fn Track.of(skid: Skid) -> Track {
     Site { at: skid.from, radius: flick_radius },
     Site { at: skid.leg.to, radius: site_radius(skid.leg.ending) },
   ]
-  Track { points, sites, low: low - 80.0, high: high + 80.0 }
+  elbow_room = point(1.0, 1.0) * (herd_radius + herd_gap / 2.0)
+  Track { points, sites, low: low - elbow_room, high: high + elbow_room }
 }
 
 // Returns the track as it is once its herd has been knocked away, which leaves a smaller town.

@@ -1,4 +1,3 @@
-import ./geometry { point }
 import ./skid { Leg }
 
 fn straight(from: (F64, F64), to: (F64, F64), ending: Ending = :at_rest) -> Skid {
@@ -28,6 +27,7 @@ test "a road may not run through a herd, nor a herd graze on a road" {
 
 test "a herd needs room from other herds, and from the edge" {
   expect tangles([straight((1400.0, 600.0), (920.0, 600.0))]) == 1
+  expect tangles([straight((1400.0, 600.0), (985.0, 600.0))]) == 1
   expect tangles([straight((1400.0, 600.0), (1400.0, 60.0))]) == 1
 }
 
