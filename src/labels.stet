@@ -26,7 +26,7 @@ fn style_of(feature: Feature) -> Style {
   match feature {
     :sea(_) => Style {
       turn: 0,
-      font: Font { ..italic, size: 28.0 },
+      font: Font { ..italic, size: 25.0 },
       text: :cream,
       plate: :indigo,
       rim: :cream,
@@ -142,15 +142,17 @@ fn settings(name: Str, style: Style) -> List<Setting> {
   all
 }
 
+fn circle(center: Point, radius: F64) -> List<Point> {
+  List.filled_by(19, i => center + direction(F64(i * 20).to_radians()) * radius)
+}
+
 // Returns the line that a landmark's name may point at. A road's includes its herd's pasture.
 fn course_of(game: Game, landmark: Landmark) -> List<Point> {
   match landmark.feature {
-    :road(bone) => {
-      rim = List.filled_by(19, i => landmark.at + direction(F64(i * 20).to_radians()) * herd_radius)
-      route(game.bones[bone]) + rim
-    }
+    :road(bone) => route(game.bones[bone]) + circle(landmark.at, herd_radius)
+    :sea(_) => circle(landmark.at, 140.0)  // This is open tea, just off the wild bone's island.
     :range(ruck) => copy game.rug.rucks[ruck].spine
-    :sea(_) | :town(_) | :pass(_) | :hazard(_) => [landmark.at]
+    :town(_) | :pass(_) | :hazard(_) => [landmark.at]
   }
 }
 
@@ -173,7 +175,13 @@ fn search(page: Page, tails: [Rect], entry: Entry, course: [Point], range: Int) 
 
         target = nearest_on(course, middle(plate))
         gap = distance(nearest_in(plate, target), target)
-        cost = 2.0 * gap + drift + 9.0 * F64(setting.lines.size)
+        var cost = 2.0 * gap + drift + 9.0 * F64(setting.lines.size)
+        if cost >= least { continue }
+
+        // A tail that runs behind another plate would seem to belong to that one.
+        thread = cover_line([nearest_in(plate, target), target], 2.0)
+        is_crossed = page.plates.any(other => thread.any(part => not part.misses(other)))
+        if is_crossed { cost += 200.0 }
         if cost < least {
           least = cost
           best = Label { feature: entry.landmark.feature, lines: copy setting.lines, plate, target }
@@ -202,9 +210,11 @@ pub fn place(game: Game, entries: [Entry], peaks: [Peak]) -> List<Label> {
   labels
 }
 
-// A tail is printed under the roads and the herds, so it hides neither. The sea needs none.
+// A tail is printed under the roads and the herds, so it hides neither.
 pub fn tail(label: Label) -> Html {
-  if label.feature is :sea(_) { return "" }
+  is_afloat = distance(nearest_in(label.plate, label.target), label.target) < 40.0
+  if label.feature is :sea(_) and is_afloat { return "" }
+
   inner = rect_around(
     middle(label.plate),
     F64(label.plate.right - label.plate.left) / 2.0 - 18.0,

@@ -26,7 +26,7 @@ fn propose(edit rng: Rng, rug: Rug) -> Flight {
   sideways = forward.perpendicular() * luck.sign(edit rng)
   bends = List.filled_by(flight_steps - 1, i => {
     t = F64(i + 1) / F64(flight_steps)
-    into_loop = ((t - loop_starts) / 0.3).clamp(0.0, 1.0)
+    into_loop = ((t - loop_starts) / 0.24).clamp(0.0, 1.0)
     turn = tau * into_loop * into_loop * (3.0 - 2.0 * into_loop)
     on_arc(start, control, rim, t) + forward * turn.sin() + sideways * (1.0 - turn.cos())
   })
