@@ -50,8 +50,37 @@ fn landmark_of(bone: Bone, event: Event, lowland: Point) -> Landmark? {
   }
 }
 
+spec fn happened(game: Game, event: Event, culprit: Player) -> Bool {
+  0 <= event.bone < game.bones.size
+    and 0 <= event.leg < game.bones[event.bone].legs.size
+    and game.bones[event.bone].player == culprit
+}
+
+// The thing that this landmark records did happen, and the culprit did it. A town or a pass is on
+// the very spot.
+spec fn has_cause(game: Game, landmark: Landmark) -> Bool {
+  culprit = landmark.culprit
+  match landmark.feature {
+    :sea(e) => happened(game, e, culprit) and game.bones[e.bone].legs[e.leg].ending is :into_tea
+    :town(e) => happened(game, e, culprit)
+      and game.bones[e.bone].legs[e.leg].ending is :into_bone(_)
+      and identical(game.bones[e.bone].legs[e.leg].to, landmark.at)
+    :pass(e) => happened(game, e, culprit)
+      and game.bones[e.bone].legs[e.leg].ending is :over_ruck(_)
+      and identical(game.bones[e.bone].legs[e.leg].to, landmark.at)
+    :road(i) => 0 <= i < game.bones.size and game.bones[i].player == culprit
+    :range(i) => 0 <= i < game.rug.rucks.size and game.rug.rucks[i].culprit == culprit
+    :hazard(i) => 0 <= i < game.rug.hazards.size and game.rug.hazards[i].culprit == culprit
+  }
+}
+
 // A road counts as being at its herd, which is where its name is printed.
 pub fn landmarks(game: Game) -> List<Landmark> {
+  claim every landmark in result { has_cause(game, landmark) }
+
+  // `play` claims that every player makes a ruck, so this blames them all.
+  claim every ruck in game.rug.rucks { result.any(landmark => landmark.culprit == ruck.culprit) }
+
   var found = List<Landmark>()
   for number, bone in game.bones {
     found.push(Landmark { feature: :road(number), at: bone.place(), culprit: bone.player })

@@ -169,9 +169,20 @@ fn Game.record(edit self, edit rng: Rng, players: Count, skids: [Skid]) {
 
 // The tea rolls each bone that it reaches onto its camel side, and it always reaches the wild one.
 fn Game.upset_tea(edit self) {
+  require @bones.size >= 1
+  claim @bones.size == old @bones.size and @bones[@bones.size - 1].is_marooned
+  claim every bone in @bones {
+    if bone.is_marooned { bone.face is :camel }
+  }
+
   spill = Spill.new(@seed, @rug)
   wild = @bones.size - 1
   for number, edit bone in @bones {
+    invariant if number > wild { @bones[wild].is_marooned }
+    invariant every i in 0..number {
+      if @bones[i].is_marooned { @bones[i].face is :camel }
+    }
+
     bone.is_marooned = number == wild or spill.reaches(@rug, bone.place())
     if bone.is_marooned { bone.face = :camel }
   }
@@ -183,6 +194,12 @@ fn Game.upset_tea(edit self) {
 
 pub fn play(seed: Int, players: Count, bones: Count) -> Game {
   claim result.bones.size == bones
+  claim result.bones[bones - 1].is_marooned
+  claim every bone in result.bones {
+    if bone.is_marooned { bone.face is :camel }
+  }
+
+  claim every player in 0..players { result.rug.rucks.any(ruck => ruck.culprit == player) }
 
   var rng = luck.stream(seed, :game)
   var game = Game { seed, rug: lay_out(seed, players, bones), bones: [] }

@@ -15,7 +15,7 @@ spec fn covers(rect: Rect, x: Int, y: Int) -> Bool {
   rect.left <= x < rect.right and rect.top <= y < rect.bottom
 }
 
-spec fn share_no_spot(a: Rect, b: Rect) -> Bool {
+pub spec fn share_no_spot(a: Rect, b: Rect) -> Bool {
   every x: Int, y: Int { not (covers(a, x, y) and covers(b, x, y)) }
 }
 

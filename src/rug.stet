@@ -147,7 +147,26 @@ fn Rug.roomiest_wrinkle(self, edit rng: Rng) -> List<Point> {
   )
 }
 
+// Everyone rucks the felt in turn, so even someone who never gets a flick is to blame.
+fn Rug.rumple(edit self, edit rng: Rng, players: Count, count: Int) {
+  require count >= players
+  claim every player in 0..players { @rucks.any(ruck => ruck.culprit == player) }
+
+  var habits = Habit.all.filter(habit => habit != :cat)
+  rng.shuffle(edit habits)
+  spec earlier = @rucks.size
+  for turn in 0..count {
+    invariant @rucks.size == earlier + turn
+    invariant every player in 0..min(turn, players) { @rucks[earlier + player].culprit == player }
+
+    spine = @roomiest_wrinkle(edit rng)
+    @rucks.push(Ruck { spine, habit: habits[turn % habits.size], culprit: turn % players })
+  }
+}
+
 pub fn lay_out(seed: Int, players: Count, bones: Count) -> Rug {
+  claim every player in 0..players { result.rucks.any(ruck => ruck.culprit == player) }
+
   var rng = luck.stream(seed, :rug)
   ruck_count = max(players, max(3, bones / 3))
   length =
@@ -167,13 +186,6 @@ pub fn lay_out(seed: Int, players: Count, bones: Count) -> Rug {
     _ = rug.drop(edit rng, clutter, culprit)
   }
 
-  // Everyone rucks the felt in turn, so even someone who never gets a flick is to blame.
-  var habits = Habit.all.filter(habit => habit != :cat)
-  rng.shuffle(edit habits)
-  for turn in 0..ruck_count {
-    spine = rug.roomiest_wrinkle(edit rng)
-    rug.rucks.push(Ruck { spine, habit: habits[turn % habits.size], culprit: turn % players })
-  }
-
+  rug.rumple(edit rng, players, ruck_count)
   rug
 }
