@@ -60,7 +60,7 @@ fn style_of(feature: Feature) -> Style {
 }
 
 // The plate's tail points at `target`.
-pub data Label { feature: Feature, lines: List<Text>, plate: Rect, target: Point }
+pub data Label { feature: Feature, font: Font, lines: List<Text>, plate: Rect, target: Point }
 
 fn whole(value: F64) -> Int { value.round().to_int() else panic("the map is finite") }
 
@@ -123,20 +123,27 @@ fn marks_of(game: Game, peaks: [Peak]) -> List<Rect> {
   marks
 }
 
-// One way to break a name into lines, and the size of the plate that it needs.
-data Setting { lines: List<Text>, width: Int, height: Int }
+// One way to set a name, and the size of the plate that it needs. `cost` is how much worse it looks
+// than a single line at full size.
+data Setting { font: Font, lines: List<Text>, width: Int, height: Int, cost: F64 }
 
 fn settings(name: Str, style: Style) -> List<Setting> {
   text = if style.is_capitals { unicode.upper(name) } else { copy name }
-  longest_word = text.words().map(word => style.font.measure(word)).max() else 0.0
   var all = List<Setting>()
-  for ems in [17.0, 12.0, 9.0, 6.5] {
-    // A word is only broken if it's too long for the widest plate.
-    lines =
-      style.font.wrap(text, max(ems * style.font.size, min(longest_word, 17.0 * style.font.size)))
-    widest = lines.map(part => style.font.measure(part)).max() else panic("a name isn't blank")
-    height = F64(lines.size) * leading * style.font.size + 20.0
-    all.push_unique(Setting { lines, width: whole(widest + 2.0 * padding), height: whole(height) })
+  for (scale, squint) in [(1.0, 0.0), (0.82, 110.0)] {
+    font = Font { ..style.font, size: style.font.size * scale }
+    for ems in [17.0, 12.0, 9.0, 6.5] {
+      // A word is only broken if it's too long for the widest plate.
+      lines = font.wrap(text, max(ems * font.size, min(font.narrowest(text), 17.0 * font.size)))
+      widest = lines.map(part => font.measure(part)).max() else panic("a name isn't blank")
+      all.push_unique(Setting {
+        font,
+        lines,
+        width: whole(widest + 2.0 * padding),
+        height: whole(F64(lines.size) * leading * font.size + 20.0),
+        cost: squint + 9.0 * F64(lines.size - 1),
+      })
+    }
   }
 
   all
@@ -170,12 +177,12 @@ fn search(page: Page, tails: [Rect], entry: Entry, course: [Point], range: Int) 
         top = whole(entry.landmark.at.y) + down - setting.height / 2
         plate = Rect { left, top, right: left + setting.width, bottom: top + setting.height }
         drift = 0.3 * distance(middle(plate), entry.landmark.at)
-        if drift >= least { continue }
+        if drift + setting.cost >= least { continue }
         if not page.bounds.holds(plate) or not nearby.all(other => plate.misses(other)) { continue }
 
         target = nearest_on(course, middle(plate))
         gap = distance(nearest_in(plate, target), target)
-        var cost = 2.0 * gap + drift + 9.0 * F64(setting.lines.size)
+        var cost = 2.0 * gap + drift + setting.cost
         if cost >= least { continue }
 
         // A tail that runs behind another plate would seem to belong to that one.
@@ -184,7 +191,13 @@ fn search(page: Page, tails: [Rect], entry: Entry, course: [Point], range: Int) 
         if is_crossed { cost += 200.0 }
         if cost < least {
           least = cost
-          best = Label { feature: entry.landmark.feature, lines: copy setting.lines, plate, target }
+          best = Label {
+            feature: entry.landmark.feature,
+            font: setting.font,
+            lines: copy setting.lines,
+            plate,
+            target,
+          }
         }
       }
     }
@@ -207,7 +220,7 @@ pub fn place(game: Game, entries: [Entry], peaks: [Peak]) -> List<Label> {
 
     course = course_of(game, entry.landmark)
     label = search(page, tails, entry, course, 400)
-      else search(page, tails, entry, course, 900)
+      else search(page, tails, entry, course, whole(width))
       else continue
     if not page.add(label.plate) { continue }
     tails += cover_line([nearest_in(label.plate, label.target), label.target], 4.0)
@@ -264,8 +277,8 @@ pub fn print(label: Label) -> Html {
   ]
   for i, text in label.lines {
     lines_down = F64(i) - F64(label.lines.size - 1) / 2.0
-    offset = point(-style.font.measure(text) / 2.0, (lines_down * leading + 0.34) * style.font.size)
-    marks.push(style.font.print(text, middle(label.plate) + offset, style.text))
+    offset = point(-label.font.measure(text) / 2.0, (lines_down * leading + 0.34) * label.font.size)
+    marks.push(label.font.print(text, middle(label.plate) + offset, style.text))
   }
 
   group("name", marks)

@@ -35,6 +35,13 @@ test "every landmark's whole name is on the map, clear of roads, herds and other
   }
 }
 
+test "long names all find a place on a crowded map" {
+  (seed, players, bones) = each((44, 1, 10), (248, 1, 12), (3267, 4, 9))
+  game = play(seed, players, bones)
+  entries = compile(game, List.filled_by(players, i => "Grandmother{i}"))
+  expect place_for(game, entries).size == entries.size
+}
+
 test "a name that's too big for the map is left off it, and the rest are placed" {
   game = play(1, 1, 2)
   entries = compile(game, ["Wa ".repeat(2000)])

@@ -25,19 +25,42 @@ pub fn Font.measure(self, text: Str) -> F64 {
   ems * @size
 }
 
-// Breaks text into lines at spaces. A word that's too long for any line is broken too.
+// A line may break before any piece. A piece that follows a hyphen has no space before it.
+data Piece { space: Str, letters: Str }
+
+fn pieces(text: Str) -> List<Piece> {
+  var all = List<Piece>()
+  for word in text.words() {
+    var rest = word, space: Str = " "
+    while not rest.is_empty() {
+      end = if rest.find('-') is some(hyphen) { hyphen + 1 } else { rest.size }
+      all.push(Piece { space, letters: rest[..end] })
+      rest = rest[end..]
+      space = ""
+    }
+  }
+
+  all
+}
+
+// Returns the least width that the text can be wrapped to without breaking a word.
+pub fn Font.narrowest(self, text: Str) -> F64 {
+  pieces(text).map(piece => @measure(piece.letters)).max() else 0.0
+}
+
+// Breaks text into lines at spaces and hyphens. A word that's too long for any line is broken too.
 pub fn Font.wrap(self, text: Str, width: F64) -> List<Text> {
   var lines = List<Text>(), line = ""
-  for word in text.words() {
+  for piece in pieces(text) {
     if not line.is_empty() {
-      if @measure("{line} {word}") <= width {
-        line.add(" ")
+      if @measure("{line}{piece.space}{piece.letters}") <= width {
+        line.add(piece.space)
       } else {
         lines.push(replace(edit line, ""))
       }
     }
 
-    for letter in unicode.graphemes(word) {
+    for letter in unicode.graphemes(piece.letters) {
       if not line.is_empty() and @measure(line + letter) > width {
         lines.push(replace(edit line, ""))
       }
@@ -61,10 +84,11 @@ pub fn Font.print(self, text: Str, start: Point, ink: Ink) -> Html {
     """
 }
 
-test "lines break at spaces if they can" {
+test "lines break at spaces and hyphens if they can" {
   font = Font { size: 10.0 }
   expect font.wrap("Great Cat Pass", 1000.0) == ["Great Cat Pass"]
   expect font.wrap("Great Cat Pass", 55.0) == ["Great Cat", "Pass"]
+  expect font.wrap("Jo-upon-Al", 50.0) == ["Jo-upon-", "Al"]
   expect font.wrap("a Llanfairpwll", 40.0) == ["a", "Llanfai", "rpwll"]
 }
 
