@@ -62,11 +62,12 @@ pub fn draw(game: Game, family: Family, entries: [Entry]) -> Text {
   foot = point(corner.x, panel_top + panel_height + margin)
   size = point(width - 2.0 * corner.x, foot.y + selvedge - corner.y)
 
+  cracked = point(size.x, panel_top - corner.y)  // The panel would hide any more.
   var layers: List<Html> = [block(corner, size, :indigo), cloth.ground(game.rug.length)]
   layers += ricochets(game).map(at => roads.shock_wave(at))
-  layers.push(cloth.crackle(edit rng, corner, size, :sky, 0.4))
+  layers.push(cloth.crackle(edit rng, corner, cracked, :sky, 0.4))
   layers += scenery(game, entries, peaks, names)
-  layers.push(cloth.crackle(edit rng, corner, size, :indigo, 0.45))
+  layers.push(cloth.crackle(edit rng, corner, cracked, :indigo, 0.45))
 
   // The words come last, so that nothing is printed over them.
   layers += names.map(name => labels.print(name))

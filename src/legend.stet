@@ -19,6 +19,7 @@ const icon_width = 46.0
 const column_width = (width + 2.0 * (border - inset) + gutter) / F64(column_count) - gutter
 const line_height = 22.0
 const entry_gap = 13.0
+const credit_font = Font { size: 27.0, is_italic: true }
 const name_font = Font { size: 19.0 }
 const cause_font = Font { size: 16.5, is_italic: true }
 
@@ -34,10 +35,16 @@ pub fn selvedge_at(corner: Point, length: F64, boast: Str) -> Html {
   group("selvedge", [block(corner, point(length, selvedge), :cream), words])
 }
 
+// Lists the family, or just counts it if the list would have to be printed too small.
 fn roll_call(family: [Text]) -> Text {
-  if family.size > 8 { return "a family of {family.size}" }
   [.., last] = family else panic("a family has members")
-  if family.size == 1 { last } else { "{family[..family.size - 1].join(", ")} and {last}" }
+  names = if family.size == 1 {
+    copy last
+  } else {
+    "{family[..family.size - 1].join(", ")} and {last}"
+  }
+
+  if credit_font.measure(names) > 1100.0 { "a family of {family.size}" } else { names }
 }
 
 // The title sits just above the border, between the four faces of the bone.
@@ -48,7 +55,7 @@ pub fn heading(family: [Text]) -> Html {
   var marks: List<Html> = [
     off_register(off_register(centered(title, lettered, top + 110.0, 1300.0, :orange))),
     centered(title, lettered, top + 110.0, 1300.0, :cream),
-    centered(credit, Font { size: 27.0, is_italic: true }, top + 166.0, 1300.0, :gold),
+    centered(credit, credit_font, top + 166.0, 1300.0, :gold),
   ]
   for (x, animal) in [
     (-50.0, Stamp.horse),
@@ -158,6 +165,7 @@ pub fn panel(entries: [Entry], top: F64) -> (Html, F64) {
 
 expect roll_call(["Ann"]) == "Ann"
 expect roll_call(["Ann", "Bo", "Cy"]) == "Ann, Bo and Cy"
+expect roll_call(List.filled(7, "Great-Grandmother")) == "a family of 7"
 
 test "the gazetteer's paragraphs stay inside its columns" (line_counts: List<u8>) {
   heights = line_counts.map(lines => F64(lines) * line_height + entry_gap)
