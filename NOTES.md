@@ -13,3 +13,18 @@
 5. I can read every name: none is covered, cut off or lost in the pattern.
 6. One wild flick upsets the tea, and there are camels marooned in the sea that it leaves.
 7. The same seed, family and number of bones give me the same map.
+
+## Other rules
+- Players flick in the order given, one new bone a turn, from anywhere on the hem. There are nine
+  bones unless `--bones` says otherwise, or one each in a family of more than nine.
+- Everyone rucks the felt before play, so a player who gets no flick still has a mountain range.
+- A struck bone tumbles again, and its road carries on from the town where it was struck.
+- The game is stage-managed. Each turn keeps the most eventful of several flicks whose roads are
+  clear to follow, or the least tangled if 20,000 tries find none. Faces favor scarce animals.
+- The tea also maroons a bone that's right on its shore. A town that it covers is "under Tea".
+- A ricochet has no name of its own. It's told in its road's entry in the gazetteer.
+- A name that fits nowhere on the map, even at a smaller size, is only in the gazetteer, with its
+  grid square.
+- Spaces in a player's name are tidied. A name that's blank, or has control characters or marks that
+  change the direction of text, is refused. Two players may share a name.
+- The names don't affect the game, but the number of players does.
