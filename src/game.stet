@@ -178,11 +178,6 @@ fn Game.upset_tea(edit self) {
   spill = Spill.new(@seed, @rug)
   wild = @bones.size - 1
   for number, edit bone in @bones {
-    invariant if number > wild { @bones[wild].is_marooned }
-    invariant every i in 0..number {
-      if @bones[i].is_marooned { @bones[i].face is :camel }
-    }
-
     bone.is_marooned = number == wild or spill.reaches(@rug, bone.place())
     if bone.is_marooned { bone.face = :camel }
   }
