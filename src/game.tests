@@ -1,3 +1,4 @@
+import ./finger
 import ./geometry { direction, distance, distance_to }
 import ./rug { hazard_radius, hem, ruck_radius }
 import ./sea { is_at_sea }
@@ -48,6 +49,23 @@ test "no herd is on another herd, or on another bone's road" (seed: Int, players
     }
   }
 }
+
+test "every road is clear to follow" (seed: Int, players: Few, bones: Few) {
+  expect finger.faults(play(seed, players, bones)) == []
+}
+
+test "every road is clear to follow in a large game or a large family" {
+  set_time_limit(120s)
+  (seed, players, bones) = each((1, 1, 13), (2, 6, 24), (3, 4, 45), (4, 20, 20), (5, 30, 3))
+  expect finger.faults(play(seed, players, bones)) == []
+}
+
+test "the wild flick doesn't loop over the bowl, or close its loop at a slant" {
+  (seed, players, bones) = each((2614, 4, 3), (2321, 7, 5), (53749, 1, 1), (56147, 3, 1))
+  expect finger.faults(play(seed, players, bones)) == []
+}
+
+test "a road may graze the foot of a range" { expect finger.faults(play(2434, 3, 7)) == [] }
 
 test "two herds keep their distance even if their roads are far apart" {
   places = play(3255, 1, 12).bones.map(bone => bone.place())

@@ -77,7 +77,31 @@ fn Track.obstructs(self, other: Track) -> Bool {
   })
 }
 
-fn Track.heading_into(self, i: Int) -> Point { (@points[i] - @points[i - 1]).normalize_or_zero() }
+fn heading_into(points: [Point], i: Int) -> Point {
+  (points[i] - points[i - 1]).normalize_or_zero()
+}
+
+// Whether the step into `points[i]` is close to the other line, and nearly parallel to it.
+fn shares_lane(points: [Point], i: Int, other: [Point]) -> Bool {
+  for j in 1..other.size {
+    is_close = (points[i] - other[j]).length_squared() < lane_width * lane_width
+    if is_close and heading_into(points, i).dot(heading_into(other, j)).abs() > parallel_cosine {
+      return true
+    }
+  }
+
+  false
+}
+
+// Whether a line that loops comes back alongside itself, so that a finger could miss the loop.
+pub fn shadows_itself(points: [Point]) -> Bool {
+  for i in 1..points.size {
+    behind = points[..i].find_last_where(at => distance(at, points[i]) > lane_width) else continue
+    if shares_lane(points, i, points[..behind]) { return true }
+  }
+
+  false
+}
 
 // Whether the two run side by side anywhere, apart from at a junction where they meet.
 fn Track.shadows(self, other: Track) -> Bool {
@@ -87,12 +111,7 @@ fn Track.shadows(self, other: Track) -> Bool {
       continue
     }
 
-    for j in 1..other.points.size {
-      is_close = (at - other.points[j]).length_squared() < lane_width * lane_width
-      if is_close and @heading_into(i).dot(other.heading_into(j)).abs() > parallel_cosine {
-        return true
-      }
-    }
+    if shares_lane(@points, i, other.points) { return true }
   }
 
   false
@@ -105,7 +124,7 @@ fn Track.tangles_with(self, other: Track) -> Bool {
 }
 
 fn Track.barely_turns_into(self, next: Track) -> Bool {
-  @heading_into(@points.size - 1).dot(next.heading_into(1)) > glancing_cosine
+  heading_into(@points, @points.size - 1).dot(heading_into(next.points, 1)) > glancing_cosine
 }
 
 fn has_room_to_graze(rug: Rug, at: Point) -> Bool {

@@ -5,9 +5,11 @@ import ./geometry { Point, distance, on_arc }
 import ./luck
 import ./rug { Rug, hazard_radius }
 import ./skid { Leg, Skid }
+import ./survey { shadows_itself }
 
 const flight_steps = 120
 const landing_steps = 24
+const arrival_radius = 90.0
 
 // The bone hits the bowl at `rim`, and `outward` points from the bowl's middle to there.
 data Flight { start: Point, bends: List<Point>, rim: Point, outward: Point }
@@ -34,11 +36,18 @@ fn propose(edit rng: Rng, rug: Rug) -> Flight {
   Flight { start, bends, rim, outward }
 }
 
+// Whether the flight comes close to the rim and then draws away, as it does if it loops there.
+fn Flight.arrives_twice(self) -> Bool {
+  close = @bends.find_where(at => distance(at, @rim) < arrival_radius) else return false
+  not @bends[close..].map(at => -distance(at, @rim)).is_sorted()
+}
+
 // A flight looks best if it's long but not endless, and keeps clear of everything until it arrives.
 fn Flight.score(self, rug: Rug) -> F64 {
+  if @arrives_twice() or shadows_itself(@bends) { return -F64.infinity() }
   var clearance = 60.0
   for at in @bends {
-    if distance(at, @rim) < 90.0 or distance(at, @start) < 70.0 { continue }
+    if distance(at, @rim) < arrival_radius or distance(at, @start) < 70.0 { continue }
     open = min(rug.distance_to_obstacle(at), distance(at, rug.lowland) - 200.0)
     clearance = min(clearance, min(open, rug.distance_to_edge(at) - 40.0))
   }
