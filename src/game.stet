@@ -41,7 +41,13 @@ pub fn Bone.leg_start(self, leg: Int) -> Point {
   if leg == 0 { @start } else { @legs[leg - 1].to }
 }
 
-pub data Game { seed: Int, rug: Rug, bones: List<Bone>, coast: List<List<Point>> = [] }
+pub data Game {
+  seed: Int,
+  rug: Rug,
+  bones: List<Bone>,
+  coast: List<List<Point>> = [],
+  tangled_turns: Int = 0,  // These found no clear flick, and settled for the least tangled.
+}
 
 // Chooses the face that a bone lands on. The bones are loaded in favor of whichever animals are
 // scarce outside the lowland, because a country of nothing but sheep makes a dull map. Camels get
@@ -145,14 +151,10 @@ fn Game.rehearse(self, edit rng: Rng, survey: Survey, plan: Plan) -> Rehearsal {
 }
 
 // Clear collisions and passes are too rare to turn up by luck, so each turn looks for one first.
-fn Game.take_turn(self, edit rng: Rng, survey: Survey) -> List<Skid> {
+fn Game.choose_flick(self, edit rng: Rng, survey: Survey) -> Rehearsal {
   ambition: Plan = if @bones.size >= 2 and rng.chance(0.9) { :collision } else { :pass }
   ambitious = @rehearse(edit rng, survey, ambition)
-  if ambitious.tangles == 0 {
-    ambitious.skids
-  } else {
-    @rehearse(edit rng, survey, :anything).skids
-  }
+  if ambitious.tangles == 0 { ambitious } else { @rehearse(edit rng, survey, :anything) }
 }
 
 // Adds the next player's bone to the game, and extends the road of each bone that its flick moved.
@@ -165,6 +167,13 @@ fn Game.record(edit self, edit rng: Rng, players: Count, skids: [Skid]) {
     @bones[skid.bone].legs.push(skid.leg)
     if skid.leg.ending is :into_bone(other) { @bones[other].face = @tumble(edit rng) }
   }
+}
+
+fn Game.take_turn(edit self, edit rng: Rng, edit survey: Survey, players: Count) {
+  flick = @choose_flick(edit rng, survey)
+  if flick.tangles > 0 { @tangled_turns += 1 }
+  survey.add(flick.skids)
+  @record(edit rng, players, flick.skids)
 }
 
 // The tea rolls each bone that it reaches onto its camel side, and it always reaches the wild one.
@@ -203,12 +212,7 @@ pub fn play(seed: Int, players: Count, bones: Count) -> Game {
   wild_skids = wild_flick.plan(edit rng, game.rug, bones - 1)
   var survey = Survey.new()
   survey.add(wild_skids)
-  for _ in 1..bones {
-    skids = game.take_turn(edit rng, survey)
-    survey.add(skids)
-    game.record(edit rng, players, skids)
-  }
-
+  for _ in 1..bones { game.take_turn(edit rng, edit survey, players) }
   game.record(edit rng, players, wild_skids)
   game.upset_tea()
   game

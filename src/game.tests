@@ -1,6 +1,6 @@
 import ./finger
-import ./geometry { direction, distance, distance_to }
-import ./rug { hazard_radius, hem, ruck_radius }
+import ./geometry { direction, distance, distance_to, point }
+import ./rug { Ruck, hazard_radius, hem, ruck_radius }
 import ./sea { is_at_sea }
 import ./skid { stride }
 import ./survey { herd_radius }
@@ -50,22 +50,57 @@ test "no herd is on another herd, or on another bone's road" (seed: Int, players
   }
 }
 
+fn expect_clear_roads(game: Game) {
+  expect finger.faults(game) == []
+  expect game.tangled_turns == 0
+}
+
 test "every road is clear to follow" (seed: Int, players: Few, bones: Few) {
-  expect finger.faults(play(seed, players, bones)) == []
+  expect_clear_roads(play(seed, players, bones))
 }
 
 test "every road is clear to follow in a large game or a large family" {
   set_time_limit(120s)
   (seed, players, bones) = each((1, 1, 13), (2, 6, 24), (3, 4, 45), (4, 20, 20), (5, 30, 3))
-  expect finger.faults(play(seed, players, bones)) == []
+  expect_clear_roads(play(seed, players, bones))
 }
 
 test "the wild flick doesn't loop over the bowl, or close its loop at a slant" {
   (seed, players, bones) = each((2614, 4, 3), (2321, 7, 5), (53749, 1, 1), (56147, 3, 1))
-  expect finger.faults(play(seed, players, bones)) == []
+  expect_clear_roads(play(seed, players, bones))
 }
 
-test "a road may graze the foot of a range" { expect finger.faults(play(2434, 3, 7)) == [] }
+test "a road may graze the foot of a range" { expect_clear_roads(play(2434, 3, 7)) }
+
+test "a turn with no clear flick still plays a bone, and is counted" {
+  set_time_limit(120s)
+
+  // No herd has room to graze on a strip this narrow. The ruck is only something to aim at.
+  ruck = Ruck { spine: [point(0.0, 0.0)], habit: :knee, culprit: 0 }
+  rug = Rug { length: 150.0, lowland: point(900.0, 75.0), hazards: [], rucks: [ruck] }
+  var game = Game { seed: 1, rug, bones: [] }, survey = Survey.new(), rng = luck.stream(1, :game)
+  game.take_turn(edit rng, edit survey, 1)
+  expect game.tangled_turns == 1
+  expect game.bones.size == 1 and game.bones[0].legs.last()?.ending == :at_rest
+}
+
+test "a ricochet or a pass is at the very thing that the game records" (
+  seed: Int,
+  players: Few,
+  bones: Few,
+) {
+  game = play(seed, players, bones)
+  for leg in game.bones.flat_map(bone => copy bone.legs) {
+    // A bone turns back within one stride of what it hits.
+    match leg.ending {
+      :off_hem => expect game.rug.distance_to_edge(leg.to) < hem + stride
+      :off_ruck(i) => expect distance_to(game.rug.rucks[i].spine, leg.to) < ruck_radius + stride
+      :over_ruck(i) => expect distance_to(game.rug.rucks[i].spine, leg.to) < 0.001
+      :off_hazard(i) => expect distance(game.rug.hazards[i].at, leg.to) < hazard_radius + stride
+      :into_bone(_) | :into_tea | :at_rest => {}  // These have tests of their own.
+    }
+  }
+}
 
 test "two herds keep their distance even if their roads are far apart" {
   places = play(3255, 1, 12).bones.map(bone => bone.place())
