@@ -2,6 +2,7 @@
 import ./game { Animal, Bone, Game }
 import ./geometry { Point }
 import ./rug { Player }
+import ./skid { Leg }
 
 pub data Herd { animal: Animal, at: Point }
 
@@ -50,27 +51,50 @@ fn landmark_of(bone: Bone, event: Event, lowland: Point) -> Landmark? {
   }
 }
 
-spec fn happened(game: Game, event: Event, culprit: Player) -> Bool {
-  0 <= event.bone < game.bones.size
-    and 0 <= event.leg < game.bones[event.bone].legs.size
-    and game.bones[event.bone].player == culprit
+// Returns the leg that the event is the end of, if the game has one.
+spec fn leg_of(game: Game, event: Event) -> Leg? { game.bones.get(event.bone)?.legs.get(event.leg) }
+
+// Whether the game has the accident or the thing that this feature stands for.
+pub spec fn is_in(game: Game, feature: Feature) -> Bool {
+  match feature {
+    :sea(event) => leg_of(game, event) is some(leg) and leg.ending is :into_tea
+    :town(event) => leg_of(game, event) is some(leg) and leg.ending is :into_bone(_)
+    :pass(event) => leg_of(game, event) is some(leg) and leg.ending is :over_ruck(_)
+    :road(i) => 0 <= i < game.bones.size
+    :range(i) => 0 <= i < game.rug.rucks.size
+    :hazard(i) => 0 <= i < game.rug.hazards.size
+  }
 }
 
-// The thing that this landmark records did happen, and the culprit did it. A town or a pass is on
-// the very spot.
-spec fn has_cause(game: Game, landmark: Landmark) -> Bool {
-  culprit = landmark.culprit
-  match landmark.feature {
-    :sea(e) => happened(game, e, culprit) and game.bones[e.bone].legs[e.leg].ending is :into_tea
-    :town(e) => happened(game, e, culprit)
-      and game.bones[e.bone].legs[e.leg].ending is :into_bone(_)
-      and identical(game.bones[e.bone].legs[e.leg].to, landmark.at)
-    :pass(e) => happened(game, e, culprit)
-      and game.bones[e.bone].legs[e.leg].ending is :over_ruck(_)
-      and identical(game.bones[e.bone].legs[e.leg].to, landmark.at)
-    :road(i) => 0 <= i < game.bones.size and game.bones[i].player == culprit
-    :range(i) => 0 <= i < game.rug.rucks.size and game.rug.rucks[i].culprit == culprit
-    :hazard(i) => 0 <= i < game.rug.hazards.size and game.rug.hazards[i].culprit == culprit
+// The thing that this landmark records did happen, the culprit did it, and it's on the very spot.
+pub spec fn has_cause(game: Game, landmark: Landmark) -> Bool {
+  (culprit, at) = (landmark.culprit, landmark.at)
+  is_in(game, landmark.feature) and match landmark.feature {
+    :sea(e) => game.bones[e.bone].player == culprit and identical(game.rug.lowland, at)
+    :town(e) | :pass(e) =>
+      game.bones[e.bone].player == culprit and identical(game.bones[e.bone].legs[e.leg].to, at)
+    :road(i) => game.bones[i].player == culprit and identical(game.bones[i].place(), at)
+    :range(i) => game.rug.rucks[i].culprit == culprit
+      and any spot in game.rug.rucks[i].spine { identical(spot, at) }
+    :hazard(i) => game.rug.hazards[i].culprit == culprit and identical(game.rug.hazards[i].at, at)
+  }
+}
+
+// This is the order in which `landmarks` comes to the features.
+spec fn rank(feature: Feature) -> (Int, Int, Int) {
+  match feature {
+    :road(i) => (0, i, -1)
+    :sea(e) | :town(e) | :pass(e) => (0, e.bone, e.leg)
+    :range(i) => (1, i, 0)
+    :hazard(i) => (2, i, 0)
+  }
+}
+
+// Each of the game's features that comes before `next` is listed once, and nothing else is.
+spec fn is_listed_up_to(game: Game, found: [Landmark], next: (Int, Int, Int)) -> Bool {
+  every feature: Feature {
+    found.count(landmark => landmark.feature == feature)
+      == if is_in(game, feature) and rank(feature) < next { 1 } else { 0 }
   }
 }
 
@@ -78,13 +102,19 @@ spec fn has_cause(game: Game, landmark: Landmark) -> Bool {
 pub fn landmarks(game: Game) -> List<Landmark> {
   claim every landmark in result { has_cause(game, landmark) }
 
-  // `play` claims that every player makes a ruck, so this blames them all.
-  claim every ruck in game.rug.rucks { result.any(landmark => landmark.culprit == ruck.culprit) }
+  // Nothing is left out, and nothing is listed twice.
+  claim every feature: Feature {
+    if is_in(game, feature) { result.count(landmark => landmark.feature == feature) == 1 }
+  }
 
   var found = List<Landmark>()
   for number, bone in game.bones {
+    invariant is_listed_up_to(game, found, (0, number, -1))
+
     found.push(Landmark { feature: :road(number), at: bone.place(), culprit: bone.player })
     for leg in 0..bone.legs.size {
+      invariant is_listed_up_to(game, found, (0, number, leg))
+
       if landmark_of(bone, Event { bone: number, leg }, game.rug.lowland) is some(landmark) {
         found.push(landmark)
       }
@@ -92,10 +122,14 @@ pub fn landmarks(game: Game) -> List<Landmark> {
   }
 
   for i, ruck in game.rug.rucks {
+    invariant is_listed_up_to(game, found, (1, i, 0))
+
     found.push(Landmark { feature: :range(i), at: ruck.middle(), culprit: ruck.culprit })
   }
 
   for i, hazard in game.rug.hazards {
+    invariant is_listed_up_to(game, found, (2, i, 0))
+
     found.push(Landmark { feature: :hazard(i), at: hazard.at, culprit: hazard.culprit })
   }
 

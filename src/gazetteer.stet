@@ -1,5 +1,5 @@
 // The official account: each landmark's name, where to find it, and whose fault it is.
-import ./country { Event, Feature, Landmark, landmarks }
+import ./country { Event, Feature, Landmark, has_cause, is_in, landmarks }
 import ./family { Family }
 import ./game { Game }
 import ./geometry { Point }
@@ -24,6 +24,8 @@ pub fn Entry.heading(self, space: Str = " ") -> Text {
 }
 
 fn how_raised(habit: Habit, who: Str) -> Text {
+  claim result.contains(who)
+
   match habit {
     :knee => "Raised when {who} knelt on the felt for a better look."
     :elbow => "Raised when {who} leaned on one elbow to give advice."
@@ -36,6 +38,8 @@ fn how_raised(habit: Habit, who: Str) -> Text {
 }
 
 fn how_left(clutter: Clutter, who: Str) -> Text {
+  claim result.contains(who)
+
   match clutter {
     :tea => "{who} put the tea down here, where it would be safe."
     :cat => "{who} let the cat in. It has not recognized any border since."
@@ -86,12 +90,16 @@ fn Scribe.stage(self, event: Event) -> Text {
 }
 
 fn Scribe.itinerary(self, number: Int, who: Str) -> Text {
+  claim result.contains(who)
+
   bone = @game.bones[number]
   stages = List.filled_by(bone.legs.size, leg => @stage(Event { bone: number, leg }))
   "Flicked by {who} from {grid_reference(bone.start)}; {stages.join("; ")}."
 }
 
 fn Scribe.cause(self, landmark: Landmark) -> Text {
+  claim result.contains(@family[landmark.culprit])
+
   who = @family[landmark.culprit]
   match landmark.feature {
     :sea(event) => {
@@ -122,8 +130,33 @@ table section(feature: Feature) -> Int {
   :hazard(_) => 5
 }
 
+// The entry has a cause in the game, and its words name whoever did it.
+spec fn is_just(entry: Entry, game: Game, family: [Text]) -> Bool {
+  has_cause(game, entry.landmark)
+    and family.get(entry.landmark.culprit) is some(who)
+    and entry.cause.contains(who)
+}
+
+// Each thing in the game has exactly one entry, and there are no others.
+pub spec fn accounts_for(entries: [Entry], game: Game, family: [Text]) -> Bool {
+  entries.all(entry => is_just(entry, game, family)) and every feature: Feature {
+    if is_in(game, feature) {
+      entries.count(entry => entry.landmark.feature == feature) == 1
+    }
+  }
+}
+
+// This goes by position too, so that blaming one Jo doesn't let another off.
+pub spec fn blames_everyone(entries: [Entry], family: [Text]) -> Bool {
+  every player in 0..family.size {
+    entries.any(entry => entry.landmark.culprit == player and entry.cause.contains(family[player]))
+  }
+}
+
 // Returns an entry for every landmark, with those of one kind together.
 pub fn compile(game: Game, family: Family) -> List<Entry> {
+  claim accounts_for(result, game, family)
+
   found = landmarks(game).sorted_by(landmark => section(landmark.feature))
   var names = Map<Feature, Text>()
   for i, name in name_all(game, family, found) { names[found[i].feature] = name }
@@ -134,10 +167,22 @@ pub fn compile(game: Game, family: Family) -> List<Entry> {
 }
 
 pub fn as_text(seed: Int, entries: [Entry]) -> Text {
+  claim every entry in entries { result.contains(entry.cause) }
+
   var text = "{title}, seed {seed}\n"
   for entry in entries {
     text.add("\n{entry.heading()} ({grid_reference(entry.landmark.at)})\n  {entry.cause}\n")
   }
 
   text
+}
+
+pub proof fn rucks_leave_nobody_blameless(entries: [Entry], game: Game, family: [Text]) {
+  require accounts_for(entries, game, family)
+  require every player in 0..family.size { game.rug.rucks.any(ruck => ruck.culprit == player) }
+  claim blames_everyone(entries, family)
+
+  prove every i in 0..game.rug.rucks.size {
+    is_in(game, :range(i)) and entries.count(entry => entry.landmark.feature == :range(i)) == 1
+  }
 }

@@ -4,7 +4,7 @@ import io
 import ./chart
 import ./family
 import ./game
-import ./gazetteer
+import ./gazetteer { accounts_for, blames_everyone }
 import ./rug { Count }
 
 const usual_bones = 9
@@ -22,6 +22,21 @@ Options is cli.Cli {
   names as "NAME", seed as "-s --seed", bones as "-b --bones", out as "-o --out"
 }
 
+// The story and the map are each given a true account of the game, which blames the whole family.
+claim before gazetteer.as_text(_, entries) {
+  any family.gather(_) returned players {
+    any game.play(_, _, _) returned played {
+      accounts_for(entries, played, players) and blames_everyone(entries, players)
+    }
+  }
+}
+
+claim before chart.draw(played, players, entries) {
+  any family.gather(_) returned gathered { gathered == players }
+    and accounts_for(entries, played, players)
+    and blames_everyone(entries, players)
+}
+
 fn main() -> u8 {
   options = cli.read<Options>("rug") catch e { return cli.report(e) }
   players = family.gather(options.names) catch e {
@@ -31,6 +46,7 @@ fn main() -> u8 {
   seed = options.seed else Random.below(1_000_000)
   played = game.play(seed, players.size, options.bones else max(usual_bones, players.size))
   entries = gazetteer.compile(played, players)
+  proof gazetteer.rucks_leave_nobody_blameless(entries, played, players)
   output = if options.story {
     gazetteer.as_text(seed, entries)
   } else {
