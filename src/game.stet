@@ -159,11 +159,20 @@ fn Game.choose_flick(self, edit rng: Rng, survey: Survey) -> Rehearsal {
 
 // Adds the next player's bone to the game, and extends the road of each bone that its flick moved.
 fn Game.record(edit self, edit rng: Rng, players: Count, skids: [Skid]) {
+  claim @bones.size == old @bones.size + 1 and identical(@rug, old @rug)
+  claim if skids[0].bone == old @bones.size {
+    @bones[old @bones.size].legs.first()?.ending == skids[0].leg.ending
+  }
+
   turn = @bones.size
   face = @tumble(edit rng)
   start = skids[0].from
   @bones.push(Bone { player: turn % players, attempt: turn / players + 1, start, legs: [], face })
-  for skid in skids {
+  for i, skid in skids {
+    invariant if skids[0].bone == turn {
+      @bones[turn].legs.first()?.ending == if i == 0 { none } else { some(skids[0].leg.ending) }
+    }
+
     @bones[skid.bone].legs.push(skid.leg)
     if skid.leg.ending is :into_bone(other) { @bones[other].face = @tumble(edit rng) }
   }
@@ -180,6 +189,7 @@ fn Game.take_turn(edit self, edit rng: Rng, edit survey: Survey, players: Count)
 fn Game.upset_tea(edit self) {
   require @bones.size >= 1
   claim @bones.size == old @bones.size and @bones[@bones.size - 1].is_marooned
+  claim every i in 0..@bones.size { identical(@bones[i].legs, (old @bones)[i].legs) }
   claim every bone in @bones {
     if bone.is_marooned { bone.face is :camel }
   }
@@ -198,6 +208,7 @@ fn Game.upset_tea(edit self) {
 
 pub fn play(seed: Int, players: Count, bones: Count) -> Game {
   claim result.bones.size == bones
+  claim result.bones[bones - 1].legs.first()?.ending == :into_tea
   claim result.bones[bones - 1].is_marooned
   claim every bone in result.bones {
     if bone.is_marooned { bone.face is :camel }

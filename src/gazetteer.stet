@@ -147,7 +147,7 @@ pub spec fn accounts_for(entries: [Entry], game: Game, family: [Text]) -> Bool {
 }
 
 // This goes by position too, so that blaming one Jo doesn't let another off.
-pub spec fn blames_everyone(entries: [Entry], family: [Text]) -> Bool {
+spec fn blames_everyone(entries: [Entry], family: [Text]) -> Bool {
   every player in 0..family.size {
     entries.any(entry => entry.landmark.culprit == player and entry.cause.contains(family[player]))
   }
@@ -156,10 +156,25 @@ pub spec fn blames_everyone(entries: [Entry], family: [Text]) -> Bool {
 // Returns an entry for every landmark, with those of one kind together.
 pub fn compile(game: Game, family: Family) -> List<Entry> {
   claim accounts_for(result, game, family)
+  claim every i in 0..result.size {
+    every j in 0..i { result[i].name != result[j].name }
+  }
 
   found = landmarks(game).sorted_by(landmark => section(landmark.feature))
   var names = Map<Feature, Text>()
-  for i, name in name_all(game, family, found) { names[found[i].feature] = name }
+  given = name_all(game, family, found)
+  prove every i in 0..found.size {
+    every j in 0..i { found[i].feature != found[j].feature }
+  } by {
+    prove found.count(landmark => landmark.feature == found[i].feature) == 1
+  }
+
+  for i, name in given {
+    invariant every j in 0..i { names.get(found[j].feature) == given[j] }
+
+    names[found[i].feature] = name
+  }
+
   scribe = Scribe { game, family, landmarks: found, names }
   found.map(landmark => {
     Entry { landmark, name: scribe.names[landmark.feature], cause: scribe.cause(landmark) }
@@ -177,11 +192,21 @@ pub fn as_text(seed: Int, entries: [Entry]) -> Text {
   text
 }
 
-pub proof fn rucks_leave_nobody_blameless(entries: [Entry], game: Game, family: [Text]) {
+// This is what has to be true of any gazetteer that's printed.
+pub spec fn is_fit_to_print(entries: [Entry], game: Game, family: [Text]) -> Bool {
+  accounts_for(entries, game, family)
+    and blames_everyone(entries, family)
+    and entries.any(entry => entry.landmark.feature is :sea(_))
+}
+
+// `play` claims that everyone makes a ruck, and that the last bone hits the tea.
+pub proof fn played_game_is_fit_to_print(entries: [Entry], game: Game, family: [Text]) {
   require accounts_for(entries, game, family)
   require every player in 0..family.size { game.rug.rucks.any(ruck => ruck.culprit == player) }
-  claim blames_everyone(entries, family)
+  require game.bones.last()?.legs.first()?.ending == :into_tea
+  claim is_fit_to_print(entries, game, family)
 
+  prove is_in(game, :sea(Event { bone: game.bones.size - 1, leg: 0 }))
   prove every i in 0..game.rug.rucks.size {
     is_in(game, :range(i)) and entries.count(entry => entry.landmark.feature == :range(i)) == 1
   }

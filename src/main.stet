@@ -4,7 +4,7 @@ import io
 import ./chart
 import ./family
 import ./game
-import ./gazetteer { accounts_for, blames_everyone }
+import ./gazetteer { is_fit_to_print }
 import ./rug { Count }
 
 const usual_bones = 9
@@ -22,19 +22,15 @@ Options is cli.Cli {
   names as "NAME", seed as "-s --seed", bones as "-b --bones", out as "-o --out"
 }
 
-// The story and the map are each given a true account of the game, which blames the whole family.
+// The story and the map are each given a full and true account, which blames the whole family.
 claim before gazetteer.as_text(_, entries) {
   any family.gather(_) returned players {
-    any game.play(_, _, _) returned played {
-      accounts_for(entries, played, players) and blames_everyone(entries, players)
-    }
+    any game.play(_, _, _) returned played { is_fit_to_print(entries, played, players) }
   }
 }
 
-claim before chart.draw(played, players, entries) {
-  any family.gather(_) returned gathered { gathered == players }
-    and accounts_for(entries, played, players)
-    and blames_everyone(entries, players)
+claim before chart.draw(played, _, entries) {
+  any family.gather(_) returned players { is_fit_to_print(entries, played, players) }
 }
 
 fn main() -> u8 {
@@ -46,7 +42,7 @@ fn main() -> u8 {
   seed = options.seed else Random.below(1_000_000)
   played = game.play(seed, players.size, options.bones else max(usual_bones, players.size))
   entries = gazetteer.compile(played, players)
-  proof gazetteer.rucks_leave_nobody_blameless(entries, played, players)
+  proof gazetteer.played_game_is_fit_to_print(entries, played, players)
   output = if options.story {
     gazetteer.as_text(seed, entries)
   } else {

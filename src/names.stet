@@ -142,6 +142,9 @@ fn apologies(edit rng: Rng, landmarks: [Landmark]) -> Map<Int, Text> {
 // Returns a different name for each landmark, in the same order.
 pub fn name_all(game: Game, family: Family, landmarks: [Landmark]) -> List<Text> {
   claim result.size == landmarks.size
+  claim every i in 0..result.size {
+    every j in 0..i { result[i] != result[j] }
+  }
 
   var rng = luck.stream(game.seed, :names)
   reserved = apologies(edit rng, landmarks)

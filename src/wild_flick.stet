@@ -58,6 +58,8 @@ fn Flight.score(self, rug: Rug) -> F64 {
 // Returns the skids of the wild flick. It's in the air until it hits the bowl, so nothing can stop
 // it, and that's why every game has a sea.
 pub fn plan(edit rng: Rng, rug: Rug, bone: Int) -> List<Skid> {
+  claim result.size >= 1 and result[0].bone == bone and result[0].leg.ending is :into_tea
+
   tries = 300 + (rug.length / 4.0).to_int_clamped()  // On a long rug, most starts are too far away.
   flight = luck.best_of(edit rng, tries, (edit dice) => propose(edit dice, rug), f => f.score(rug))
   control = flight.rim + downhill(rug) * 150.0 + flight.outward * 50.0
