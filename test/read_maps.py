@@ -1,0 +1,27 @@
+#!/usr/bin/env python3
+"""Reads maps from the built program as a person would."""
+import gazetteer
+import roads
+import sea
+from sheet import Sheet
+
+FAMILY = ["Grandmother", "Uncle", "Saraa", "Little Bat"]
+
+
+def read(seed, bones, family):
+    try:
+        sheet = Sheet(seed, bones, family)
+        for reader in (roads, gazetteer, sea):
+            reader.check(sheet)
+    except Exception:
+        print(f"This map failed: seed {seed}, {bones} bones, {family}")
+        raise
+
+
+if __name__ == "__main__":
+    read(-9223372036854775808, 1, ["Me"])
+    read(9223372036854775807, 9, ["Өвөө", "<Ann & 'Bo'>", "太郎"])
+    read(2, 3, [f"Cousin {number}" for number in range(40)])
+    read(3, 60, FAMILY)
+    for seed in range(1, 13):
+        read(seed, 9, FAMILY)

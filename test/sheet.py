@@ -1,0 +1,100 @@
+"""Runs the built program, and finds what's drawn on its map. This knows nothing of the game."""
+import collections
+import math
+import os
+import re
+import subprocess
+import xml.etree.ElementTree as tree
+
+SVG = "{http://www.w3.org/2000/svg}"
+ROUNDING = 0.15  # The map's numbers have one decimal place.
+
+Entry = collections.namedtuple("Entry", "number name square cause")
+
+
+def center(circle):
+    return float(circle.get("cx")), float(circle.get("cy"))
+
+
+def numbers(text):
+    return [float(word) for word in re.findall(r"-?[\d.]+", text)]
+
+
+def pairs(text):
+    found = numbers(text)
+    return list(zip(found[::2], found[1::2]))
+
+
+def points(path):
+    return pairs(path.get("d"))
+
+
+def mean(corners):
+    return tuple(sum(axis) / len(corners) for axis in zip(*corners))
+
+
+def middle(group):
+    """Returns the middle of a herd or a town, which begins with a disc or an outline."""
+    return center(group[0]) if group[0].tag == SVG + "circle" else mean(points(group[0]))
+
+
+def stamps(group):
+    """Returns the name and the place of each stamp in the group."""
+    return [(use.get("href")[1:], pairs(use.get("transform"))[0]) for use in group.iter(SVG + "use")]
+
+
+def letters(text):
+    """Drops the spaces, since a line may break at one, after a hyphen or inside a long word."""
+    return "".join(text.split())
+
+
+def words(group):
+    return letters("".join(text.text for text in group.findall(SVG + "text")))
+
+
+def run(*arguments):
+    done = subprocess.run([os.environ["PROGRAM"], *arguments], check=True, capture_output=True)
+    return done.stdout.decode()
+
+
+def read_story(story):
+    entries = []
+    for paragraph in story.split("\n\n")[1:]:
+        number, name, square, cause = re.fullmatch(
+            r"(?:(\d+)\. )?(.+) \(([A-Z]\d+)\)\n  (.+)\n?", paragraph
+        ).groups()
+        entries.append(Entry(number and int(number), name, square, cause))
+    return entries
+
+
+class Sheet:
+    def __init__(self, seed, bones, family):
+        arguments = ["--seed", str(seed), "--bones", str(bones), *family]
+        self.bones, self.family = bones, family
+        self.svg = tree.fromstring(run(*arguments))
+        self.story = read_story(run("--story", *arguments))
+        self.layers = list(self.svg.find(SVG + "g"))
+        ground = next(layer for layer in self.layers if layer.get("fill") == "url(#scales)")
+        self.width, self.length = numbers(ground.get("d"))[2:4]
+
+    def groups(self, kind):
+        return [group for group in self.svg.iter(SVG + "g") if group.get("class") == kind]
+
+    def coast(self):
+        [sea] = self.groups("sea")
+        shore = sea.find(f"{SVG}defs/{SVG}path[@id='coast']").get("d")
+        return [pairs(ring) for ring in shore.split("Z")[:-1]]
+
+
+def is_at_sea(coast, at):
+    x, y = at
+    crossings = sum(
+        (ay > y) != (by > y) and x < ax + (bx - ax) * (y - ay) / (by - ay)
+        for ring in coast
+        for (ax, ay), (bx, by) in zip(ring, ring[1:] + ring[:1])
+    )
+    return crossings % 2 == 1
+
+
+def around(at, radius):
+    return [(at[0] + radius * math.cos(i / 10), at[1] + radius * math.sin(i / 10)) for i in range(63)]
