@@ -1,6 +1,7 @@
 #!/usr/bin/env python3
 """Reads maps from the built program as a person would."""
 import gazetteer
+import landmarks
 import roads
 import sea
 from sheet import Sheet
@@ -11,7 +12,7 @@ FAMILY = ["Grandmother", "Uncle", "Saraa", "Little Bat"]
 def read(seed, bones, family):
     try:
         sheet = Sheet(seed, bones, family)
-        for reader in (roads, gazetteer, sea):
+        for reader in (roads, gazetteer, sea, landmarks):
             reader.check(sheet)
     except Exception:
         print(f"This map failed: seed {seed}, {bones} bones, {family}")

@@ -12,6 +12,19 @@ ROUNDING = 0.15  # The map's numbers have one decimal place.
 Entry = collections.namedtuple("Entry", "number name square cause")
 
 
+class Box(collections.namedtuple("Box", "left top right bottom")):
+    def has(self, at):
+        return self.left <= at[0] <= self.right and self.top <= at[1] <= self.bottom
+
+    def spots(self):
+        """Returns a grid of points that takes in the corners."""
+        return [
+            (self.left + (self.right - self.left) * i / 10, self.top + (self.bottom - self.top) * j / 4)
+            for i in range(11)
+            for j in range(5)
+        ]
+
+
 def center(circle):
     return float(circle.get("cx")), float(circle.get("cy"))
 
@@ -41,6 +54,15 @@ def middle(group):
 def stamps(group):
     """Returns the name and the place of each stamp in the group."""
     return [(use.get("href")[1:], pairs(use.get("transform"))[0]) for use in group.iter(SVG + "use")]
+
+
+def rect_box(rect):
+    x, y, width, height = (float(rect.get(name)) for name in ("x", "y", "width", "height"))
+    return Box(x, y, x + width, y + height)
+
+
+def plate(name):
+    return rect_box(name[0])
 
 
 def letters(text):
@@ -73,17 +95,29 @@ class Sheet:
         self.bones, self.family = bones, family
         self.svg = tree.fromstring(run(*arguments))
         self.story = read_story(run("--story", *arguments))
+        self.by_class = collections.defaultdict(list)
+        for group in self.svg.iter(SVG + "g"):
+            self.by_class[group.get("class")].append(group)
         self.layers = list(self.svg.find(SVG + "g"))
         ground = next(layer for layer in self.layers if layer.get("fill") == "url(#scales)")
         self.width, self.length = numbers(ground.get("d"))[2:4]
 
     def groups(self, kind):
-        return [group for group in self.svg.iter(SVG + "g") if group.get("class") == kind]
+        return self.by_class[kind]
 
     def coast(self):
         [sea] = self.groups("sea")
         shore = sea.find(f"{SVG}defs/{SVG}path[@id='coast']").get("d")
         return [pairs(ring) for ring in shore.split("Z")[:-1]]
+
+
+def distance_to(line, at):
+    least = math.dist(line[0], at)
+    for (ax, ay), (bx, by) in zip(line, line[1:]):
+        along = ((at[0] - ax) * (bx - ax) + (at[1] - ay) * (by - ay)) / math.dist((ax, ay), (bx, by)) ** 2
+        along = min(max(along, 0), 1)
+        least = min(least, math.dist((ax + (bx - ax) * along, ay + (by - ay) * along), at))
+    return least
 
 
 def is_at_sea(coast, at):
