@@ -2,6 +2,7 @@
 """Reads maps from the built program as a person would."""
 import gazetteer
 import landmarks
+import names
 import roads
 import sea
 from sheet import Sheet
@@ -12,7 +13,7 @@ FAMILY = ["Grandmother", "Uncle", "Saraa", "Little Bat"]
 def read(seed, bones, family):
     try:
         sheet = Sheet(seed, bones, family)
-        for reader in (roads, gazetteer, sea, landmarks):
+        for reader in (roads, gazetteer, sea, landmarks, names):
             reader.check(sheet)
     except Exception:
         print(f"This map failed: seed {seed}, {bones} bones, {family}")
@@ -23,6 +24,7 @@ if __name__ == "__main__":
     read(-9223372036854775808, 1, ["Me"])
     read(9223372036854775807, 9, ["Өвөө", "<Ann & 'Bo'>", "太郎"])
     read(2, 3, [f"Cousin {number}" for number in range(40)])
+    read(4, 9, ["Jo", "Jo", "The Boss", "Great-Great-Grandmother Wilhelmina", "W" * 40])
     read(3, 60, FAMILY)
     for seed in range(1, 13):
         read(seed, 9, FAMILY)
