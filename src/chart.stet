@@ -1,5 +1,6 @@
 // Prints the whole sheet, one layer after another. The rug's northwest corner is the origin.
 import markup
+import random { Rng }
 import ./cloth { border }
 import ./country
 import ./family { Family }
@@ -50,10 +51,15 @@ fn scenery(game: Game, entries: [Entry], peaks: [Peak], names: [Label]) -> List<
   layers + herds(game)
 }
 
+// Raises the mountains, with a gap at each pass.
+pub fn raise_peaks(edit rng: Rng, game: Game, entries: [Entry]) -> List<Peak> {
+  passes = entries.filter(entry => entry.landmark.feature is :pass(_))
+  terrain.peaks(edit rng, game.rug, passes.map(pass => pass.landmark.at))
+}
+
 pub fn draw(game: Game, family: Family, entries: [Entry]) -> Text {
   var rng = luck.stream(game.seed, :printing)
-  passes = entries.filter(entry => entry.landmark.feature is :pass(_))
-  peaks = terrain.peaks(edit rng, game.rug, passes.map(pass => pass.landmark.at))
+  peaks = raise_peaks(edit rng, game, entries)
   names = labels.place(game, entries, peaks)
 
   panel_top = game.rug.length + border + margin

@@ -6,7 +6,7 @@ import ./game { Game }
 import ./gazetteer { Entry }
 import ./geometry { Point, direction, distance, nearest_on, point }
 import ./ink { Ink, fill, group, line, number, off_register, outline, stroke }
-import ./page { Page, Rect, share_no_spot }
+import ./page { Page, Rect, lies_within, share_no_spot }
 import ./roads { road_ink, road_width, route }
 import ./rug { hazard_radius, width }
 import ./survey { flick_radius, herd_radius, medallion_radius, pass_radius, town_radius }
@@ -206,14 +206,23 @@ fn search(page: Page, tails: [Rect], entry: Entry, course: [Point], range: Int) 
   best
 }
 
+fn bounds_of(game: Game) -> Rect {
+  Rect { left: 4, top: 4, right: whole(width) - 4, bottom: whole(game.rug.length) - 4 }
+}
+
 // Places every name that there's room for. One that fits nowhere is only in the gazetteer.
 pub fn place(game: Game, entries: [Entry], peaks: [Peak]) -> List<Label> {
   claim every i in 0..result.size {
     every j in 0..i { share_no_spot(result[i].plate, result[j].plate) }
   }
 
-  bounds = Rect { left: 4, top: 4, right: whole(width) - 4, bottom: whole(game.rug.length) - 4 }
-  var page = Page.new(bounds, marks_of(game, peaks)), labels = List<Label>(), tails = List<Rect>()
+  claim every label in result { lies_within(label.plate, bounds_of(game)) }
+  claim every label in result {
+    every mark in marks_of(game, peaks) { share_no_spot(label.plate, mark) }
+  }
+
+  var page = Page.new(bounds_of(game), marks_of(game, peaks))
+  var labels = List<Label>(), tails = List<Rect>()
   for entry in entries.sorted_by(entry => style_of(entry.landmark.feature).turn) {
     invariant labels.size == page.plates.size
     invariant every i in 0..labels.size { labels[i].plate == page.plates[i] }

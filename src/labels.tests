@@ -1,3 +1,4 @@
+import ./chart { raise_peaks }
 import ./country { Event }
 import ./game { play }
 import ./gazetteer { compile }
@@ -7,7 +8,7 @@ type Few = Int where 1 <= it <= 10
 
 fn place_for(game: Game, entries: [Entry]) -> List<Label> {
   var rng = luck.stream(game.seed, :printing)
-  place(game, entries, terrain.peaks(edit rng, game.rug, []))
+  place(game, entries, raise_peaks(edit rng, game, entries))
 }
 
 test "every landmark's whole name is on the map, clear of roads, herds and other names" (
@@ -32,6 +33,16 @@ test "every landmark's whole name is on the map, clear of roads, herds and other
       expect distance(nearest_in(label.plate, bone.place()), bone.place()) > herd_radius
       expect route(bone).all(at => distance(nearest_in(label.plate, at), at) > road_width / 2.0)
     }
+  }
+}
+
+test "a name's lines fit its plate, however it's set" (name: Text, is_town: Bool) {
+  if name.is_blank() { return }
+  feature: Feature = if is_town { :town(Event { bone: 0, leg: 0 }) } else { :road(0) }
+  for setting in settings(name, style_of(feature)) {
+    // The rim takes 6 from each side.
+    expect setting.lines.all(text => setting.font.measure(text) <= F64(setting.width - 12))
+    expect F64(setting.lines.size) * setting.font.size <= F64(setting.height - 12)
   }
 }
 

@@ -19,7 +19,7 @@ pub spec fn share_no_spot(a: Rect, b: Rect) -> Bool {
   every x: Int, y: Int { not (covers(a, x, y) and covers(b, x, y)) }
 }
 
-spec fn lies_within(inner: Rect, outer: Rect) -> Bool {
+pub spec fn lies_within(inner: Rect, outer: Rect) -> Bool {
   every x: Int, y: Int {
     if covers(inner, x, y) { covers(outer, x, y) }
   }

@@ -21,6 +21,9 @@ pub fn route(bone: Bone) -> List<Point> {
   claim result.size >= 1
   claim identical(result[0], bone.start) and identical(result[result.size - 1], bone.place())
 
+  // It takes in every bend and bounce, in order, and goes nowhere else.
+  claim identical(result, [bone.start] + bone.legs.flat_map(leg => leg.bends + [leg.to]))
+
   var points: List<Point> = [bone.start]
   for leg in bone.legs {
     points.extend(leg.bends)
