@@ -57,7 +57,7 @@ pub fn raise_peaks(edit rng: Rng, game: Game, entries: [Entry]) -> List<Peak> {
   terrain.peaks(edit rng, game.rug, passes.map(pass => pass.landmark.at))
 }
 
-pub fn draw(game: Game, family: Family, entries: [Entry]) -> Text {
+pub fn draw(game: Game, family: Family, entries: [Entry]) -> Text uses nothing {
   var rng = luck.stream(game.seed, :printing)
   peaks = raise_peaks(edit rng, game, entries)
   names = labels.place(game, entries, peaks)

@@ -206,7 +206,7 @@ fn Game.upset_tea(edit self) {
   @coast = spill.coast(@rug, islands, pastures)
 }
 
-pub fn play(seed: Int, players: Count, bones: Count) -> Game {
+pub fn play(seed: Int, players: Count, bones: Count) -> Game uses nothing {
   claim result.bones.size == bones
   claim result.bones[bones - 1].legs.first()?.ending == :into_tea
   claim result.bones[bones - 1].is_marooned

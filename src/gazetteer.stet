@@ -154,7 +154,7 @@ spec fn blames_everyone(entries: [Entry], family: [Text]) -> Bool {
 }
 
 // Returns an entry for every landmark, with those of one kind together.
-pub fn compile(game: Game, family: Family) -> List<Entry> {
+pub fn compile(game: Game, family: Family) -> List<Entry> uses nothing {
   claim accounts_for(result, game, family)
   claim every i in 0..result.size {
     every j in 0..i { result[i].name != result[j].name }
@@ -181,7 +181,7 @@ pub fn compile(game: Game, family: Family) -> List<Entry> {
   })
 }
 
-pub fn as_text(seed: Int, entries: [Entry]) -> Text {
+pub fn as_text(seed: Int, entries: [Entry]) -> Text uses nothing {
   claim every entry in entries { result.contains(entry.cause) }
 
   var text = "{title}, seed {seed}\n"

@@ -21,6 +21,14 @@ test "a new game says which seed plays it again" with scenarios {
   })
 }
 
+test "there's a bone each in a large family, and nine in a small one" with scenarios {
+  with_tool(() => {
+    expect run_command("--story -s 1 Ann").stdout.count("Flicked by ") == 9
+    story = run_command("--story -s 1 A B C D E F G H I J").stdout
+    expect story.count("Flicked by ") == 10 and story.contains("Flicked by J ")
+  })
+}
+
 test "--out saves what would have been printed" with scenarios {
   with_tool(() => {
     expect run_command("-s 1 -b 2 -o saved") == CommandResult {}

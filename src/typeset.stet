@@ -100,3 +100,10 @@ test "wrapping loses no letters, and no line is too wide" (text: Text) {
     expect font.measure(line) <= 60.0 or unicode.grapheme_count(line) == 1
   }
 }
+
+test "every character can be measured" {
+  font = Font { size: 10.0 }
+  for code in 0..=0x10_ffff {
+    if Char.of(u32(code)) is some(c) { expect 0.0 <= font.measure("{c}") <= 10.5 }
+  }
+}
