@@ -21,6 +21,7 @@
 - A struck bone tumbles again, and its road carries on from the town where it was struck.
 - The game is stage-managed. Each turn keeps the most eventful of several flicks whose roads are
   clear to follow, or the least tangled if 20,000 tries find none. Faces favor scarce animals.
+- The wild flick is in the air until it hits the bowl, so it may cross a range without a pass.
 - The tea also maroons a bone that's right on its shore. A town that it covers is "under Tea".
 - A ricochet has no name of its own. It's told in its road's entry in the gazetteer.
 - A name that fits nowhere on the map, even at a smaller size, is only in the gazetteer, with its
