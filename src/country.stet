@@ -109,6 +109,7 @@ pub fn landmarks(game: Game) -> List<Landmark> {
 
   var found = List<Landmark>()
   for number, bone in game.bones {
+    // Each loop takes the list further through the features, in order of `rank`.
     invariant is_listed_up_to(game, found, (0, number, -1))
 
     found.push(Landmark { feature: :road(number), at: bone.place(), culprit: bone.player })
