@@ -39,3 +39,14 @@ test "Lower is south of Upper" {
   names = apologies(edit rng, towns)
   expect names.size == 2 and names[1].starts_with("Lower ") and names[2].starts_with("Upper ")
 }
+
+test "one Jo who hits another Jo's bone hasn't hit their own" {
+  game = play(4, 2, 9)
+  found = landmarks(game)
+  town = found.find_where(landmark => {
+    landmark.feature is :town(event) and event.bone == 3 and event.struck_bone(game) == 0
+  }) else panic("the second Jo's bone 4 hits the first Jo's bone 1")
+
+  name = name_all(game, ["Jo", "Jo"], found)[town]
+  expect not ["Jo’s Own Fault", "Self-Inflicted", "Nobody Saw"].has(name)
+}
