@@ -2,6 +2,8 @@ import ./country { Event, landmarks }
 import ./game { play }
 import ./geometry { point }
 
+type Few = Int where 1 <= it <= 10
+
 fn names_for(seed: Int, family: Family) -> List<Text> {
   game = play(seed, family.size, 9)
   name_all(game, family, landmarks(game))
@@ -49,4 +51,21 @@ test "one Jo who hits another Jo's bone hasn't hit their own" {
 
   name = name_all(game, ["Jo", "Jo"], found)[town]
   expect not ["Jo’s Own Fault", "Self-Inflicted", "Nobody Saw"].has(name)
+}
+
+test "a landmark's choice of names depends on who did it, and not on what they're called" (
+  seed: Int,
+  players: Few,
+  bones: Few,
+) {
+  game = play(seed, players, bones)
+  strangers = List.filled_by(players, i => "<{i}>")
+  for landmark in landmarks(game) {
+    var expected = candidates(game, strangers, landmark)
+    for stranger in strangers {
+      expected = expected.map(name => name.replace(stranger, "Jo"))
+    }
+
+    expect candidates(game, List.filled(players, "Jo"), landmark) == expected
+  }
 }
