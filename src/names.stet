@@ -4,7 +4,7 @@ import ./country { Landmark }
 import ./family { Family }
 import ./game { Bone, Game }
 import ./luck
-import ./rug { Clutter, Habit }
+import ./rug { Clutter, Habit, Player }
 import ./sea { is_at_sea }
 
 const ordinals: List<Text> = ["First", "Second", "Third", "Fourth", "Fifth", "Sixth", "Seventh"]
@@ -54,8 +54,9 @@ fn sea_names(who: Str) -> List<Text> {
   ]
 }
 
-fn town_names(who: Str, victim: Str) -> List<Text> {
-  if who == victim { return ["{who}’s Own Fault", "Self-Inflicted", "Nobody Saw"] }
+fn town_names(family: Family, striker: Player, struck: Player) -> List<Text> {
+  (who, victim) = (family[striker], family[struck])
+  if striker == struck { return ["{who}’s Own Fault", "Self-Inflicted", "Nobody Saw"] }
   [
     "{who}-upon-{victim}",
     "{victim}’s Grievance",
@@ -99,7 +100,7 @@ fn candidates(game: Game, family: Family, landmark: Landmark) -> List<Text> {
   match landmark.feature {
     :sea(_) => sea_names(who)
     :road(bone) => road_names(game, game.bones[bone], who)
-    :town(event) => town_names(who, family[game.bones[event.struck_bone(game)].player])
+    :town(event) => town_names(family, landmark.culprit, game.bones[event.struck_bone(game)].player)
     :pass(event) => pass_names(game.rug.rucks[event.crossed_ruck(game)].habit, who)
     :range(ruck) => range_names(game.rug.rucks[ruck].habit, who)
     :hazard(hazard) => hazard_names(game.rug.hazards[hazard].clutter, who)
