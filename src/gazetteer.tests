@@ -39,3 +39,9 @@ test "a town is on the itinerary of both its bones, and a pass on its own bone's
     expect entries[i].cause.cut_last(';').1?.contains(bone.face.plural) == true
   }
 }
+
+test "a Great Aunt isn't made Lesser, and The Anh keeps his capital" {
+  story = as_text(2, compile(play(2, 2, 20), ["Great Aunt Bea", "The Anh"]))
+  expect not story.contains("Lesser Aunt Bea")
+  expect not story.contains("the Anh")
+}
