@@ -45,3 +45,22 @@ test "a Great Aunt isn't made Lesser, and The Anh keeps his capital" {
   expect not story.contains("Lesser Aunt Bea")
   expect not story.contains("the Anh")
 }
+
+// Few players repeat their names more often, and that's when a name gets reworded.
+type Couple = Int where 1 <= it <= 2
+
+test "a player's name is printed as given, even if it has one of the map's own words" (
+  seed: Int,
+  players: Couple,
+) {
+  game = play(seed, players, 10)
+  strangers = List.filled_by(players, i => "<{i}>")
+  entries = compile(game, strangers)
+  for word in Set.of(entries.flat_map(entry => entry.name.words().list())) {
+    if word.contains("<") { continue }
+    family = strangers.map(stranger => "{word} {stranger} {word}")
+    var expected = as_text(seed, entries)
+    for i, stranger in strangers { expected = expected.replace(stranger, family[i]) }
+    expect as_text(seed, compile(game, family)) == expected
+  }
+}
