@@ -3,7 +3,7 @@ import ./country { Event, Feature, Landmark, has_cause, is_in, landmarks }
 import ./family { Family }
 import ./game { Game }
 import ./geometry { Point }
-import ./names { name_all }
+import ./names { name_all, reword }
 import ./rug { Clutter, Habit }
 
 pub const title = "The Country on the Rug"
@@ -59,7 +59,7 @@ type Scribe {
 // Returns a landmark's name as it's written in the middle of a sentence.
 fn Scribe.mention(self, feature: Feature) -> Text {
   name = @names[feature]
-  if name.strip_prefix("The ") is some(rest) { "the {rest}" } else { name }
+  reword(name, @family, "The", "the") else name
 }
 
 // Tells of the collision that moved a bone on from this resting place.

@@ -107,8 +107,15 @@ fn candidates(game: Game, family: Family, landmark: Landmark) -> List<Text> {
   }
 }
 
+// Returns the name with a new first word, if it opens with this one and that's not a player's.
+pub fn reword(name: Str, family: [Text], word: Str, new_word: Str) -> Text? {
+  rest = try name.strip_prefix("{word} ")
+  if family.any(who => who.starts_with("{word} ") and name.starts_with(who)) { return none }
+  "{new_word} {rest}"
+}
+
 // Picks a name that's free. If none is, it adds a word or a number to one, as settlers do.
-fn christen(edit rng: Rng, choices: [Text], taken: Set<Text>) -> Text {
+fn christen(edit rng: Rng, family: [Text], choices: [Text], taken: Set<Text>) -> Text {
   claim not taken.has(result)
 
   free = choices.filter(name => not taken.has(name))
@@ -116,8 +123,8 @@ fn christen(edit rng: Rng, choices: [Text], taken: Set<Text>) -> Text {
   var name = copy wanted, number = 1
   while taken.has(name) {
     number += 1
-    name = if number == 2 and wanted.starts_with("Great ") {
-      wanted.replace("Great ", "Lesser ")
+    name = if number == 2 and reword(wanted, family, "Great", "Lesser") is some(lesser) {
+      lesser
     } else {
       "{wanted} No. {number}"
     }
@@ -161,7 +168,7 @@ pub fn name_all(game: Game, family: Family, landmarks: [Landmark]) -> List<Text>
       choices = choices.map(name => "{name}-under-Tea")
     }
 
-    name = christen(edit rng, choices, taken)
+    name = christen(edit rng, family, choices, taken)
     taken.add(name)
     names.push(name)
   }

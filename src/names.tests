@@ -17,8 +17,8 @@ test "no two landmarks share a name, even if two players do" {
 test "a name that's taken gets a word or a number" {
   var rng = luck.stream(1, :names)
   cat: List<Text> = ["Great Cat Pass"]
-  expect christen(edit rng, cat, Set.of(cat)) == "Lesser Cat Pass"
-  expect christen(edit rng, cat, Set.of(cat + ["Lesser Cat Pass"])) == "Great Cat Pass No. 3"
+  expect christen(edit rng, [], cat, Set.of(cat)) == "Lesser Cat Pass"
+  expect christen(edit rng, [], cat, Set.of(cat + ["Lesser Cat Pass"])) == "Great Cat Pass No. 3"
 }
 
 test "the brief's own examples turn up" {

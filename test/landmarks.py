@@ -155,7 +155,9 @@ def check(sheet):
     named = {}
     for entry, landmark in zip(sheet.story, found):
         assert is_in_square(sheet, landmark.at, entry.square), entry
-        named[entry.name] = named[re.sub("^The ", "the ", entry.name)] = landmark
+        named[entry.name] = landmark
+        if not entry.name.startswith(tuple(sheet.family)):
+            named[re.sub("^The ", "the ", entry.name)] = landmark
 
     for entry in sheet.story:
         if entry.number:
