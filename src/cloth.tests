@@ -18,3 +18,11 @@ fn grid_widths(rows: Int) -> Map<Text, F64> {
 }
 
 test "row 100's number fits the stripe" { expect grid_widths(100)["100"] <= stripe_room }
+
+type Rows = Int where 1 <= it <= 2000
+
+test "every letter and number of the grid fits the stripe, however long the rug is" (rows: Rows) {
+  widths = grid_widths(rows)
+  expect widths.size == column_letters.size + rows
+  for _, across in widths { expect across <= stripe_room }
+}
