@@ -111,13 +111,15 @@ fn grid_marks(length: F64) -> List<Html> {
   for row in 0..(length / grid_square).ceil().to_int_clamped() {
     north = F64(row) * grid_square
     height = min(grid_square, length - north)
+    label = "{row + 1}"
+    size = min(20.0, 45.0 / F64(label.size))  // Only two digits fit the stripe at full size.
     for x in [-stripe, width] {
       if row % 2 == 1 {
         marks.push(block(point(x, north), point(stripe, height), :gold))
       }
 
       middle = point(x + stripe / 2.0, north + height / 2.0)
-      marks.push(centered_text("{row + 1}", middle, 20.0, :indigo))
+      marks.push(centered_text(label, middle, size, :indigo))
     }
   }
 
