@@ -5,6 +5,7 @@ import landmarks
 import names
 import roads
 import sea
+import tails
 from sheet import Sheet
 
 FAMILY = ["Grandmother", "Uncle", "Saraa", "Little Bat"]
@@ -28,3 +29,5 @@ if __name__ == "__main__":
     read(3, 60, FAMILY)
     for seed in range(1, 13):
         read(seed, 9, FAMILY)
+    for seed in (17, 128):
+        tails.check(Sheet(seed, 9, FAMILY))
