@@ -14,7 +14,7 @@ FAMILY = ["Grandmother", "Uncle", "Saraa", "Little Bat"]
 def read(seed, bones, family):
     try:
         sheet = Sheet(seed, bones, family)
-        for reader in (roads, gazetteer, sea, landmarks, names):
+        for reader in (roads, gazetteer, sea, landmarks, names, tails):
             reader.check(sheet)
     except Exception:
         print(f"This map failed: seed {seed}, {bones} bones, {family}")
@@ -27,7 +27,5 @@ if __name__ == "__main__":
     read(2, 3, [f"Cousin {number}" for number in range(40)])
     read(4, 9, ["Jo", "Jo", "The Boss", "Great-Great-Grandmother Wilhelmina", "W" * 40])
     read(3, 60, FAMILY)
-    for seed in range(1, 13):
+    for seed in [*range(1, 13), 17, 128]:
         read(seed, 9, FAMILY)
-    for seed in (17, 128):
-        tails.check(Sheet(seed, 9, FAMILY))
