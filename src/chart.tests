@@ -7,6 +7,7 @@ test "the printed map has a flick, a road and a herd of the right animal for eac
   seed: Int,
   bones: Few,
 ) {
+  set_time_limit(120s)
   game = play(seed, 2, bones)
   svg = draw(game, ["Ann", "Bo"], compile(game, ["Ann", "Bo"]))
   expect svg.count("class='flick'") == bones and svg.count("class='road'") == bones

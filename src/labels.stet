@@ -4,7 +4,7 @@ import unicode
 import ./country { Feature, Landmark }
 import ./game { Game }
 import ./gazetteer { Entry }
-import ./geometry { Point, direction, distance, nearest_on, point }
+import ./geometry { Point, direction, distance, distance_to, nearest_on, point }
 import ./ink { Ink, fill, group, line, number, off_register, outline, stroke }
 import ./page { Page, Rect, lies_within, share_no_spot }
 import ./roads { road_ink, road_width, route }
@@ -16,6 +16,14 @@ import ./typeset { Font }
 const padding = 15.0  // This includes the plate's rim.
 const leading = 1.14
 const search_step = 10
+const thread_clearance = 4.0
+const most_rounds = 8
+
+// This is more than any place with a clear tail can cost, however far away it is.
+const hidden_tail_cost = 100_000.0
+
+// A place that costs this much has a tail about two grid squares long, or a hidden one.
+const stranded_cost = 800.0
 
 // Plates are placed in order of `turn`, so the names that have to be closest choose first.
 data Style { turn: Int, font: Font, is_capitals: Bool = false, text: Ink, plate: Ink, rim: Ink }
@@ -59,8 +67,15 @@ fn style_of(feature: Feature) -> Style {
   }
 }
 
-// The plate's tail points at `target`.
-pub data Label { feature: Feature, font: Font, lines: List<Text>, plate: Rect, target: Point }
+// The plate's tail points at `target`. `cost` is how hard the name is to match to its landmark.
+pub data Label {
+  feature: Feature,
+  font: Font,
+  lines: List<Text>,
+  plate: Rect,
+  target: Point,
+  cost: F64,
+}
 
 fn whole(value: F64) -> Int { value.round().to_int() else panic("the map is finite") }
 
@@ -163,14 +178,86 @@ fn course_of(game: Game, landmark: Landmark) -> List<Point> {
   }
 }
 
-// Returns the free place that's closest to the landmark's course, looking up to `range` away.
-fn search(page: Page, tails: [Rect], entry: Entry, course: [Point], range: Int) -> Label? {
+// The line of a tail, from inside its plate to what it names.
+data Thread { root: Point, tip: Point }
+
+// The sea's name has no tail if it lies on the tea.
+fn thread_of(feature: Feature, plate: Rect, target: Point) -> Thread? {
+  if feature is :sea(_) and distance(nearest_in(plate, target), target) < 40.0 { return none }
+
+  inner = rect_around(
+    middle(plate),
+    F64(plate.right - plate.left) / 2.0 - 18.0,
+    F64(plate.bottom - plate.top) / 2.0 - 18.0,
+  )
+  root = nearest_in(inner, target)
+  toward = (target - root).normalize_or_zero()
+  Thread { root, tip: target - toward * if feature is :range(_) { 24.0 } else { 0.0 } }
+}
+
+// A line misses a rectangle if there's a gap between them along x, along y or across the line.
+fn Thread.touches(self, plate: Rect) -> Bool {
+  half_plate = bottom_right(plate) - middle(plate) + point(thread_clearance, thread_clearance)
+  half_line = (@tip - @root) * 0.5
+  apart = middle(plate) - (@root + half_line)
+  across = half_line.perpendicular()
+  apart.x.abs() <= half_plate.x + half_line.x.abs()
+    and apart.y.abs() <= half_plate.y + half_line.y.abs()
+    and apart.dot(across).abs() <= half_plate.dot(across.abs())
+}
+
+// Something round that's printed over the tails.
+data Disc { at: Point, radius: F64 }
+
+// Returns the herds, towns, hazards and medallions that this landmark's tail has to keep clear of.
+fn discs_besides(game: Game, entries: [Entry], own: Landmark) -> List<Disc> {
+  var discs = List<Disc>()
+  for entry in entries {
+    if entry.landmark.feature == own.feature { continue }
+    radius = match entry.landmark.feature {
+      :road(_) => herd_radius
+      :town(_) => town_radius
+      :hazard(_) => hazard_radius
+      :sea(_) | :pass(_) | :range(_) => continue
+    }
+
+    discs.push(Disc { at: entry.landmark.at, radius })
+  }
+
+  // A medallion on a hazard's own rim leads to that hazard.
+  for at in game.bones.flat_map(bone => roads.ricochets(bone)) {
+    if own.feature is :hazard(_) and distance(at, own.at) < hazard_radius + medallion_radius {
+      continue
+    }
+
+    discs.push(Disc { at, radius: medallion_radius })
+  }
+
+  discs
+}
+
+fn Thread.runs_under(self, disc: Disc) -> Bool {
+  distance_to([@root, @tip], disc.at) < disc.radius + 2.0 * thread_clearance
+}
+
+// Returns the free place that's closest to the landmark's course, looking up to `range` away for
+// one that costs less than `budget`.
+fn search(
+  page: Page,
+  threads: [Thread],
+  discs: [Disc],
+  entry: Entry,
+  course: [Point],
+  range: Int,
+  budget: F64,
+) -> Label? {
+  feature = entry.landmark.feature
   window = rect_around(entry.landmark.at, F64(range + 300), F64(range + 300))
-  nearby = [page.plates[..], page.marks[..], tails].flat_map(
+  nearby = [page.plates[..], page.marks[..]].flat_map(
     rects => rects.filter(rect => not rect.misses(window))
   )
-  var best: Label? = none, least = F64.infinity()
-  for setting in settings(entry.heading(space: "\u{a0}"), style_of(entry.landmark.feature)) {
+  var best: Label? = none, least = budget
+  for setting in settings(entry.heading(space: "\u{a0}"), style_of(feature)) {
     for down in -range..=range by search_step {
       for across in -range..=range by search_step {
         left = whole(entry.landmark.at.x) + across - setting.width / 2
@@ -183,20 +270,22 @@ fn search(page: Page, tails: [Rect], entry: Entry, course: [Point], range: Int) 
         target = nearest_on(course, middle(plate))
         gap = distance(nearest_in(plate, target), target)
         var cost = 2.0 * gap + drift + setting.cost
-        if cost >= least { continue }
+        if cost >= least or threads.any(thread => thread.touches(plate)) { continue }
 
-        // A tail that runs behind another plate would seem to belong to that one.
-        thread = cover_line([nearest_in(plate, target), target], 2.0)
-        is_crossed = page.plates.any(other => thread.any(part => not part.misses(other)))
-        if is_crossed { cost += 200.0 }
+        // A name would seem to belong to whatever its tail disappears under.
+        is_tail_hidden = thread_of(feature, plate, target) is some(thread)
+          and (page.plates.any(other => thread.touches(other))
+            or discs.any(disc => thread.runs_under(disc)))
+        if is_tail_hidden { cost += hidden_tail_cost }
         if cost < least {
           least = cost
           best = Label {
-            feature: entry.landmark.feature,
+            feature,
             font: setting.font,
             lines: copy setting.lines,
             plate,
             target,
+            cost,
           }
         }
       }
@@ -210,48 +299,66 @@ fn bounds_of(game: Game) -> Rect {
   Rect { left: 4, top: 4, right: whole(width) - 4, bottom: whole(game.rug.length) - 4 }
 }
 
-// Places every name that there's room for. One that fits nowhere is only in the gazetteer.
-pub fn place(game: Game, entries: [Entry], peaks: [Peak]) -> List<Label> {
-  claim every i in 0..result.size {
-    every j in 0..i { share_no_spot(result[i].plate, result[j].plate) }
+// No plate hides another or a mark, or is cut off.
+spec fn are_in_the_clear(labels: [Label], game: Game, peaks: [Peak]) -> Bool {
+  every i in 0..labels.size {
+    lies_within(labels[i].plate, bounds_of(game))
+      and (every j in 0..i { share_no_spot(labels[i].plate, labels[j].plate) })
+      and every mark in marks_of(game, peaks) { share_no_spot(labels[i].plate, mark) }
   }
+}
 
-  claim every label in result { lies_within(label.plate, bounds_of(game)) }
-  claim every label in result {
-    every mark in marks_of(game, peaks) { share_no_spot(label.plate, mark) }
-  }
+// Gives each name in turn the best place that's left.
+fn place_in_order(game: Game, entries: [Entry], peaks: [Peak]) -> List<Label> {
+  claim are_in_the_clear(result, game, peaks)
 
   var page = Page.new(bounds_of(game), marks_of(game, peaks))
-  var labels = List<Label>(), tails = List<Rect>()
-  for entry in entries.sorted_by(entry => style_of(entry.landmark.feature).turn) {
+  var labels = List<Label>(), threads = List<Thread>()
+  for entry in entries {
     invariant labels.size == page.plates.size
     invariant every i in 0..labels.size { labels[i].plate == page.plates[i] }
 
     course = course_of(game, entry.landmark)
-    label = search(page, tails, entry, course, 400)
-      else search(page, tails, entry, course, whole(width))
+    discs = discs_besides(game, entries, entry.landmark)
+    label = search(page, threads, discs, entry, course, 400, budget: hidden_tail_cost)
+      else search(page, threads, discs, entry, course, whole(width), budget: F64.infinity())
       else continue
     if not page.add(label.plate) { continue }
-    tails += cover_line([nearest_in(label.plate, label.target), label.target], 4.0)
+    if thread_of(label.feature, label.plate, label.target) is some(thread) { threads.push(thread) }
     labels.push(label)
   }
 
   labels
 }
 
+// Having more names on the map comes before having them well placed.
+fn badness(labels: [Label]) -> (Int, F64) { (-labels.size, labels.map(label => label.cost).sum()) }
+
+// Places every name that there's room for. One that fits nowhere is only in the gazetteer.
+pub fn place(game: Game, entries: [Entry], peaks: [Peak]) -> List<Label> {
+  claim are_in_the_clear(result, game, peaks)
+
+  var order = entries.sorted_by(entry => style_of(entry.landmark.feature).turn)
+  var latest = place_in_order(game, order, peaks), best = copy latest
+  for _ in 1..most_rounds {
+    invariant are_in_the_clear(best, game, peaks)
+
+    // A name that was boxed in by earlier ones gets to choose first in the next round.
+    stranded = latest.filter(label => label.cost > stranded_cost).map(label => label.feature)
+    are_first = order[..stranded.size].all(entry => stranded.has(entry.landmark.feature))
+    if stranded.is_empty() or are_first { break }
+    order.sort_by(entry => not stranded.has(entry.landmark.feature))
+    latest = place_in_order(game, order, peaks)
+    if badness(latest) < badness(best) { best = copy latest }
+  }
+
+  best
+}
+
 // A tail is printed under the roads and the herds, so it hides neither.
 pub fn tail(label: Label) -> Html {
-  is_afloat = distance(nearest_in(label.plate, label.target), label.target) < 40.0
-  if label.feature is :sea(_) and is_afloat { return "" }
-
-  inner = rect_around(
-    middle(label.plate),
-    F64(label.plate.right - label.plate.left) / 2.0 - 18.0,
-    F64(label.plate.bottom - label.plate.top) / 2.0 - 18.0,
-  )
-  root = nearest_in(inner, label.target)
+  Thread { root, tip } = thread_of(label.feature, label.plate, label.target) else return ""
   toward = (label.target - root).normalize_or_zero()
-  tip = label.target - toward * if label.feature is :range(_) { 24.0 } else { 0.0 }
 
   // Past a short wedge, a tail is a thread, which can't be mistaken for a road.
   wedge_tip = root + toward * min(distance(root, tip), 44.0)

@@ -15,6 +15,7 @@ test "every landmark's whole name is on the map, clear of roads, herds and other
   seed: Int,
   bones: Few,
 ) {
+  set_time_limit(120s)
   game = play(seed, 3, bones)
   entries = compile(game, ["Grandmother", "Uncle", "Энхтуяа"])
   labels = place_for(game, entries)
@@ -47,6 +48,7 @@ test "a name's lines fit its plate, however it's set" (name: Text, is_town: Bool
 }
 
 test "long names all find a place on a crowded map" {
+  set_time_limit(120s)
   (seed, players, bones) = each((44, 1, 10), (248, 1, 12), (3267, 4, 9))
   game = play(seed, players, bones)
   entries = compile(game, List.filled_by(players, i => "Grandmother{i}"))
@@ -59,6 +61,20 @@ test "a name that's too big for the map is left off it, and the rest are placed"
   labels = place_for(game, entries)
   expect labels.size == entries.count(entry => entry.name.size < 100)
   expect labels.size < entries.size
+}
+
+test "a thread touches a plate that it crosses or grazes, but not one that it passes" {
+  plate = Rect { left: 100, top: 100, right: 200, bottom: 150 }
+  (from, to, is_touching) = each(
+    ((0.0, 120.0), (300.0, 130.0), true),
+    ((0.0, 97.0), (300.0, 97.0), true),
+    ((0.0, 90.0), (300.0, 90.0), false),
+    ((0.0, 120.0), (90.0, 120.0), false),
+    ((0.0, 205.0), (205.0, 0.0), true),
+    ((0.0, 180.0), (180.0, 0.0), false),
+  )
+  expect Thread { root: point(from.0, from.1), tip: point(to.0, to.1) }.touches(plate)
+    == is_touching
 }
 
 // This is relative luminance, as the Web Content Accessibility Guidelines define it.

@@ -6,11 +6,14 @@ from sheet import middle, plate, points, stamps, words
 HERD_RADIUS = 70
 TOWN_RADIUS = 54
 HAZARD_RADIUS = 78
+MEDALLION_RADIUS = 40
 
 
 def check(sheet):
+    hazards = [stamps(hazard)[0][1] for hazard in sheet.groups("hazard")]
     discs = [(middle(town), TOWN_RADIUS) for town in sheet.groups("town")]
-    discs += [(stamps(hazard)[0][1], HAZARD_RADIUS) for hazard in sheet.groups("hazard")]
+    discs += [(at, HAZARD_RADIUS) for at in hazards]
+    medallions = [middle(medallion) for medallion in sheet.groups("medallion")]
     herds = [middle(herd) for herd in sheet.groups("herd")]
     plates = {plate(name): words(name) for name in sheet.groups("name")}
     for tail in sheet.groups("tail"):
@@ -25,5 +28,9 @@ def check(sheet):
         # A town's or a hazard's own tail ends at its middle, and a road's may end at its own herd.
         others = [(at, radius) for at, radius in discs if math.dist(at, tip) > 1]
         others += [(at, HERD_RADIUS) for i, at in enumerate(herds, 1) if not name.startswith(f"{i}.")]
+
+        # A medallion on a hazard's rim counts as part of it.
+        rim = HAZARD_RADIUS + MEDALLION_RADIUS if tip in hazards else 0
+        others += [(at, MEDALLION_RADIUS) for at in medallions if math.dist(at, tip) >= rim]
         for at, radius in others:
             assert all(math.dist(at, spot) >= radius for spot in thread), f"{name} runs under {at}"
