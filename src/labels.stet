@@ -252,12 +252,15 @@ fn search(
   budget: F64,
 ) -> Label? {
   feature = entry.landmark.feature
-  window = rect_around(entry.landmark.at, F64(range + 300), F64(range + 300))
+  choices = settings(entry.heading(space: "\u{a0}"), style_of(feature))
+  longest = choices.map(it => max(it.width, it.height)).max() else panic("a name has a setting")
+  reach = F64(range + longest / 2 + search_step)
+  window = rect_around(entry.landmark.at, reach, reach)
   nearby = [page.plates[..], page.marks[..]].flat_map(
     rects => rects.filter(rect => not rect.misses(window))
   )
   var best: Label? = none, least = budget
-  for setting in settings(entry.heading(space: "\u{a0}"), style_of(feature)) {
+  for setting in choices {
     for down in -range..=range by search_step {
       for across in -range..=range by search_step {
         left = whole(entry.landmark.at.x) + across - setting.width / 2
@@ -323,7 +326,7 @@ fn place_in_order(game: Game, entries: [Entry], peaks: [Peak]) -> List<Label> {
     label = search(page, threads, discs, entry, course, 400, budget: hidden_tail_cost)
       else search(page, threads, discs, entry, course, whole(width), budget: F64.infinity())
       else continue
-    if not page.add(label.plate) { continue }
+    if not page.add(label.plate) { panic("the search only finds free places") }
     if thread_of(label.feature, label.plate, label.target) is some(thread) { threads.push(thread) }
     labels.push(label)
   }
