@@ -4,6 +4,12 @@
 - The brief doesn't say how camels come to be in the sea. Here the wild flick is the last of the
   game, and the tea rolls every bone that it reaches over to camel, starting with the wild one.
 - The brief gives no limit on bones or players, so there is none. The rug grows longer to hold them.
+- Who's to blame when a struck bone goes on to found a town or open a pass? Here it's the bone's
+  owner. It could be the player whose flick set it moving.
+- Should it warn when a name is left off the map, or a turn settles for a tangled flick? Here it
+  says nothing. Names start to be left off when players' names are about 90 letters long.
+- Is a camel marooned if the foot of a range reaches its island? Here it is. That happens in about
+  one usual game in 40, and the game could be made to avoid it.
 
 ## Rules that must always hold
 1. I can follow any road with a finger, bounce by bounce, from the flick to the herd.
@@ -25,7 +31,8 @@
 - The tea also maroons a bone that's right on its shore. A town that it covers is "under Tea".
 - A ricochet has no name of its own. It's told in its road's entry in the gazetteer.
 - A name that fits nowhere on the map, even at a smaller size, is only in the gazetteer, with its
-  grid square.
+  grid square. One that has no place with a clear tail is printed with its tail partly hidden.
 - Spaces in a player's name are tidied. A name that's blank, or has control characters or marks that
   change the direction of text, is refused. Two players may share a name.
+- A player's name is never reworded, though towns and ranges are lettered in capitals.
 - The names don't affect the game, but the number of players does.
