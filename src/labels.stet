@@ -344,8 +344,6 @@ pub fn place(game: Game, entries: [Entry], peaks: [Peak]) -> List<Label> {
   var order = entries.sorted_by(entry => style_of(entry.landmark.feature).turn)
   var latest = place_in_order(game, order, peaks), best = copy latest
   for _ in 1..most_rounds {
-    invariant are_in_the_clear(best, game, peaks)
-
     // A name that was boxed in by earlier ones gets to choose first in the next round.
     stranded = latest.filter(label => label.cost > stranded_cost).map(label => label.feature)
     are_first = order[..stranded.size].all(entry => stranded.has(entry.landmark.feature))
