@@ -1,15 +1,11 @@
 # Notes
 
 ## Open questions
-- The brief doesn't say how camels come to be in the sea. Here the wild flick is the last of the
-  game, and the tea rolls every bone that it reaches over to camel, starting with the wild one.
 - The brief gives no limit on bones or players, so there is none. The rug grows longer to hold them.
 - Who's to blame when a struck bone goes on to found a town or open a pass? Here it's the bone's
   owner. It could be the player whose flick set it moving.
 - Should it warn when a name is left off the map, or a turn settles for a tangled flick? Here it
   says nothing. Names start to be left off when players' names are about 90 letters long.
-- Is a camel marooned if the foot of a range reaches its island? Here it is. That happens in about
-  one usual game in 40, and the game could be made to avoid it.
 
 ## Rules that must always hold
 1. I can follow any road with a finger, bounce by bounce, from the flick to the herd.
@@ -28,7 +24,9 @@
 - The game is stage-managed. Each turn keeps the most eventful of several flicks whose roads are
   clear to follow, or the least tangled if 20,000 tries find none. Faces favor scarce animals.
 - The wild flick is in the air until it hits the bowl, so it may cross a range without a pass.
+- The tea rolls every bone that it reaches over to camel, starting with the wild one.
 - The tea also maroons a bone that's right on its shore. A town that it covers is "under Tea".
+- A camel is marooned even if the foot of a range reaches its island.
 - A ricochet has no name of its own. It's told in its road's entry in the gazetteer.
 - A name that fits nowhere on the map, even at a smaller size, is only in the gazetteer, with its
   grid square. One that has no place with a clear tail is printed with its tail partly hidden.
