@@ -45,3 +45,208 @@ test "mistakes are reported" with scenarios {
     expect run_command("-b 1 -o nowhere/map").exit_code == 1
   })
 }
+
+test "a pass is the fault of whoever knocked the bone over the range" with scenarios {
+  stdout = """
+    The Country on the Rug, seed 18
+
+    1. Grandmother’s Overshoot (C1)
+      Flicked by Grandmother from A3; over Grandmother’s Shortcut; off the hem; off the Kneaded Mountains; at rest as horses.
+
+    2. Uncle’s Eviction (G7)
+      Flicked by Uncle from E8; over Is That Allowed Pass; off the hem; struck by bone 3 at Lower Oops; over Saraa’s Shortcut; at rest as sheep.
+
+    3. Saraa’s Demonstration (I3)
+      Flicked by Saraa from J6; into bone 2 at Lower Oops; off the hem; at rest as horses.
+
+    4. Little Bat’s Wild Flick (F5)
+      Flicked by Little Bat from E1; through the air; into the tea; camels, marooned.
+
+    The Lukewarm Sea (F5)
+      Tea, until Little Bat flicked bone 4. It maroons 1 herd of camels.
+
+    Lower Oops (J6)
+      Founded when Saraa’s bone 3 hit Uncle’s bone 2.
+
+    Grandmother’s Shortcut (B3)
+      Opened when Grandmother’s bone 1 went over Uncle’s Elbow Ridge.
+
+    Is That Allowed Pass (E7)
+      Opened when Uncle’s bone 2 went over the Sitting-Down Hills.
+
+    Saraa’s Shortcut (I6)
+      Opened when Saraa’s flick sent Uncle’s bone 2 over Grandmother’s Victory Highlands.
+
+    The Kneaded Mountains (D2)
+      Kneaded up by the cat, whom Uncle let in.
+
+    Grandmother’s Victory Highlands (I6)
+      Raised when Grandmother danced before the game had begun.
+
+    Uncle’s Elbow Ridge (B3)
+      Raised when Uncle leaned on one elbow to give advice.
+
+    Mount Saraa’s Knee (C5)
+      Raised when Saraa knelt on the felt for a better look.
+
+    The Sitting-Down Hills (F7)
+      Raised when Little Bat sat down all at once.
+
+    Little Bat’s Empty Bowl (E6)
+      Little Bat put the tea down here, where it would be safe.
+
+    The Immovable Cat (C3)
+      Uncle let the cat in. It has not recognized any border since.
+
+    Grandmother’s Other Slipper (C7)
+      Kicked off by Grandmother, who is still looking for it.
+
+    The Unfinished Scarf (I3)
+      Dropped by Grandmother in the middle of a row.
+
+    """
+  with_tool(() => {
+    expect run_command("-s 18 -b 4 --story") == CommandResult { stdout }
+  })
+}
+
+test "a town is the fault of whoever knocked one bone into the other" with scenarios {
+  stdout = """
+    The Country on the Rug, seed 48
+
+    1. Grandmother’s Demonstration (G6)
+      Flicked by Grandmother from F1; off Uncle’s Improvements; off the hem; over Gently Grandmother Pass; off Port I’d Only Just Poured That; struck by bone 2 at Lower Sorry-under-Tea; camels, marooned.
+
+    2. Uncle’s Demonstration (E6)
+      Flicked by Uncle from A5; over Meant-to-Do-That Gap; off the Immovable Cat; off Saraa’s Knee Alps; over Great Cat Pass; struck by bone 3 at Much Arguing-under-Tea; into bone 1 at Lower Sorry-under-Tea; at rest as sheep.
+
+    3. Saraa’s Apology to the Cat (C6)
+      Flicked by Saraa from H1; into bone 2 at Much Arguing-under-Tea; off the Immovable Cat; at rest as horses.
+
+    4. Little Bat’s Last Turn Ever (G5)
+      Flicked by Little Bat from J6; through the air; into the tea; camels, marooned.
+
+    The Gulf of Fetch a Cloth (G5)
+      Tea, until Little Bat flicked bone 4. It maroons 2 herds of camels.
+
+    Lower Sorry-under-Tea (F5)
+      Founded when Saraa’s flick sent Uncle’s bone 2 into Grandmother’s bone 1.
+
+    Much Arguing-under-Tea (E4)
+      Founded when Saraa’s bone 3 hit Uncle’s bone 2.
+
+    Gently Grandmother Pass (E2)
+      Opened when Grandmother’s bone 1 went over Uncle’s Improvements.
+
+    Meant-to-Do-That Gap (B5)
+      Opened when Uncle’s bone 2 went over Saraa’s Knee Alps.
+
+    Great Cat Pass (C3)
+      Opened when Uncle’s bone 2 went over the Clawback Range.
+
+    The Clawback Range (C4)
+      Kneaded up by the cat, whom Grandmother let in.
+
+    The Nothing-Under-There Range (I2)
+      Raised when Grandmother swept something under the rug.
+
+    Uncle’s Improvements (E2)
+      Raised when Uncle tried to pull the rug flat.
+
+    Saraa’s Knee Alps (B4)
+      Raised when Saraa knelt on the felt for a better look.
+
+    The Sitting-Down Hills (H7)
+      Raised when Little Bat sat down all at once.
+
+    Port I’d Only Just Poured That (G3)
+      Little Bat put the tea down here, where it would be safe.
+
+    The Immovable Cat (C5)
+      Grandmother let the cat in. It has not recognized any border since.
+
+    The Lost Slipper of Uncle (D7)
+      Kicked off by Uncle, who is still looking for it.
+
+    The Unfinished Scarf (C6)
+      Dropped by Little Bat in the middle of a row.
+
+    """
+  with_tool(() => {
+    expect run_command("-s 48 -b 4 --story") == CommandResult { stdout }
+  })
+}
+
+test "a bone that's struck on two turns carries a different player's blow each time"
+    with scenarios {
+  stdout = """
+    The Country on the Rug, seed 131
+
+    1. Grandmother’s Scenic Route (G4)
+      Flicked by Grandmother from J5; over Grandmother’s Shortcut; off the Great Tangle; over Is That Allowed Pass; at rest as sheep.
+
+    2. Uncle’s Overshoot (F5)
+      Flicked by Uncle from A2; over Too Hard Pass; off the hem; struck by bone 3 at Lower Sorry; struck by bone 3 at You Jogged Me-under-Tea; at rest as horses.
+
+    3. Saraa’s So-Called Accident (F7)
+      Flicked by Saraa from A7; off the Uncle Sat Here Massif; off the hem; into bone 2 at Lower Sorry; struck by bone 4 at Much Arguing-under-Tea; into bone 2 at You Jogged Me-under-Tea; at rest as goats.
+
+    4. Little Bat’s Demonstration (D4)
+      Flicked by Little Bat from E8; into bone 3 at Much Arguing-under-Tea; off the Source of the Tea; camels, marooned.
+
+    5. Grandmother’s Last Turn Ever (E5)
+      Flicked by Grandmother from E1; through the air; into the tea; camels, marooned.
+
+    The Lukewarm Sea (E5)
+      Tea, until Grandmother flicked bone 5. It maroons 2 herds of camels.
+
+    Lower Sorry (E7)
+      Founded when Saraa’s bone 3 hit Uncle’s bone 2.
+
+    You Jogged Me-under-Tea (E6)
+      Founded when Little Bat’s flick sent Saraa’s bone 3 into Uncle’s bone 2.
+
+    Much Arguing-under-Tea (D6)
+      Founded when Little Bat’s bone 4 hit Saraa’s bone 3.
+
+    Grandmother’s Shortcut (I5)
+      Opened when Grandmother’s bone 1 went over Grandmother’s Knee Alps.
+
+    Is That Allowed Pass (G5)
+      Opened when Grandmother’s bone 1 went over the Nothing-Under-There Range.
+
+    Too Hard Pass (C7)
+      Opened when Uncle’s bone 2 went over the Uncle Sat Here Massif.
+
+    The Kneaded Mountains (G3)
+      Kneaded up by the cat, whom Grandmother let in.
+
+    Grandmother’s Knee Alps (I5)
+      Raised when Grandmother knelt on the felt for a better look.
+
+    The Uncle Sat Here Massif (C7)
+      Raised when Uncle sat down all at once.
+
+    The Nothing-Under-There Range (G6)
+      Raised when Saraa swept something under the rug.
+
+    The Elbows of Little Bat (B4)
+      Raised when Little Bat leaned on one elbow to give advice.
+
+    The Source of the Tea (C5)
+      Little Bat put the tea down here, where it would be safe.
+
+    The Great Cat (H3)
+      Grandmother let the cat in. It has not recognized any border since.
+
+    The Great Tangle (H6)
+      Dropped by Saraa in the middle of a row.
+
+    Little Bat’s Supper Plateau (C2)
+      Set down by Little Bat, just for a moment.
+
+    """
+  with_tool(() => {
+    expect run_command("-s 131 -b 5 --story") == CommandResult { stdout }
+  })
+}

@@ -69,3 +69,14 @@ test "a landmark's choice of names depends on who did it, and not on what they'r
     expect candidates(game, List.filled(players, "Jo"), landmark) == expected
   }
 }
+
+test "a town is self-inflicted if a flick sends another's bone into the flicker's own" {
+  game = play(117, 4, 5)
+  found = landmarks(game)
+  town = found.find_where(landmark => {
+    landmark.feature is :town(event) and event.bone == 1 and event.struck_bone(game) == 2
+  }) else panic("Uncle's bone 2 hits Saraa's bone 3")
+
+  name = name_all(game, ["Grandmother", "Uncle", "Saraa", "Little Bat"], found)[town]
+  expect ["Saraa’s Own Fault", "Self-Inflicted", "Nobody Saw"].has(name)
+}
