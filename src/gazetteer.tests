@@ -20,6 +20,55 @@ test "every entry blames its culprit by name, and everyone is named" (
   for name in family { expect entries.any(entry => entry.cause.contains(name)) }
 }
 
+// Follows the blows back, by where the bones lay, to the bone whose flick led to this event.
+fn first_mover(game: Game, event: Event) -> Int {
+  rests = game.bones[event.bone].legs[..event.leg].filter(leg => leg.ending is :at_rest)
+  rest = rests.last() else return event.bone
+  for bone, striker in game.bones {
+    for leg, blow in striker.legs {
+      if blow.ending == :into_bone(event.bone) and blow.to == rest.to {
+        return first_mover(game, Event { bone, leg })
+      }
+    }
+  }
+
+  panic("only a collision moves a resting bone")
+}
+
+fn expect_flickers_blamed(seed: Int, players: Few, bones: Few) {
+  game = play(seed, players, bones)
+  for entry in compile(game, List.filled_by(players, i => "<{i}>")) {
+    (event, opening, hit, sent) = match entry.landmark.feature {
+      :town(event) => (event, "Founded", "hit", "into")
+      :pass(event) => (event, "Opened", "went over", "over")
+      else => continue
+    }
+
+    flicked = first_mover(game, event)
+    (flicker, owner) = (flicked % players, event.bone % players)
+    deed = if flicked == event.bone {
+      "bone {event.bone + 1} {hit}"
+    } else {
+      "flick sent <{owner}>’s bone {event.bone + 1} {sent}"
+    }
+
+    expect entry.landmark.culprit == flicker
+    expect entry.cause.starts_with("{opening} when <{flicker}>’s {deed} ")
+  }
+}
+
+test "every town and pass is blamed on the player whose flick led to it" (
+  seed: Int,
+  players: Few,
+  bones: Few,
+) {
+  expect_flickers_blamed(seed, players, bones)
+}
+
+test "the flicker is blamed when the blow comes back, or all the bones are their own" {
+  expect_flickers_blamed(each(18, 48, 117, 131), each(1, 4), 5)
+}
+
 test "a town is on the itinerary of both its bones, and a pass on its own bone's" {
   game = play(each(1..4), 2, 9)
   entries = compile(game, ["Ann", "Bo"])
