@@ -2,8 +2,6 @@
 
 ## Open questions
 - The brief gives no limit on bones or players, so there is none. The rug grows longer to hold them.
-- Who's to blame when a struck bone goes on to found a town or open a pass? Here it's the bone's
-  owner. It could be the player whose flick set it moving.
 - Should it warn when a name is left off the map, or a turn settles for a tangled flick? Here it
   says nothing. Names start to be left off when players' names are about 90 letters long.
 
@@ -15,12 +13,17 @@
 5. I can read every name: none is covered, cut off or lost in the pattern.
 6. One wild flick upsets the tea, and there are camels marooned in the sea that it leaves.
 7. The same seed, family and number of bones give me the same map.
+8. Every town and pass is blamed on the player whose flick caused it, and its entry says so.
 
 ## Other rules
 - Players flick in the order given, one new bone a turn, from anywhere on the hem. There are nine
   bones unless `--bones` says otherwise, or one each in a family of more than nine.
 - Everyone rucks the felt before play, so a player who gets no flick still has a mountain range.
 - A struck bone tumbles again, and its road carries on from the town where it was struck.
+  The road is still its owner's, but its towns and passes are the fault of the player whose turn it
+  was, however many bones passed the blow along. Their names follow the blame, and their entries
+  read "when Saraa’s flick sent Uncle’s bone 2 over" or "into".
+- A town is self-inflicted if the flicker owns the bone that's hit.
 - The game is stage-managed. Each turn keeps the most eventful of several flicks whose roads are
   clear to follow, or the least tangled if 20,000 tries find none. Faces favor scarce animals.
 - The wild flick is in the air until it hits the bowl, so it may cross a range without a pass.

@@ -1,5 +1,5 @@
 // Reads the finished game as geography.
-import ./game { Animal, Bone, Game }
+import ./game { Animal, Game }
 import ./geometry { Point }
 import ./rug { Player }
 import ./skid { Leg }
@@ -41,12 +41,13 @@ pub fn herds(game: Game) -> List<Herd> {
 }
 
 // Returns the landmark that this event leaves, unless it's just a ricochet or a rest.
-fn landmark_of(bone: Bone, event: Event, lowland: Point) -> Landmark? {
+fn landmark_of(game: Game, event: Event) -> Landmark? {
+  bone = game.bones[event.bone]
   leg = bone.legs[event.leg]
   match leg.ending {
-    :into_tea => Landmark { feature: :sea(event), at: lowland, culprit: bone.player }
-    :into_bone(_) => Landmark { feature: :town(event), at: leg.to, culprit: bone.player }
-    :over_ruck(_) => Landmark { feature: :pass(event), at: leg.to, culprit: bone.player }
+    :into_tea => Landmark { feature: :sea(event), at: game.rug.lowland, culprit: bone.player }
+    :into_bone(_) => Landmark { feature: :town(event), at: leg.to, culprit: game.flicker(leg) }
+    :over_ruck(_) => Landmark { feature: :pass(event), at: leg.to, culprit: game.flicker(leg) }
     :off_hem | :off_ruck(_) | :off_hazard(_) | :at_rest => none
   }
 }
@@ -67,12 +68,14 @@ pub spec fn is_in(game: Game, feature: Feature) -> Bool {
 }
 
 // The thing that this landmark records did happen, the culprit did it, and it's on the very spot.
+// A town or a pass was done by the player whose turn it was, whoever owns the bone.
 pub spec fn has_cause(game: Game, landmark: Landmark) -> Bool {
   (culprit, at) = (landmark.culprit, landmark.at)
   is_in(game, landmark.feature) and match landmark.feature {
     :sea(e) => game.bones[e.bone].player == culprit and identical(game.rug.lowland, at)
-    :town(e) | :pass(e) =>
-      game.bones[e.bone].player == culprit and identical(game.bones[e.bone].legs[e.leg].to, at)
+    :town(e) | :pass(e) => leg_of(game, e) is some(leg)
+      and game.bones.get(leg.turn)?.player == culprit
+      and identical(leg.to, at)
     :road(i) => game.bones[i].player == culprit and identical(game.bones[i].place(), at)
     :range(i) => game.rug.rucks[i].culprit == culprit
       and any spot in game.rug.rucks[i].spine { identical(spot, at) }
@@ -116,9 +119,7 @@ pub fn landmarks(game: Game) -> List<Landmark> {
     for leg in 0..bone.legs.size {
       invariant is_listed_up_to(game, found, (0, number, leg))
 
-      if landmark_of(bone, Event { bone: number, leg }, game.rug.lowland) is some(landmark) {
-        found.push(landmark)
-      }
+      if landmark_of(game, Event { bone: number, leg }) is some(landmark) { found.push(landmark) }
     }
   }
 

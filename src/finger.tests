@@ -197,6 +197,7 @@ fn sliding(stops: [(F64, F64)]) -> Bone {
     bends: List.filled_by(49, step => corners[i].mix(corners[i + 1], F64(step + 1) / 50.0)),
     to: corners[i + 1],
     ending: if i == corners.size - 2 { :at_rest } else { :off_hem },
+    turn: 0,
   })
 
   Bone { player: 0, attempt: 1, start: corners[0], legs, face: :goat }

@@ -49,6 +49,9 @@ pub data Game {
   tangled_turns: Int = 0,  // These found no clear flick, and settled for the least tangled.
 }
 
+// Returns the player whose flick sent a bone along this leg, however many bones passed it on.
+pub fn Game.flicker(self, leg: Leg) -> Player { @bones[leg.turn].player }
+
 // Chooses the face that a bone lands on. The bones are loaded in favor of whichever animals are
 // scarce outside the lowland, because a country of nothing but sheep makes a dull map. Camels get
 // less help, since the tea will make more.
@@ -157,8 +160,16 @@ fn Game.choose_flick(self, edit rng: Rng, survey: Survey) -> Rehearsal {
   if ambitious.tangles == 0 { ambitious } else { @rehearse(edit rng, survey, :anything) }
 }
 
+spec fn are_in_turn(bones: [Bone], players: Count) -> Bool {
+  every turn in 0..bones.size { bones[turn].player == turn % players }
+}
+
 // Adds the next player's bone to the game, and extends the road of each bone that its flick moved.
 fn Game.record(edit self, edit rng: Rng, players: Count, skids: [Skid]) {
+  // Each leg is put down to the turn that's being played, and so to the player whose turn it is.
+  proved require every skid in skids { skid.leg.turn == @bones.size }
+  claim if are_in_turn(old @bones, players) { are_in_turn(@bones, players) }
+
   claim @bones.size == old @bones.size + 1 and identical(@rug, old @rug)
   claim if skids[0].bone == old @bones.size {
     @bones[old @bones.size].legs.first()?.ending == skids[0].leg.ending
@@ -179,6 +190,9 @@ fn Game.record(edit self, edit rng: Rng, players: Count, skids: [Skid]) {
 }
 
 fn Game.take_turn(edit self, edit rng: Rng, edit survey: Survey, players: Count) {
+  claim @bones.size == old @bones.size + 1 and identical(@rug, old @rug)
+  claim if are_in_turn(old @bones, players) { are_in_turn(@bones, players) }
+
   flick = @choose_flick(edit rng, survey)
   if flick.tangles > 0 { @tangled_turns += 1 }
   survey.add(flick.skids)
@@ -190,6 +204,7 @@ fn Game.upset_tea(edit self) {
   require @bones.size >= 1
   claim @bones.size == old @bones.size and @bones[@bones.size - 1].is_marooned
   claim every i in 0..@bones.size { identical(@bones[i].legs, (old @bones)[i].legs) }
+  claim every i in 0..@bones.size { @bones[i].player == (old @bones)[i].player }
   claim every bone in @bones {
     if bone.is_marooned { bone.face is :camel }
   }
@@ -208,6 +223,7 @@ fn Game.upset_tea(edit self) {
 
 pub fn play(seed: Int, players: Count, bones: Count) -> Game uses nothing {
   claim result.bones.size == bones
+  claim are_in_turn(result.bones, players)
   claim result.bones[bones - 1].legs.first()?.ending == :into_tea
   claim result.bones[bones - 1].is_marooned
   claim every bone in result.bones {
@@ -223,7 +239,12 @@ pub fn play(seed: Int, players: Count, bones: Count) -> Game uses nothing {
   wild_skids = wild_flick.plan(edit rng, game.rug, bones - 1)
   var survey = Survey.new()
   survey.add(wild_skids)
-  for _ in 1..bones { game.take_turn(edit rng, edit survey, players) }
+  for turn in 0..bones - 1 {
+    invariant game.bones.size == turn and are_in_turn(game.bones, players)
+
+    game.take_turn(edit rng, edit survey, players)
+  }
+
   game.record(edit rng, players, wild_skids)
   game.upset_tea()
   game

@@ -97,8 +97,32 @@ fn Scribe.itinerary(self, number: Int, who: Str) -> Text {
   "Flicked by {who} from {grid_reference(bone.start)}; {stages.join("; ")}."
 }
 
+fn Scribe.owned_bone(self, bone: Int) -> Text {
+  "{@family[@game.bones[bone].player]}’s bone {bone + 1}"
+}
+
+// Tells what the player whose turn it was did to a bone. It's `own_way` that their flicked bone
+// goes, and `sent_way` that any other is sent.
+fn Scribe.deed(self, event: Event, own_way: Str, sent_way: Str) -> Text {
+  if @game.bones[event.bone].legs[event.leg].turn == event.bone {
+    "bone {event.bone + 1} {own_way}"
+  } else {
+    "flick sent {@owned_bone(event.bone)} {sent_way}"
+  }
+}
+
+// A town's or a pass's cause may name other players too, so it has to open with the culprit.
+spec fn accuses(cause: Str, feature: Feature, who: Str) -> Bool {
+  match feature {
+    :town(_) => cause.starts_with("Founded when {who}’s ")
+    :pass(_) => cause.starts_with("Opened when {who}’s ")
+    :sea(_) | :road(_) | :range(_) | :hazard(_) => true
+  }
+}
+
 fn Scribe.cause(self, landmark: Landmark) -> Text {
   claim result.contains(@family[landmark.culprit])
+  claim accuses(result, landmark.feature, @family[landmark.culprit])
 
   who = @family[landmark.culprit]
   match landmark.feature {
@@ -108,13 +132,12 @@ fn Scribe.cause(self, landmark: Landmark) -> Text {
     }
     :road(bone) => @itinerary(bone, who)
     :town(event) => {
-      other = event.struck_bone(@game)
-      victim = @family[@game.bones[other].player]
-      "Founded when {who}’s bone {event.bone + 1} hit {victim}’s bone {other + 1}."
+      struck = @owned_bone(event.struck_bone(@game))
+      "Founded when {who}’s {@deed(event, "hit", "into")} {struck}."
     }
     :pass(event) => {
       range = @mention(:range(event.crossed_ruck(@game)))
-      "Opened when {who}’s bone {event.bone + 1} went over {range}."
+      "Opened when {who}’s {@deed(event, "went over", "over")} {range}."
     }
     :range(ruck) => how_raised(@game.rug.rucks[ruck].habit, who)
     :hazard(hazard) => how_left(@game.rug.hazards[hazard].clutter, who)
@@ -135,6 +158,7 @@ spec fn is_just(entry: Entry, game: Game, family: [Text]) -> Bool {
   has_cause(game, entry.landmark)
     and family.get(entry.landmark.culprit) is some(who)
     and entry.cause.contains(who)
+    and accuses(entry.cause, entry.landmark.feature, who)
 }
 
 // Each thing in the game has exactly one entry, and there are no others.

@@ -54,9 +54,9 @@ fn sea_names(who: Str) -> List<Text> {
   ]
 }
 
-fn town_names(family: Family, striker: Player, struck: Player) -> List<Text> {
-  (who, victim) = (family[striker], family[struck])
-  if striker == struck { return ["{who}’s Own Fault", "Self-Inflicted", "Nobody Saw"] }
+fn town_names(family: Family, flicker: Player, struck: Player) -> List<Text> {
+  (who, victim) = (family[flicker], family[struck])
+  if flicker == struck { return ["{who}’s Own Fault", "Self-Inflicted", "Nobody Saw"] }
   [
     "{who}-upon-{victim}",
     "{victim}’s Grievance",

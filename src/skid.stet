@@ -32,8 +32,9 @@ pub fn Ending.is_ricochet(self) -> Bool {
 }
 
 // A stretch of road between two events. It has no start of its own, because it starts where the
-// bone's previous leg ended.
-pub data Leg { bends: List<Point>, to: Point, ending: Ending }
+// bone's previous leg ended. `turn` is the turn that it was traveled on, which has the same number
+// as the bone that was flicked then.
+pub data Leg { bends: List<Point>, to: Point, ending: Ending, turn: Int }
 
 pub fn Leg.points(self, from: Point) -> List<Point> { [from] + @bends + [@to] }
 
@@ -121,7 +122,7 @@ fn Motion.drawn_to(self, lying: [Point?]) -> (Int, Point)? {
 
 // Slides the bone as far as its next event. Every stride uses up reach, even one that's blocked, so
 // a bone that's wedged in a corner still comes to rest.
-fn Motion.slide(edit self, edit rng: Rng, rug: Rug, lying: [Point?]) -> Leg {
+fn Motion.slide(edit self, edit rng: Rng, rug: Rug, lying: [Point?], turn: Int) -> Leg {
   var trail = List<Point>(), ending = Ending.at_rest
   while @reach > 0.0 {
     @reach -= stride
@@ -148,7 +149,7 @@ fn Motion.slide(edit self, edit rng: Rng, rug: Rug, lying: [Point?]) -> Leg {
   }
 
   if trail.last() == @at { _ = trail.pop() }
-  Leg { bends: trail, to: @at, ending }
+  Leg { bends: trail, to: @at, ending, turn }
 }
 
 // Sends the two bones of a collision off to either side, and returns the struck one's motion.
@@ -171,13 +172,14 @@ fn Motion.strike(edit self, edit rng: Rng, other: Int) -> Motion {
 // each bone that's already on the rug, and the flicked bone is numbered next after those.
 pub fn play_out(edit rng: Rng, rug: Rug, resting: [Point], flick: Motion) -> List<Skid> {
   require flick.bone == resting.size
+  claim every skid in result { skid.leg.turn == flick.bone }
 
   var lying: List<Point?> = resting.map(at => some(at)) + [none]
   var moving: List<Motion> = [flick], skids = List<Skid>()
   while moving.pop() is some(next) {
     var motion = next
     from = motion.at
-    leg = motion.slide(edit rng, rug, lying)
+    leg = motion.slide(edit rng, rug, lying, turn: flick.bone)
     if leg.ending is :into_bone(other) {
       lying[other] = none
       moving.push(motion.strike(edit rng, other))

@@ -4,7 +4,7 @@ fn straight(from: (F64, F64), to: (F64, F64), ending: Ending = :at_rest) -> Skid
   start = point(from.0, from.1)
   end = point(to.0, to.1)
   bends = List.filled_by(49, i => start.mix(end, F64(i + 1) / 50.0))
-  Skid { bone: 0, from: start, leg: Leg { bends, to: end, ending } }
+  Skid { bone: 0, from: start, leg: Leg { bends, to: end, ending, turn: 0 } }
 }
 
 // One road is already there, running east to a herd at (800, 600).

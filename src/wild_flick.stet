@@ -59,6 +59,7 @@ fn Flight.score(self, rug: Rug) -> F64 {
 // it, and that's why every game has a sea.
 pub fn plan(edit rng: Rng, rug: Rug, bone: Int) -> List<Skid> {
   claim result.size >= 1 and result[0].bone == bone and result[0].leg.ending is :into_tea
+  claim every skid in result { skid.leg.turn == bone }
 
   tries = 300 + (rug.length / 4.0).to_int_clamped()  // On a long rug, most starts are too far away.
   flight = luck.best_of(edit rng, tries, (edit dice) => propose(edit dice, rug), f => f.score(rug))
@@ -71,8 +72,12 @@ pub fn plan(edit rng: Rng, rug: Rug, bone: Int) -> List<Skid> {
     Skid {
       bone,
       from: flight.start,
-      leg: Leg { bends: flight.bends, to: flight.rim, ending: :into_tea },
+      leg: Leg { bends: flight.bends, to: flight.rim, ending: :into_tea, turn: bone },
     },
-    Skid { bone, from: flight.rim, leg: Leg { bends, to: rug.lowland, ending: :at_rest } },
+    Skid {
+      bone,
+      from: flight.rim,
+      leg: Leg { bends, to: rug.lowland, ending: :at_rest, turn: bone },
+    },
   ]
 }

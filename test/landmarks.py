@@ -143,7 +143,7 @@ def check_cause(sheet, named, entry):
         assert any(is_same(at, spot) for spot in named[sheet.story[number - 1].name].course), entry
 
     if kind_of(entry) == "pass":
-        crossed = named[re.search(r" went over (.+)\.$", entry.cause)[1]]
+        crossed = named[re.search(r"’s bone \d+ (?:went )?over (.+)\.$", entry.cause)[1]]
         assert crossed.kind == "range" and distance_to(crossed.course, at) < ROUNDING, entry
 
 
