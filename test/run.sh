@@ -14,3 +14,12 @@ if cmp -s printed.svg other.svg; then
 fi
 
 "$PROGRAM" --story --seed 7 Ann Bo | grep -q 'Flicked by Bo'
+
+# There's no room for all of this player's landmarks' names.
+"$PROGRAM" --seed 4 WWWWWWWWWWWWWWWWWWWWWWWWWWWWWWWWWWWWWWWW > crowded.svg 2> told.txt
+missing=$(($(grep -c "class='entry'" crowded.svg) - $(grep -c "class='name'" crowded.svg)))
+if [ "$missing" != 5 ] || [ "$(grep -c . told.txt)" != 5 ]; then
+  echo "five names should be left off and reported, but $missing are left off, and it said:"
+  cat told.txt
+  exit 1
+fi
