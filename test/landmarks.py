@@ -3,9 +3,7 @@ import collections
 import math
 import re
 
-from sheet import (
-    ROUNDING, SVG, center, distance_to, is_at_sea, letters, middle, plate, points, stamps, words,
-)
+from sheet import ROUNDING, SVG, center, distance_to, is_at_sea, middle, plate, points, stamps
 
 GRID_SQUARE = 180
 HERD_RADIUS = 70
@@ -56,8 +54,7 @@ def drawn_landmarks(sheet):
 
 def name_and_tip(sheet, entry):
     """Returns the entry's name on the map, and where its tail ends if it has one."""
-    heading = letters(f"{entry.number}.{entry.name}" if entry.number else entry.name)
-    [name] = [name for name in sheet.groups("name") if words(name) in (heading, heading.upper())]
+    [name] = sheet.names_of(entry)
     threads = [points(tail[0]) for tail in sheet.groups("tail")]
     tips = [tip for root, tip in threads if plate(name).has(root)]
     assert len(tips) == 1 or (not tips and kind_of(entry) == "sea"), entry

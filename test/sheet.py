@@ -74,9 +74,14 @@ def words(group):
     return letters("".join(text.text for text in group.findall(SVG + "text")))
 
 
+def heading(entry):
+    return f"{entry.number}. {entry.name}" if entry.number else entry.name
+
+
 def run(*arguments):
+    """Returns what the program prints, and the lines of its standard error."""
     done = subprocess.run([os.environ["PROGRAM"], *arguments], check=True, capture_output=True)
-    return done.stdout.decode()
+    return done.stdout.decode(), done.stderr.decode().splitlines()
 
 
 def read_story(story):
@@ -93,8 +98,9 @@ class Sheet:
     def __init__(self, seed, bones, family):
         arguments = ["--seed", str(seed), "--bones", str(bones), *family]
         self.bones, self.family = bones, family
-        self.svg = tree.fromstring(run(*arguments))
-        self.story = read_story(run("--story", *arguments))
+        svg, self.map_warnings = run(*arguments)
+        story, self.story_warnings = run("--story", *arguments)
+        self.svg, self.story = tree.fromstring(svg), read_story(story)
         self.by_class = collections.defaultdict(list)
         for group in self.svg.iter(SVG + "g"):
             self.by_class[group.get("class")].append(group)
@@ -104,6 +110,11 @@ class Sheet:
 
     def groups(self, kind):
         return self.by_class[kind]
+
+    def names_of(self, entry):
+        """Returns each name on the map that reads as this entry's."""
+        wanted = letters(heading(entry))
+        return [name for name in self.groups("name") if words(name) in (wanted, wanted.upper())]
 
     def coast(self):
         [sea] = self.groups("sea")
