@@ -2,8 +2,7 @@
 
 ## Open questions
 - The brief gives no limit on bones or players, so there is none. The rug grows longer to hold them.
-- Should it warn when a name is left off the map, or a turn settles for a tangled flick? Here it
-  says nothing. Names start to be left off when players' names are about 90 letters long.
+- Should it warn when a turn settles for a tangled flick? Here it says nothing.
 
 ## Rules that must always hold
 1. I can follow any road with a finger, bounce by bounce, from the flick to the herd.
@@ -14,6 +13,7 @@
 6. One wild flick upsets the tea, and there are camels marooned in the sea that it leaves.
 7. The same seed, family and number of bones give me the same map.
 8. Every town and pass is blamed on the player whose flick caused it, and its entry says so.
+9. Every name is on the map, or I'm told which isn't.
 
 ## Other rules
 - Players flick in the order given, one new bone a turn, from anywhere on the hem. There are nine

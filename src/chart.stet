@@ -57,10 +57,22 @@ pub fn raise_peaks(edit rng: Rng, game: Game, entries: [Entry]) -> List<Peak> {
   terrain.peaks(edit rng, game.rug, passes.map(pass => pass.landmark.at))
 }
 
-pub fn draw(game: Game, family: Family, entries: [Entry]) -> Text uses nothing {
+// `left_off` has the entries whose names found no room on the map.
+pub data Chart { svg: Text, left_off: List<Entry> }
+
+pub fn draw(game: Game, family: Family, entries: [Entry]) -> Chart uses nothing {
+  // Each name has a plate or is owned up to, and never both.
+  claim any labels.place(_, _, _) returned placed {
+    every entry in entries {
+      placed.any(label => label.feature == entry.landmark.feature)
+        != result.left_off.any(other => identical(other, entry))
+    }
+  }
+
   var rng = luck.stream(game.seed, :printing)
   peaks = raise_peaks(edit rng, game, entries)
   names = labels.place(game, entries, peaks)
+  left_off = entries.filter(entry => not names.any(name => name.feature == entry.landmark.feature))
 
   panel_top = game.rug.length + border + margin
   (panel, panel_height) = legend.panel(entries, panel_top)
@@ -92,7 +104,7 @@ pub fn draw(game: Game, family: Family, entries: [Entry]) -> Text uses nothing {
       "Seed {game.seed} • {bones} • Scale: one rug to the rug • North is toward the stove",
     ),
   ]
-  sheet(corner, size, layers).xml()
+  Chart { svg: sheet(corner, size, layers).xml(), left_off }
 }
 
 // The cloth is cut to size, or the crackle would run on across a viewer's window.

@@ -9,7 +9,7 @@ test "the printed map has a flick, a road and a herd of the right animal for eac
 ) {
   set_time_limit(120s)
   game = play(seed, 2, bones)
-  svg = draw(game, ["Ann", "Bo"], compile(game, ["Ann", "Bo"]))
+  svg = draw(game, ["Ann", "Bo"], compile(game, ["Ann", "Bo"])).svg
   expect svg.count("class='flick'") == bones and svg.count("class='road'") == bones
   printed = svg.split_text("<g class='herd'>").list()[1..].map(rest => rest.cut('\n').0)
   expect printed.size == bones
@@ -27,13 +27,13 @@ test "the printed map has a flick, a road and a herd of the right animal for eac
 test "the sheet gives the seed, and an entry for every landmark" {
   game = play(12, 2, 4)
   entries = compile(game, ["Ann", "Bo"])
-  svg = draw(game, ["Ann", "Bo"], entries)
+  svg = draw(game, ["Ann", "Bo"], entries).svg
   expect svg.contains("SEED 12 • 4 BONES") and svg.contains("the accidents of Ann and Bo")
   expect svg.count("class='entry'") == entries.size and svg.count("class='name'") == entries.size
 }
 
 test "a name can't add markup" {
   game = play(1, 1, 1)
-  svg = draw(game, ["<b>&"], compile(game, ["<b>&"]))
+  svg = draw(game, ["<b>&"], compile(game, ["<b>&"])).svg
   expect svg.contains("&lt;b&gt;&amp;") and not svg.lower_ascii().contains("<b>")
 }

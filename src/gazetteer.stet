@@ -23,6 +23,9 @@ pub fn Entry.heading(self, space: Str = " ") -> Text {
   if @landmark.feature is :road(bone) { "{bone + 1}.{space}{@name}" } else { @name }
 }
 
+// Returns the heading with its grid square.
+pub fn Entry.citation(self) -> Text { "{@heading()} ({grid_reference(@landmark.at)})" }
+
 fn how_raised(habit: Habit, who: Str) -> Text {
   claim result.contains(who)
 
@@ -209,9 +212,7 @@ pub fn as_text(seed: Int, entries: [Entry]) -> Text uses nothing {
   claim every entry in entries { result.contains(entry.cause) }
 
   var text = "{title}, seed {seed}\n"
-  for entry in entries {
-    text.add("\n{entry.heading()} ({grid_reference(entry.landmark.at)})\n  {entry.cause}\n")
-  }
+  for entry in entries { text.add("\n{entry.citation()}\n  {entry.cause}\n") }
 
   text
 }

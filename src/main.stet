@@ -4,7 +4,7 @@ import io
 import ./chart
 import ./family
 import ./game
-import ./gazetteer { is_fit_to_print }
+import ./gazetteer { Entry, is_fit_to_print }
 import ./rug { Count }
 
 const usual_bones = 9
@@ -33,7 +33,20 @@ claim before chart.draw(played, _, entries) {
   any family.gather(_) returned players { is_fit_to_print(entries, played, players) }
 }
 
+fn warn_of_names(left_off: [Entry]) {
+  claim io.print_error.calls.size == left_off.size
+
+  for entry in left_off {
+    io.print_error("rug: no room on the map for this name: {entry.citation()}")
+  }
+}
+
 fn main() -> u8 {
+  // A run that succeeds has told of every name that its map leaves off.
+  claim after chart.draw(_, _, _) returned drawn {
+    result != 0 or warn_of_names(drawn.left_off) called
+  }
+
   options = cli.read<Options>("rug") catch e { return cli.report(e) }
   players = family.gather(options.names) catch e {
     return cli.report(cli.invalid("rug", e.message))
@@ -43,15 +56,17 @@ fn main() -> u8 {
   played = game.play(seed, players.size, options.bones else max(usual_bones, players.size))
   entries = gazetteer.compile(played, players)
   proof gazetteer.played_game_is_fit_to_print(entries, played, players)
-  output = if options.story {
-    gazetteer.as_text(seed, entries)
+  (output, left_off): (Text, List<Entry>) = if options.story {
+    (gazetteer.as_text(seed, entries), [])
   } else {
-    chart.draw(played, players, entries)
+    drawn = chart.draw(played, players, entries)
+    (drawn.svg, drawn.left_off)
   }
 
   io.save_or_print(options.out?.path(), add => add(output)) catch e {
     return io.report(1, "rug: {e}")
   }
 
+  warn_of_names(left_off)
   0
 }

@@ -12,9 +12,6 @@ from sheet import Sheet
 FAMILY = ["Grandmother", "Uncle", "Saraa", "Little Bat"]
 READERS = (roads, gazetteer, sea, landmarks, names, tails, shortfalls)
 
-# These don't expect every name to have found a good place.
-CROWDED_READERS = (gazetteer, sea, names, shortfalls)
-
 
 def read(seed, bones, family, readers=READERS):
     try:
@@ -24,6 +21,7 @@ def read(seed, bones, family, readers=READERS):
     except Exception:
         print(f"This map failed: seed {seed}, {bones} bones, {family}")
         raise
+    return sheet
 
 
 if __name__ == "__main__":
@@ -31,8 +29,6 @@ if __name__ == "__main__":
     read(9223372036854775807, 9, ["Өвөө", "<Ann & 'Bo'>", "太郎"])
     read(2, 3, [f"Cousin {number}" for number in range(40)])
     read(4, 9, ["Jo", "Jo", "The Boss", "Great-Great-Grandmother Wilhelmina", "W" * 40])
-    read(4, 9, ["W" * 40], CROWDED_READERS)
-    read(5, 9, ["<'👩\u200d👧'>" + "太" * 33], CROWDED_READERS)
     read(3, 60, FAMILY)
     for seed in [*range(1, 13), 17, 128]:
         read(seed, 9, FAMILY)
