@@ -2,7 +2,6 @@
 
 ## Open questions
 - The brief gives no limit on bones or players, so there is none. The rug grows longer to hold them.
-- Should it warn when a turn settles for a tangled flick? Here it says nothing.
 
 ## Rules that must always hold
 1. I can follow any road with a finger, bounce by bounce, from the flick to the herd.

@@ -46,7 +46,7 @@ pub data Game {
   rug: Rug,
   bones: List<Bone>,
   coast: List<List<Point>> = [],
-  tangled_turns: Int = 0,  // These found no clear flick, and settled for the least tangled.
+  tangled_turns: List<Int> = [],  // These found no clear flick, and settled for the least tangled.
 }
 
 // Returns the player whose flick sent a bone along this leg, however many bones passed it on.
@@ -192,9 +192,17 @@ fn Game.record(edit self, edit rng: Rng, players: Count, skids: [Skid]) {
 fn Game.take_turn(edit self, edit rng: Rng, edit survey: Survey, players: Count) {
   claim @bones.size == old @bones.size + 1 and identical(@rug, old @rug)
   claim if are_in_turn(old @bones, players) { are_in_turn(@bones, players) }
+  claim any Game.choose_flick(_, _, _) returned chosen {
+    @tangled_turns
+      == if chosen.tangles > 0 {
+        old @tangled_turns + [old @bones.size]
+      } else {
+        old @tangled_turns
+      }
+  }
 
   flick = @choose_flick(edit rng, survey)
-  if flick.tangles > 0 { @tangled_turns += 1 }
+  if flick.tangles > 0 { @tangled_turns.push(@bones.size) }
   survey.add(flick.skids)
   @record(edit rng, players, flick.skids)
 }

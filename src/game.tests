@@ -52,7 +52,7 @@ test "no herd is on another herd, or on another bone's road" (seed: Int, players
 
 fn expect_clear_roads(game: Game) {
   expect finger.faults(game) == []
-  expect game.tangled_turns == 0
+  expect game.tangled_turns == []
 }
 
 test "every road is clear to follow" (seed: Int, players: Few, bones: Few) {
@@ -72,7 +72,7 @@ test "the wild flick doesn't loop over the bowl, or close its loop at a slant" {
 
 test "a road may graze the foot of a range" { expect_clear_roads(play(2434, 3, 7)) }
 
-test "a turn with no clear flick still plays a bone, and is counted" {
+test "a turn with no clear flick still plays a bone, and is noted" {
   set_time_limit(120s)
 
   // No herd has room to graze on a strip this narrow. The ruck is only something to aim at.
@@ -80,7 +80,7 @@ test "a turn with no clear flick still plays a bone, and is counted" {
   rug = Rug { length: 150.0, lowland: point(900.0, 75.0), hazards: [], rucks: [ruck] }
   var game = Game { seed: 1, rug, bones: [] }, survey = Survey.new(), rng = luck.stream(1, :game)
   game.take_turn(edit rng, edit survey, 1)
-  expect game.tangled_turns == 1
+  expect game.tangled_turns == [0]
   expect game.bones.size == 1 and game.bones[0].legs.last()?.ending == :at_rest
 }
 

@@ -33,6 +33,14 @@ claim before chart.draw(played, _, entries) {
   any family.gather(_) returned players { is_fit_to_print(entries, played, players) }
 }
 
+fn warn_of_tangles(turns: [Int]) {
+  claim io.print_error.calls.size == turns.size
+
+  for turn in turns {
+    io.print_error("rug: settled for a tangled flick, which may be hard to follow: bone {turn + 1}")
+  }
+}
+
 fn warn_of_names(left_off: [Entry]) {
   claim io.print_error.calls.size == left_off.size
 
@@ -42,7 +50,11 @@ fn warn_of_names(left_off: [Entry]) {
 }
 
 fn main() -> u8 {
-  // A run that succeeds has told of every name that its map leaves off.
+  // A run that succeeds has told of every tangled turn, and every name that its map leaves off.
+  claim after game.play(_, _, _) returned played {
+    result != 0 or warn_of_tangles(played.tangled_turns) called
+  }
+
   claim after chart.draw(_, _, _) returned drawn {
     result != 0 or warn_of_names(drawn.left_off) called
   }
@@ -67,6 +79,7 @@ fn main() -> u8 {
     return io.report(1, "rug: {e}")
   }
 
+  warn_of_tangles(played.tangled_turns)
   warn_of_names(left_off)
   0
 }

@@ -250,3 +250,20 @@ test "a bone that's struck on two turns carries a different player's blow each t
     expect run_command("-s 131 -b 5 --story") == CommandResult { stdout }
   })
 }
+
+fn warn_of_two_tangles() -> u8 {
+  warn_of_tangles([0, 6])
+  0
+}
+
+// No seed is known to give a tangled turn, so this run of the tool starts from the warning.
+test "a tangled turn is reported by its bone's number on the map" with scenarios {
+  stderr = """
+    rug: settled for a tangled flick, which may be hard to follow: bone 1
+    rug: settled for a tangled flick, which may be hard to follow: bone 7
+
+    """
+  scenarios.run(warn_of_two_tangles, autostart: false, () => {
+    expect run_command("") == CommandResult { stderr }
+  })
+}
