@@ -1,7 +1,7 @@
 # Notes
 
 ## Open questions
-- The brief gives no limit on bones or players, so there is none. The rug grows longer to hold them.
+There are none.
 
 ## Rules that must always hold
 1. I can follow any road with a finger, bounce by bounce, from the flick to the herd.
@@ -16,7 +16,8 @@
 
 ## Other rules
 - Players flick in the order given, one new bone a turn, from anywhere on the hem. There are nine
-  bones unless `--bones` says otherwise, or one each in a family of more than nine.
+  bones unless `--bones` says otherwise, or one each in a family of more than nine. The rug grows
+  longer to hold them.
 - Everyone rucks the felt before play, so a player who gets no flick still has a mountain range.
 - A struck bone tumbles again, and its road carries on from the town where it was struck.
   The road is still its owner's, but its towns and passes are the fault of the player whose turn it

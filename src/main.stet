@@ -8,19 +8,27 @@ import ./gazetteer { Entry, is_fit_to_print }
 import ./rug { Count }
 
 const usual_bones = 9
+const most_bones = 300
+
+type Bones = Count where it <= most_bones
 
 // Plays a family game of anklebones on a rumpled rug, and maps the country that it leaves.
 data Options {
-  names: List<Text>,  // who plays, in turn (default: Grandmother, Uncle, Saraa and Little Bat)
-  seed: Int?,         // which game to play (default: a new one)
-  bones: Count?,      // how many bones to flick (default: 9, or one each in a larger family)
-  story: Bool,        // write the gazetteer as text, instead of the map as SVG
-  out: cli.File?,     // save to this file instead of printing
+  // who plays, in turn (default: Grandmother, Uncle, Saraa and Little Bat)
+  // (at most 100 names, of at most 40 characters each)
+  names: List<Text>,
+  seed: Int?,      // which game to play (default: a new one)
+  bones: Bones?,   // how many bones to flick (default: 9, or one each in a larger family)
+  story: Bool,     // write the gazetteer as text, instead of the map as SVG
+  out: cli.File?,  // save to this file instead of printing
 }
 
 Options is cli.Cli {
   names as "NAME", seed as "-s --seed", bones as "-b --bones", out as "-o --out"
 }
+
+// No game starts that's over the limits.
+claim before game.play(_, players, bones) { players <= 100 and bones <= 300 }
 
 // The story and the map are each given a full and true account, which blames the whole family.
 claim before gazetteer.as_text(_, entries) {
@@ -31,6 +39,15 @@ claim before gazetteer.as_text(_, entries) {
 
 claim before chart.draw(played, _, entries) {
   any family.gather(_) returned players { is_fit_to_print(entries, played, players) }
+}
+
+// cli's own message for a number that's too long for an Int wouldn't give the limit.
+fn refuse(e: cli.Error) -> u8 {
+  if e.reason is :invalid and "{e.name}" == "--bones" {
+    return cli.report(cli.invalid("rug", "--bones: has to be at least 1 and at most {most_bones}"))
+  }
+
+  cli.report(e)
 }
 
 fn warn_of_tangles(turns: [Int]) {
@@ -59,7 +76,7 @@ fn main() -> u8 {
     result != 0 or warn_of_names(drawn.left_off) called
   }
 
-  options = cli.read<Options>("rug") catch e { return cli.report(e) }
+  options = cli.read<Options>("rug") catch e { return refuse(e) }
   players = family.gather(options.names) catch e {
     return cli.report(cli.invalid("rug", e.message))
   }

@@ -267,3 +267,74 @@ test "a tangled turn is reported by its bone's number on the map" with scenarios
     expect run_command("") == CommandResult { stderr }
   })
 }
+
+test "a name is tidied before it's counted" with scenarios {
+  stdout = """
+    The Country on the Rug, seed 1
+
+    1. Great-Great-Grandmother Энхтуяа the Wise’s “Watch This” (F5)
+      Flicked by Great-Great-Grandmother Энхтуяа the Wise from F8; through the air; into the tea; camels, marooned.
+
+    The Gulf of Fetch a Cloth (F5)
+      Tea, until Great-Great-Grandmother Энхтуяа the Wise flicked bone 1. It maroons 1 herd of camels.
+
+    The High Purrenees (C5)
+      Kneaded up by the cat, whom Great-Great-Grandmother Энхтуяа the Wise let in.
+
+    Great-Great-Grandmother Энхтуяа the Wise’s Victory Highlands (D2)
+      Raised when Great-Great-Grandmother Энхтуяа the Wise danced before the game had begun.
+
+    Great-Great-Grandmother Энхтуяа the Wise’s Hidden Crumb Hills (I4)
+      Raised when Great-Great-Grandmother Энхтуяа the Wise swept something under the rug.
+
+    Great-Great-Grandmother Энхтуяа the Wise’s Elbow Ridge (H2)
+      Raised when Great-Great-Grandmother Энхтуяа the Wise leaned on one elbow to give advice.
+
+    Port I’d Only Just Poured That (E4)
+      Great-Great-Grandmother Энхтуяа the Wise put the tea down here, where it would be safe.
+
+    The Immovable Cat (C7)
+      Great-Great-Grandmother Энхтуяа the Wise let the cat in. It has not recognized any border since.
+
+    The Dumpling Uplands (B2)
+      Set down by Great-Great-Grandmother Энхтуяа the Wise, just for a moment.
+
+    Great-Great-Grandmother Энхтуяа the Wise’s Other Slipper (I7)
+      Kicked off by Great-Great-Grandmother Энхтуяа the Wise, who is still looking for it.
+
+    """
+  with_tool(() => {
+    expect run_command("-s 1 -b 1 --story '  Great-Great-Grandmother Энхтуяа   the Wise '")
+      == CommandResult { stdout }
+  })
+}
+
+test "a run that's over a limit is told the limit, and writes nothing" with scenarios {
+  crowd = List.filled_by(101, i => "P{i + 1}").join(" ")
+  (arguments, limit) = each(
+    ("--story Jo 'Great-Great-Grandmother Wilhelmina Smythe'", "40"),
+    ("-b 301", "300"),
+    ("-b 1000000000000 --story", "300"),
+    ("-b 99999999999999999999", "300"),
+    ("-b 1 --story {crowd}", "100"),
+  )
+  output = each("", "-o saved")
+  with_tool(() => {
+    refused = run_command("-s 1 {output} {arguments}")
+    expect refused.exit_code == 2 and refused.stderr.contains(limit)
+    expect refused.stdout == "" and read_file("saved") is none
+  })
+}
+
+// The blank name stops the run before its long game.
+test "300 bones are allowed" with scenarios {
+  with_tool(() => {
+    expect run_command("-b 300 ' '").stderr.contains("a name can't be blank")
+  })
+}
+
+test "--help gives the limits" with scenarios {
+  with_tool(() => {
+    expect run_command("--help").stdout.contains(each("at most 300", "100 names", "40 characters"))
+  })
+}
