@@ -55,6 +55,20 @@ test "long names all find a place on a crowded map" {
   expect place_for(game, entries).size == entries.size
 }
 
+test "a range's name isn't printed on the foot of another" {
+  set_time_limit(120s)
+  stock: List<Text> = ["Grandmother", "Uncle", "Saraa", "Little Bat"]
+  (seed, family): (Int, List<Text>) = each((172, stock), (131, stock), (316, ["Mum"]))
+  game = play(seed, family.size, 9)
+  for label in place_for(game, compile(game, family)) {
+    :range(own) = label.feature else continue
+    for i, ruck in game.rug.rucks {
+      // The foot is printed 132 wide.
+      expect i == own or ruck.spine.all(at => distance(nearest_in(label.plate, at), at) > 66.0)
+    }
+  }
+}
+
 test "a name that's too big for the map is left off it, and the rest are placed" {
   game = play(1, 1, 2)
   entries = compile(game, ["Wa ".repeat(2000)])
