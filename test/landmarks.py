@@ -9,6 +9,7 @@ GRID_SQUARE = 180
 HERD_RADIUS = 70
 HAZARD_RADIUS = 78
 RANGE_RADIUS = 40
+RANGE_TAIL_REACH = 25  # A range's tail stops at the foot of its peaks.
 STRIDE = 12  # A bone turns back within this distance of what it hits.
 HEM = 46
 
@@ -82,8 +83,7 @@ def find(sheet, drawn, entry):
         assert distance_to(route, tip) < 1 or math.dist(route[-1], tip) < HERD_RADIUS + 1, entry
         return Landmark(kind, route[-1], route)
 
-    # A range's tail stops at the foot of its peaks.
-    reach = 25 if kind == "range" else ROUNDING
+    reach = RANGE_TAIL_REACH if kind == "range" else ROUNDING
     found = [it for it in drawn if it.kind == kind and distance_to(it.course, tip) < reach]
     assert len(found) == 1, entry
     return found[0]

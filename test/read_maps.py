@@ -3,6 +3,7 @@
 import gazetteer
 import landmarks
 import names
+import ranges
 import roads
 import sea
 import shortfalls
@@ -10,7 +11,7 @@ import tails
 from sheet import Sheet
 
 FAMILY = ["Grandmother", "Uncle", "Saraa", "Little Bat"]
-READERS = (roads, gazetteer, sea, landmarks, names, tails, shortfalls)
+READERS = (roads, gazetteer, sea, landmarks, names, tails, ranges, shortfalls)
 
 
 def read(seed, bones, family, readers=READERS):
@@ -29,6 +30,7 @@ if __name__ == "__main__":
     read(9223372036854775807, 9, ["Өвөө", "<Ann & 'Bo'>", "太郎"])
     read(2, 3, [f"Cousin {number}" for number in range(40)])
     read(4, 9, ["Jo", "Jo", "The Boss", "Great-Great-Grandmother Wilhelmina", "W" * 40])
+    read(316, 9, ["Mum"])
     read(3, 60, FAMILY)
-    for seed in [*range(1, 13), 17, 128]:
+    for seed in [*range(1, 13), 17, 128, 131, 172]:
         read(seed, 9, FAMILY)
