@@ -33,6 +33,8 @@ There are none.
 - A ricochet has no name of its own. It's told in its road's entry in the gazetteer.
 - A name that fits nowhere on the map, even at a smaller size, is only in the gazetteer, with its
   grid square. One that has no place with a clear tail is printed with its tail partly hidden.
+- A range's name keeps off every other range, foot included, unless it has no other place with a
+  clear tail.
 - Spaces in a player's name are tidied. A name that's blank, or has control characters or marks that
   change the direction of text, is refused. Two players may share a name.
 - A player's name is never reworded, though towns and ranges are lettered in capitals.

@@ -10,7 +10,7 @@ import ./page { Page, Rect, lies_within, share_no_spot }
 import ./roads { road_ink, road_width, route }
 import ./rug { hazard_radius, width }
 import ./survey { flick_radius, herd_radius, medallion_radius, pass_radius, town_radius }
-import ./terrain { Peak }
+import ./terrain { Peak, range_radius }
 import ./typeset { Font }
 
 const padding = 15.0  // This includes the plate's rim.
@@ -19,10 +19,14 @@ const search_step = 10
 const thread_clearance = 4.0
 const most_rounds = 8
 
-// This is more than any place with a clear tail can cost, however far away it is.
+// A range's name pays this for lying on another range. It's more than any distance can cost.
+const trespass_cost = 10_000.0
+
+// This is more than any place with a clear tail can cost, even on another range.
 const hidden_tail_cost = 100_000.0
 
-// A place that costs this much has a tail about two grid squares long, or a hidden one.
+// A place that costs this much has a tail about two grid squares long, or a hidden one, or is on
+// the wrong range.
 const stranded_cost = 800.0
 
 // Plates are placed in order of `turn`, so the names that have to be closest choose first.
@@ -240,12 +244,30 @@ fn Thread.runs_under(self, disc: Disc) -> Bool {
   distance_to([@root, @tip], disc.at) < disc.radius + 2.0 * thread_clearance
 }
 
+// Returns the spines of the ranges that this landmark's name would be taken for, if it lay on them.
+fn rival_spines(game: Game, feature: Feature) -> List<List<Point>> {
+  :range(own) = feature else return []
+  var spines = game.rug.rucks.map(ruck => copy ruck.spine)
+  _ = spines.remove(own)
+  spines
+}
+
+// A spine's steps are shorter than `range_radius`, so one that crosses the plate has a point near
+// it.
+fn lies_on_range(plate: Rect, spine: [Point]) -> Bool {
+  (low, high) = (top_left(plate), bottom_right(plate))
+  corners = [low, point(high.x, low.y), high, point(low.x, high.y)]
+  spine.any(at => distance(nearest_in(plate, at), at) < range_radius)
+    or corners.any(corner => distance_to(spine, corner) < range_radius)
+}
+
 // Returns the free place that's closest to the landmark's course, looking up to `range` away for
 // one that costs less than `budget`.
 fn search(
   page: Page,
   threads: [Thread],
   discs: [Disc],
+  rivals: [List<Point>],
   entry: Entry,
   course: [Point],
   range: Int,
@@ -259,6 +281,7 @@ fn search(
   nearby = [page.plates[..], page.marks[..]].flat_map(
     rects => rects.filter(rect => not rect.misses(window))
   )
+  near_rivals = rivals.filter(spine => lies_on_range(window, spine))
   var best: Label? = none, least = budget
   for setting in choices {
     for down in -range..=range by search_step {
@@ -274,6 +297,9 @@ fn search(
         gap = distance(nearest_in(plate, target), target)
         var cost = 2.0 * gap + drift + setting.cost
         if cost >= least or threads.any(thread => thread.touches(plate)) { continue }
+
+        if near_rivals.any(spine => lies_on_range(plate, spine)) { cost += trespass_cost }
+        if cost >= least { continue }
 
         // A name would seem to belong to whatever its tail disappears under.
         is_tail_hidden = thread_of(feature, plate, target) is some(thread)
@@ -323,8 +349,9 @@ fn place_in_order(game: Game, entries: [Entry], peaks: [Peak]) -> List<Label> {
 
     course = course_of(game, entry.landmark)
     discs = discs_besides(game, entries, entry.landmark)
-    label = search(page, threads, discs, entry, course, 400, budget: hidden_tail_cost)
-      else search(page, threads, discs, entry, course, whole(width), budget: F64.infinity())
+    rivals = rival_spines(game, entry.landmark.feature)
+    label = search(page, threads, discs, rivals, entry, course, 400, budget: trespass_cost)
+      else search(page, threads, discs, rivals, entry, course, whole(width), budget: F64.infinity())
       else continue
     if not page.add(label.plate) { panic("the search only finds free places") }
     if thread_of(label.feature, label.plate, label.target) is some(thread) { threads.push(thread) }

@@ -69,6 +69,28 @@ test "a range's name isn't printed on the foot of another" {
   }
 }
 
+// The map is all marks, apart from two clearings that are just big enough for the name. Both are
+// south of its range, and the nearer is on the foot of another.
+fn place_between_ranges(discs: [Disc]) -> Rect? {
+  at = point(900.0, 300.0)
+  entry = Entry {
+    landmark: Landmark { feature: :range(0), at, culprit: 0 },
+    name: "Alp",
+    cause: "",
+  }
+
+  bounds = Rect { left: 850, top: 400, right: 950, bottom: 950 }
+  page = Page.new(bounds, [Rect { ..bounds, top: 450, bottom: 900 }])
+  rival: List<Point> = [point(970.0, 400.0), point(970.0, 448.0)]
+  search(page, [], discs, [rival], entry, [at], 700, budget: F64.infinity())?.plate
+}
+
+test "a range's name only lies on another if no other place has a clear tail" {
+  expect place_between_ranges([]) is some(far) and far.top >= 900
+  herd = Disc { at: point(900.0, 700.0), radius: herd_radius }
+  expect place_between_ranges([herd]) is some(near) and near.bottom <= 450
+}
+
 test "a name that's too big for the map is left off it, and the rest are placed" {
   game = play(1, 1, 2)
   entries = compile(game, ["Wa ".repeat(2000)])

@@ -6,6 +6,11 @@ import ./ink { Ink, Pose, Stamp, disc, group, off_register, outline, stamp, stro
 import ./luck
 import ./rug { Clutter, Hazard, Rug, hazard_radius }
 
+const foot_width = 132.0
+
+// No part of a range is printed further than this from its spine. A peak may overhang the foot.
+pub const range_radius = foot_width / 2.0 + 9.0
+
 fn along_coast(ink: Ink, width: F64) -> Html {
   "<use href='#coast' fill='none' stroke='{ink.hex}' stroke-width='{width}'/>"
 }
@@ -62,7 +67,7 @@ pub fn mountains(rug: Rug, summits: [Peak]) -> Html {
   for ruck in rug.rucks {
     spine = ink.line(ruck.spine)
     marks += [
-      stroke(spine, :blue, 132.0),
+      stroke(spine, :blue, foot_width),
       stroke(spine, :indigo, 120.0),
       stroke(spine, :blue, 104.0),
     ]
