@@ -1,5 +1,6 @@
 import ./country { Event, landmarks }
 import ./game { play }
+import ./gazetteer { compile }
 import ./geometry { point }
 
 type Few = Int where 1 <= it <= 10
@@ -79,4 +80,10 @@ test "a town is self-inflicted if a flick sends another's bone into the flicker'
 
   name = name_all(game, ["Grandmother", "Uncle", "Saraa", "Little Bat"], found)[town]
   expect ["Saraa’s Own Fault", "Self-Inflicted", "Nobody Saw"].has(name)
+}
+
+test "a bone that bounces off a slipper and stops isn't a Revenge" {
+  entries = compile(play(200030, 4, 9), ["Grandmother", "Uncle", "Saraa", "Little Bat"])
+  expect entries[7].cause.contains("Slipper")
+  expect entries[7].name != "Little Bat’s Revenge"
 }
