@@ -87,3 +87,32 @@ test "a bone that bounces off a slipper and stops isn't a Revenge" {
   expect entries[7].cause.contains("Slipper")
   expect entries[7].name != "Little Bat’s Revenge"
 }
+
+// Goes by the gazetteer's words, which only say that a bone hit another if it had just been
+// flicked.
+fn expect_revenges_earned(seed: Int, players: Few) {
+  game = play(seed, players, 9)
+  family = List.filled_by(players, i => "<{i}>")
+  entries = compile(game, family)
+  for entry in entries {
+    :road(bone) = entry.landmark.feature else continue
+    who = family[bone % players]
+    did_harm = entries.any(town => {
+      town.cause.strip_prefix("Founded when {who}’s bone {bone + 1} hit ") is some(victim)
+        and not victim.starts_with(who)
+    })
+
+    // A player's first bone has nothing to avenge.
+    may_be_revenge = candidates(game, family, entry.landmark).any(name => name.contains("Revenge"))
+    expect may_be_revenge == (did_harm and bone >= players)
+  }
+}
+
+test "a Revenge hit another player's bone on its own turn" (seed: Int, players: Few) {
+  expect_revenges_earned(seed, players)
+}
+
+test "it's no Revenge to hit your own bone, or to be knocked into someone else's" {
+  (seed, players) = each((200030, 4), (316, 1), (41, 3), (91, 3))
+  expect_revenges_earned(seed, players)
+}
