@@ -24,6 +24,8 @@ There are none.
   was, however many bones passed the blow along. Their names follow the blame, and their entries
   read "when Saraa’s flick sent Uncle’s bone 2 over" or "into".
 - A town is self-inflicted if the flicker owns the bone that's hit.
+- A road may be a Revenge only if its bone hit another player's on the turn that it was flicked, and
+  isn't its owner's first.
 - The game is stage-managed. Each turn keeps the most eventful of several flicks whose roads are
   clear to follow, or the least tangled if 20,000 tries find none. Faces favor scarce animals.
 - The wild flick is in the air until it hits the bowl, so it may cross a range without a pass.

@@ -2,7 +2,7 @@
 import random { Rng }
 import ./country { Landmark }
 import ./family { Family }
-import ./game { Bone, Game }
+import ./game { Game }
 import ./luck
 import ./rug { Clutter, Habit, Player }
 import ./sea { is_at_sea }
@@ -69,7 +69,18 @@ fn town_names(family: Family, flicker: Player, struck: Player) -> List<Text> {
   ]
 }
 
-fn road_names(game: Game, bone: Bone, who: Str) -> List<Text> {
+// Whether this bone hit another player's, on the turn that it was flicked.
+fn did_harm(game: Game, number: Int) -> Bool {
+  bone = game.bones[number]
+  bone.legs.any(leg => {
+    leg.turn == number
+      and leg.ending is :into_bone(other)
+      and game.bones[other].player != bone.player
+  })
+}
+
+fn road_names(game: Game, number: Int, who: Str) -> List<Text> {
+  bone = game.bones[number]
   endings = bone.legs.map(leg => leg.ending)
   if endings.has(:into_tea) {
     return ["{who}’s Wild Flick", "{who}’s “Watch This”", "{who}’s Last Turn Ever"]
@@ -81,7 +92,7 @@ fn road_names(game: Game, bone: Bone, who: Str) -> List<Text> {
   } else {
     ordinal = ordinals.get(bone.attempt - 1) else "Umpteenth"
     names.grow_by(2, "{who}’s {ordinal} Attempt")  // This one is the likeliest.
-    names.push("{who}’s Revenge")
+    if did_harm(game, number) { names.push("{who}’s Revenge") }
   }
 
   if endings.size >= 4 { names.push("{who}’s Scenic Route") }
@@ -99,7 +110,7 @@ fn candidates(game: Game, family: Family, landmark: Landmark) -> List<Text> {
   who = family[landmark.culprit]
   match landmark.feature {
     :sea(_) => sea_names(who)
-    :road(bone) => road_names(game, game.bones[bone], who)
+    :road(bone) => road_names(game, bone, who)
     :town(event) => town_names(family, landmark.culprit, game.bones[event.struck_bone(game)].player)
     :pass(event) => pass_names(game.rug.rucks[event.crossed_ruck(game)].habit, who)
     :range(ruck) => range_names(game.rug.rucks[ruck].habit, who)
