@@ -1,4 +1,6 @@
 """Compares the gazetteer under the map with the story."""
+import re
+
 from sheet import SVG, letters, words
 
 
@@ -11,8 +13,10 @@ def check(sheet):
         assert words(group) == letters(expected), entry
 
         # No space is lost from the middle of a line.
-        for line in group.findall(SVG + "text"):
-            assert line.text in expected, entry
+        lines = [line.text for line in group.findall(SVG + "text")]
+        assert all(line in expected for line in lines), entry
+
+        assert not re.search(r"\bbone\n\d", "\n".join(lines)), entry
 
     for name in sheet.family:
         assert any(name in entry.cause for entry in sheet.story), name

@@ -32,5 +32,5 @@ if __name__ == "__main__":
     read(4, 9, ["Jo", "Jo", "The Boss", "Great-Great-Grandmother Wilhelmina", "W" * 40])
     read(316, 9, ["Mum"])
     read(3, 60, FAMILY)
-    for seed in [*range(1, 13), 17, 128, 131, 172]:
+    for seed in [*range(1, 13), 17, 128, 131, 172, 200030]:
         read(seed, 9, FAMILY)
