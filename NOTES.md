@@ -33,6 +33,7 @@ There are none.
 - The tea also maroons a bone that's right on its shore. A town that it covers is "under Tea".
 - A camel is marooned even if the foot of a range reaches its island.
 - A ricochet has no name of its own. It's told in its road's entry in the gazetteer.
+- A line of the sheet's gazetteer never breaks between "bone" and its number.
 - A name that fits nowhere on the map, even at a smaller size, is only in the gazetteer, with its
   grid square. One that has no place with a clear tail is printed with its tail partly hidden.
 - A range's name keeps off every other range, foot included, unless it has no other place with a

@@ -82,10 +82,18 @@ data Paragraph { entry: read Entry, name: List<Text>, cause: List<Text> }
 
 fn Paragraph.height(self) -> F64 { F64(@name.size + @cause.size) * line_height + entry_gap }
 
+// Ties "bone" to its number by a no-break space, just while the lines are broken. A cause has no
+// such space of its own, since the players' names are tidied.
+fn wrap_cause(cause: Str, room: F64) -> List<Text> {
+  var tied = copy cause
+  for digit in 1..=9 { tied = tied.replace(" bone {digit}", " bone\u{a0}{digit}") }
+  cause_font.wrap(tied, room).map(line => line.replace("\u{a0}", " "))
+}
+
 fn set(entry: Entry) -> Paragraph {
   room = column_width - icon_width
   name = name_font.wrap("{entry.name} ({grid_reference(entry.landmark.at)})", room)
-  Paragraph { entry, name, cause: cause_font.wrap(entry.cause, room) }
+  Paragraph { entry, name, cause: wrap_cause(entry.cause, room) }
 }
 
 fn icon(entry: Entry, at: Point) -> Html {
