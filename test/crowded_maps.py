@@ -10,5 +10,5 @@ from read_maps import read
 READERS = (gazetteer, sea, names, shortfalls)
 
 if __name__ == "__main__":
-    assert read(4, 9, ["W" * 40], READERS).map_warnings
-    assert read(3, 9, ["<'👩\u200d👧'>" + "太" * 33], READERS).map_warnings
+    assert read(4, 9, ["W" * 40], READERS)
+    assert read(3, 9, ["<'👩\u200d👧'>" + "太" * 33], READERS)

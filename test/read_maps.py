@@ -1,5 +1,7 @@
 #!/usr/bin/env python3
 """Reads maps from the built program as a person would."""
+import multiprocessing
+
 import gazetteer
 import landmarks
 import names
@@ -15,6 +17,7 @@ READERS = (roads, gazetteer, sea, landmarks, names, tails, ranges, shortfalls)
 
 
 def read(seed, bones, family, readers=READERS):
+    """Returns the lines that came with the map on standard error."""
     try:
         sheet = Sheet(seed, bones, family)
         for reader in readers:
@@ -22,15 +25,18 @@ def read(seed, bones, family, readers=READERS):
     except Exception:
         print(f"This map failed: seed {seed}, {bones} bones, {family}")
         raise
-    return sheet
+    return sheet.map_warnings
 
 
 if __name__ == "__main__":
-    read(-9223372036854775808, 1, ["Me"])
-    read(9223372036854775807, 9, ["Өвөө", "<Ann & 'Bo'>", "太郎"])
-    read(2, 3, [f"Cousin {number}" for number in range(40)])
-    read(4, 9, ["Jo", "Jo", "The Boss", "Great-Great-Grandmother Wilhelmina", "W" * 40])
-    read(316, 9, ["Mum"])
-    read(3, 60, FAMILY)
-    for seed in [*range(1, 13), 17, 128, 131, 172, 200030]:
-        read(seed, 9, FAMILY)
+    games = [
+        (3, 60, FAMILY),
+        (-9223372036854775808, 1, ["Me"]),
+        (9223372036854775807, 9, ["Өвөө", "<Ann & 'Bo'>", "太郎"]),
+        (2, 3, [f"Cousin {number}" for number in range(40)]),
+        (4, 9, ["Jo", "Jo", "The Boss", "Great-Great-Grandmother Wilhelmina", "W" * 40]),
+        (316, 9, ["Mum"]),
+    ]
+    games += [(seed, 9, FAMILY) for seed in [*range(1, 13), 17, 128, 131, 172, 200030]]
+    with multiprocessing.Pool() as pool:
+        pool.starmap(read, games, chunksize=1)
