@@ -285,13 +285,15 @@ fn search(
   var best: Label? = none, least = budget
   for setting in choices {
     for down in -range..=range by search_step {
+      top = whole(entry.landmark.at.y) + down - setting.height / 2
+      row = Rect { ..window, top, bottom: top + setting.height }
+      in_row = nearby.filter(rect => not rect.misses(row))
       for across in -range..=range by search_step {
         left = whole(entry.landmark.at.x) + across - setting.width / 2
-        top = whole(entry.landmark.at.y) + down - setting.height / 2
-        plate = Rect { left, top, right: left + setting.width, bottom: top + setting.height }
+        plate = Rect { ..row, left, right: left + setting.width }
         drift = 0.3 * distance(middle(plate), entry.landmark.at)
         if drift + setting.cost >= least { continue }
-        if not page.bounds.holds(plate) or not nearby.all(other => plate.misses(other)) { continue }
+        if not page.bounds.holds(plate) or not in_row.all(other => plate.misses(other)) { continue }
 
         target = nearest_on(course, middle(plate))
         gap = distance(nearest_in(plate, target), target)
