@@ -2,12 +2,13 @@
 """Reads maps that have no room for some of their names."""
 import gazetteer
 import names
+import roads
 import sea
 import shortfalls
 from read_maps import read
 
 # These don't expect every name to have found a good place.
-READERS = (gazetteer, sea, names, shortfalls)
+READERS = (roads, gazetteer, sea, names, shortfalls)
 
 if __name__ == "__main__":
     assert read(4, 9, ["W" * 40], READERS)

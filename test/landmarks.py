@@ -145,6 +145,8 @@ def check_cause(sheet, named, entry):
 
 
 def check(sheet):
+    assert len(sheet.groups("name")) == len(sheet.groups("entry"))
+
     drawn = drawn_landmarks(sheet)
     found = [find(sheet, drawn, entry) for entry in sheet.story]
     assert sorted(it for it in found if it.kind not in ("road", "sea")) == sorted(drawn)

@@ -20,7 +20,6 @@ def check(sheet):
         bounces += badges
 
     assert sorted(bounces) == sorted(center(ring[0]) for ring in sheet.groups("medallion"))
-    assert len(sheet.groups("name")) == len(sheet.groups("entry"))
 
     stamps = {"#" + element.get("id") for element in sheet.svg.iter() if element.get("id")}
     assert all(use.get("href") in stamps for use in sheet.svg.iter(SVG + "use"))
