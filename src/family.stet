@@ -26,7 +26,9 @@ fn tidy(given: Str) -> Text {
 
 // If no names are given, a stock family plays.
 pub fn gather(given: [Text]) -> Family {
-  claim if succeeds { result.size <= 100 }
+  claim if succeeds {
+    result.size <= 100 and every name in result { name.char_count() <= 40 }
+  }
 
   if given.size > most_players { fail BadName.too_many }
   if given.is_empty() { return ["Grandmother", "Uncle", "Saraa", "Little Bat"] }
