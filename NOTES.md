@@ -10,14 +10,18 @@ There are none.
 4. Everyone in my family is blamed for something.
 5. I can read every name: none is covered, cut off or lost in the pattern.
 6. One wild flick upsets the tea, and there are camels marooned in the sea that it leaves.
-7. The same seed, family and number of bones give me the same map.
+7. The same seed, family, household and number of bones give me the same map.
 8. Every town and pass is blamed on the player whose flick caused it, and its entry says so.
 9. Every name is on the map, or I'm told which isn't.
+10. Every fact in an accepted household file is in the gazetteer, in my words, and blamed on the
+    player I named.
+11. No two landmarks share a name.
+12. With eight things, I can still follow every road and read every name.
 
 ## Other rules
-- Players flick in the order given, one new bone a turn, from anywhere on the hem. There are nine
-  bones unless `--bones` says otherwise, or one each in a family of more than nine. The rug grows
-  longer to hold them.
+- Players flick in the order given, one new bone a turn, from anywhere on the hem. The first of them
+  starts, unless the household says who upsets the tea. There are nine bones unless `--bones` says
+  otherwise, or one each in a family of more than nine. The rug grows longer to hold them.
 - Everyone rucks the felt before play, so a player who gets no flick still has a mountain range.
 - A struck bone tumbles again, and its road carries on from the town where it was struck.
   The road is still its owner's, but its towns and passes are the fault of the player whose turn it
@@ -40,5 +44,16 @@ There are none.
   clear tail.
 - Spaces in a player's name are tidied. A name that's blank, or has control characters or marks that
   change the direction of text, is refused. Two players may share a name.
-- A player's name is never reworded, though towns and ranges are lettered in capitals.
-- The names don't affect the game, but the number of players does.
+- A player's name is never reworded, though towns and ranges are lettered in capitals. But a thing's
+  or a habit's opening "The" is "the" in mid-sentence even if it opens a player's name too.
+- The names don't affect the game, but the number of players does, and so does the number of further
+  things.
+- A household file's words, players and landmark names are matched exactly once they're tidied, so
+  capitals count.
+- A household file's lines end with LF or CR LF, and it may open with a byte-order mark. A line that
+  isn't UTF-8 is a bad line, even if it's a comment.
+- A habit never replaces the stock cat's range either.
+- A further thing bounces bones as the slipper does, whatever its picture. The rug grows for it at
+  the south end, so the rucks and the other hazards stay where they were.
+- A landmark that gives up its name to the household takes one that no other landmark has. So does
+  the later of two that `tea` would leave with one name, because two players share theirs.
