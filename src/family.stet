@@ -2,7 +2,7 @@
 import unicode
 
 const most_players = 100
-const longest_name = 40  // This counts code points, once the name is tidied.
+pub const longest_name = 40  // This counts code points, once the name is tidied.
 
 pub type Family = List<Text> where it.size >= 1
 
@@ -14,13 +14,13 @@ pub table BadName | message: LogLine {
 }
 
 // Tidies the spaces in a name, since it has to sit in a line of print.
-fn tidy(given: Str) -> Text {
-  claim if succeeds { result.char_count() <= 40 }
+pub fn tidy(given: Str, longest: Int) -> Text {
+  claim if succeeds { result.char_count() <= longest }
 
   name = unicode.nfc(unicode.words(given).join(" "))
   if name.char_list().any(c => c.is_unsafe_to_print()) { fail BadName.unprintable }
   if name.char_list().all(c => c == ' ' or unicode.is_default_ignorable(c)) { fail BadName.blank }
-  if name.char_count() > longest_name { fail BadName.too_long }
+  if name.char_count() > longest { fail BadName.too_long }
   name
 }
 
@@ -32,7 +32,7 @@ pub fn gather(given: [Text]) -> Family {
 
   if given.size > most_players { fail BadName.too_many }
   if given.is_empty() { return ["Grandmother", "Uncle", "Saraa", "Little Bat"] }
-  given.map(name => tidy(name))
+  given.map(name => tidy(name, longest_name))
 }
 
 expect gather([]).has("Uncle")

@@ -1,6 +1,7 @@
 // The family's game. Each turn flicks one new bone onto the rug.
 import random { Rng }
 import ./geometry { Point, angle_of, distance }
+import ./household { Household }
 import ./luck
 import ./rug { Count, Player, Rug, lay_out }
 import ./sea { Spill }
@@ -45,6 +46,7 @@ pub data Game {
   seed: Int,
   rug: Rug,
   bones: List<Bone>,
+  starter: Player = 0,
   coast: List<List<Point>> = [],
   tangled_turns: List<Int> = [],  // These found no clear flick, and settled for the least tangled.
 }
@@ -160,15 +162,15 @@ fn Game.choose_flick(self, edit rng: Rng, survey: Survey) -> Rehearsal {
   if ambitious.tangles == 0 { ambitious } else { @rehearse(edit rng, survey, :anything) }
 }
 
-spec fn are_in_turn(bones: [Bone], players: Count) -> Bool {
-  every turn in 0..bones.size { bones[turn].player == turn % players }
+spec fn are_in_turn(bones: [Bone], players: Count, starter: Player) -> Bool {
+  every turn in 0..bones.size { bones[turn].player == (starter + turn) % players }
 }
 
 // Adds the next player's bone to the game, and extends the road of each bone that its flick moved.
 fn Game.record(edit self, edit rng: Rng, players: Count, skids: [Skid]) {
   // Each leg is put down to the turn that's being played, and so to the player whose turn it is.
   proved require every skid in skids { skid.leg.turn == @bones.size }
-  claim if are_in_turn(old @bones, players) { are_in_turn(@bones, players) }
+  claim if are_in_turn(old @bones, players, @starter) { are_in_turn(@bones, players, @starter) }
 
   claim @bones.size == old @bones.size + 1 and identical(@rug, old @rug)
   claim if skids[0].bone == old @bones.size {
@@ -178,7 +180,8 @@ fn Game.record(edit self, edit rng: Rng, players: Count, skids: [Skid]) {
   turn = @bones.size
   face = @tumble(edit rng)
   start = skids[0].from
-  @bones.push(Bone { player: turn % players, attempt: turn / players + 1, start, legs: [], face })
+  player = (@starter + turn) % players
+  @bones.push(Bone { player, attempt: turn / players + 1, start, legs: [], face })
   for i, skid in skids {
     invariant if skids[0].bone == turn {
       @bones[turn].legs.first()?.ending == if i == 0 { none } else { some(skids[0].leg.ending) }
@@ -191,7 +194,7 @@ fn Game.record(edit self, edit rng: Rng, players: Count, skids: [Skid]) {
 
 fn Game.take_turn(edit self, edit rng: Rng, edit survey: Survey, players: Count) {
   claim @bones.size == old @bones.size + 1 and identical(@rug, old @rug)
-  claim if are_in_turn(old @bones, players) { are_in_turn(@bones, players) }
+  claim if are_in_turn(old @bones, players, @starter) { are_in_turn(@bones, players, @starter) }
   claim any Game.choose_flick(_, _, _) returned chosen {
     @tangled_turns
       == if chosen.tangles > 0 {
@@ -229,9 +232,15 @@ fn Game.upset_tea(edit self) {
   @coast = spill.coast(@rug, islands, pastures)
 }
 
-pub fn play(seed: Int, players: Count, bones: Count) -> Game uses nothing {
+pub fn play(seed: Int, players: Count, bones: Count, home: Household = Household {}) -> Game
+    uses nothing {
   claim result.bones.size == bones
-  claim are_in_turn(result.bones, players)
+  claim are_in_turn(result.bones, players, result.starter)
+  claim match home.tea {
+    some(who) => if 0 <= who < players { result.bones[bones - 1].player == who }
+    none => result.starter == 0
+  }
+
   claim result.bones[bones - 1].legs.first()?.ending == :into_tea
   claim result.bones[bones - 1].is_marooned
   claim every bone in result.bones {
@@ -241,14 +250,15 @@ pub fn play(seed: Int, players: Count, bones: Count) -> Game uses nothing {
   claim every player in 0..players { result.rug.rucks.any(ruck => ruck.culprit == player) }
 
   var rng = luck.stream(seed, :game)
-  var game = Game { seed, rug: lay_out(seed, players, bones), bones: [] }
+  starter = if home.tea is some(who) { (who - (bones - 1)).floor_mod(players) } else { 0 }
+  var game = Game { seed, rug: lay_out(seed, players, bones), bones: [], starter }
 
   // The wild flick comes last, but it's surveyed first, so that the others keep out of its way.
   wild_skids = wild_flick.plan(edit rng, game.rug, bones - 1)
   var survey = Survey.new()
   survey.add(wild_skids)
   for turn in 0..bones - 1 {
-    invariant game.bones.size == turn and are_in_turn(game.bones, players)
+    invariant game.bones.size == turn and are_in_turn(game.bones, players, starter)
 
     game.take_turn(edit rng, edit survey, players)
   }

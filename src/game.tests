@@ -145,3 +145,23 @@ test "the seed decides the game" {
   expect play(3, 4, 9) == play(3, 4, 9)
   expect play(3, 4, 9).bones != play(4, 4, 9).bones
 }
+
+test "whoever upsets the tea, the same game is played in the same order" (
+  seed: Int,
+  players: Few,
+  bones: Few,
+  choice: u8,
+) {
+  who = Int(choice) % players
+  (stock, game) = (play(seed, players, bones), play(seed, players, bones, Household { tea: who }))
+  expect game.bones[bones - 1].player == who
+  for i in 1..bones {
+    expect game.bones[i].player == (game.bones[i - 1].player + 1) % players
+  }
+
+  for i, bone in game.bones {
+    expect Bone { ..bone, player: i % players } == stock.bones[i]
+  }
+
+  expect game.rug == stock.rug and game.coast == stock.coast
+}

@@ -2,9 +2,10 @@
 import cli
 import io
 import ./chart
-import ./family
+import ./family { Family }
 import ./game
 import ./gazetteer { Entry, is_fit_to_print }
+import ./household { Household }
 import ./rug { Count }
 
 const usual_bones = 9
@@ -17,10 +18,11 @@ data Options {
   // who plays, in turn (default: Grandmother, Uncle, Saraa and Little Bat)
   // (at most 100 names, of at most 40 characters each)
   names: List<Text>,
-  seed: Int?,      // which game to play (default: a new one)
-  bones: Bones?,   // how many bones to flick (default: 9, or one each in a larger family)
-  story: Bool,     // write the gazetteer as text, instead of the map as SVG
-  out: cli.File?,  // save to this file instead of printing
+  seed: Int?,            // which game to play (default: a new one)
+  bones: Bones?,         // how many bones to flick (default: 9, or one each in a larger family)
+  household: cli.File?,  // a file of facts about your own household, one a line
+  story: Bool,           // write the gazetteer as text, instead of the map as SVG
+  out: cli.File?,        // save to this file instead of printing
 }
 
 Options is cli.Cli {
@@ -28,12 +30,12 @@ Options is cli.Cli {
 }
 
 // No game starts that's over the limits.
-claim before game.play(_, players, bones) { players <= 100 and bones <= 300 }
+claim before game.play(_, players, bones, _) { players <= 100 and bones <= 300 }
 
 // The story and the map are each given a full and true account, which blames the whole family.
 claim before gazetteer.as_text(_, entries) {
   any family.gather(_) returned players {
-    any game.play(_, _, _) returned played { is_fit_to_print(entries, played, players) }
+    any game.play(_, _, _, _) returned played { is_fit_to_print(entries, played, players) }
   }
 }
 
@@ -48,6 +50,10 @@ fn refuse(e: cli.Error) -> u8 {
   }
 
   cli.report(e)
+}
+
+fn read_household(file: cli.File?, players: Family) -> Household {
+  if file is some(given) { household.parse(io.read(given.path()), players) } else { Household {} }
 }
 
 fn warn_of_tangles(turns: [Int]) {
@@ -68,7 +74,7 @@ fn warn_of_names(left_off: [Entry]) {
 
 fn main() -> u8 {
   // A run that succeeds has told of every tangled turn, and every name that its map leaves off.
-  claim after game.play(_, _, _) returned played {
+  claim after game.play(_, _, _, _) returned played {
     result != 0 or warn_of_tangles(played.tangled_turns) called
   }
 
@@ -81,8 +87,12 @@ fn main() -> u8 {
     return cli.report(cli.invalid("rug", e.message))
   }
 
+  home = read_household(options.household, players) catch e {
+    return io.report(2, "rug: --household: {e}")
+  }
+
   seed = options.seed else Random.below(1_000_000)
-  played = game.play(seed, players.size, options.bones else max(usual_bones, players.size))
+  played = game.play(seed, players.size, options.bones else max(usual_bones, players.size), home)
   entries = gazetteer.compile(played, players)
   proof gazetteer.played_game_is_fit_to_print(entries, played, players)
   (output, left_off): (Text, List<Entry>) = if options.story {

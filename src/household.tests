@@ -1,0 +1,49 @@
+const players: Family = ["Mum", "Jo", "Aunt Zoé", "Jo"]
+
+fn read(file: [u8]) -> Household { parse(file, players) }
+
+fn refusal(file: [u8]) -> Text {
+  _ = read(file) catch e { return "{e}" }
+  "accepted"
+}
+
+test "blank lines and comments aren't facts" {
+  expect read(each("", "\n\r\n", " \t\u{a0}\n", "# tea | Mum", "\u{feff}\u{3000} #\u{1b}|"))
+    == Household {}
+}
+
+test "fields are tidied as players' names are" {
+  expect read(each("tea|Aunt Zoé", "\u{feff} tea\t|  Aunt\u{a0} Zoe\u{301} \r\n")).tea == 2
+}
+
+test "a bad line is told by its number and what's wrong with it" {
+  (line, message) = each(
+    ("Tea | Mum", "the first word has to be tea, and not Tea"),
+    ("| Mum", "the first word can't be blank"),
+    ("tea", "it has the wrong number of fields for tea | WHO"),
+    ("tea | Mum |", "it has the wrong number of fields for tea | WHO"),
+    ("tea | \u{200b}", "WHO can't be blank"),
+    ("tea | Mum\u{202e}", "WHO can't have control characters"),
+    ("tea | mum", "no player is called mum"),
+    ("tea | Aunt", "no player is called Aunt"),
+    ("tea | Jo", "more than one player is called Jo"),
+  )
+  expect refusal("# Our house\r\n\n{line}\nnonsense") == "line 3: {message}"
+}
+
+test "a fact too many is refused, even if it says the same" {
+  expect refusal("tea | Mum\ntea | Mum") == "line 2: only one player can upset the tea"
+}
+
+test "a line that isn't UTF-8 is bad, but doesn't hide an earlier one" {
+  latin: [u8] = [0xe9]
+  expect refusal(concat(["tea | Mum\n# Zo", latin])) == "line 2: it isn't UTF-8"
+  expect refusal(concat(["tea | Dad\n# Zo", latin])) == "line 1: no player is called Dad"
+}
+
+test "any file is read, or refused at one of its lines" (file: List<u8>) {
+  _ = read(file) catch e {
+    expect 1 <= e.number <= file.count(byte => byte == '\n') + 1
+    return
+  }
+}
