@@ -125,23 +125,41 @@ pub fn reword(name: Str, family: [Text], word: Str, new_word: Str) -> Text? {
   "{new_word} {rest}"
 }
 
+type Variation = plain | lesser | numbered(Int)
+
+// Which of a landmark's choices it's named by. The same lot can be spelled for other players.
+data Lot { choice: Int, variation: Variation }
+
+fn Lot.spell(self, choices: [Text]) -> Text {
+  name = choices[@choice]
+  match @variation {
+    :plain => name
+    :lesser => "Lesser {name.trim_prefix("Great ")}"
+    :numbered(number) => "{name} No. {number}"
+  }
+}
+
 // Picks a name that's free. If none is, it adds a word or a number to one, as settlers do.
+fn draw_lot(edit rng: Rng, family: [Text], choices: [Text], taken: Set<Text>) -> Lot {
+  claim not taken.has(result.spell(choices))
+
+  all = List.filled_by(choices.size, choice => choice)
+  free = all.filter(choice => not taken.has(choices[choice]))
+  choice = luck.pick(edit rng, if free.is_empty() { all[..] } else { free[..] })
+  var lot = Lot { choice, variation: :plain }, number = 1
+  while taken.has(lot.spell(choices)) {
+    number += 1
+    may_be_lesser = number == 2 and reword(choices[choice], family, "Great", "Lesser") is not none
+    lot.variation = if may_be_lesser { :lesser } else { :numbered(number) }
+  }
+
+  lot
+}
+
 fn christen(edit rng: Rng, family: [Text], choices: [Text], taken: Set<Text>) -> Text {
   claim not taken.has(result)
 
-  free = choices.filter(name => not taken.has(name))
-  wanted = luck.pick(edit rng, if free.is_empty() { choices } else { free[..] })
-  var name = copy wanted, number = 1
-  while taken.has(name) {
-    number += 1
-    name = if number == 2 and reword(wanted, family, "Great", "Lesser") is some(lesser) {
-      lesser
-    } else {
-      "{wanted} No. {number}"
-    }
-  }
-
-  name
+  draw_lot(edit rng, family, choices, taken).spell(choices)
 }
 
 // The southernmost town is named for the apology, and so is the northernmost if there are enough.
@@ -158,6 +176,46 @@ fn apologies(edit rng: Rng, landmarks: [Landmark]) -> Map<Int, Text> {
   names
 }
 
+// A town that has an apology has no other choice.
+fn choices_for(game: Game, family: Family, landmark: Landmark, apology: Text?) -> List<Text> {
+  choices: List<Text> = if apology is some(name) {
+    [name]
+  } else {
+    candidates(game, family, landmark)
+  }
+
+  is_under_tea = landmark.feature is :town(_) and is_at_sea(game.coast, landmark.at)
+  if is_under_tea { choices.map(name => "{name}-under-Tea") } else { choices }
+}
+
+// Returns, for each player, whose name would be on this landmark if the first player had started.
+fn stock_family(game: Game, family: Family, landmark: Landmark) -> Family {
+  if landmark.feature is :range(_) | :hazard(_) { return family }
+  List.filled_by(family.size, player => copy family[(player - game.starter).floor_mod(family.size)])
+}
+
+// Returns the name that each landmark would like. The lots are drawn as if there were no household,
+// and only then spelled for it, since any other draw would change the names that come after.
+fn wishes(
+  edit rng: Rng,
+  game: Game,
+  family: Family,
+  landmarks: [Landmark],
+  sorry: Map<Int, Text>,
+) -> List<Text> {
+  claim result.size == landmarks.size
+
+  var wished = List<Text>(), taken = Set<Text>()
+  for i, landmark in landmarks {
+    stock = choices_for(game, stock_family(game, family, landmark), landmark, sorry.get(i))
+    lot = draw_lot(edit rng, family, stock, taken)
+    taken.add(lot.spell(stock))
+    wished.push(lot.spell(choices_for(game, family, landmark, sorry.get(i))))
+  }
+
+  wished
+}
+
 // Returns a different name for each landmark, in the same order.
 pub fn name_all(game: Game, family: Family, landmarks: [Landmark]) -> List<Text> {
   claim result.size == landmarks.size
@@ -166,21 +224,19 @@ pub fn name_all(game: Game, family: Family, landmarks: [Landmark]) -> List<Text>
   }
 
   var rng = luck.stream(game.seed, :names)
-  reserved = apologies(edit rng, landmarks)
-  var names = List<Text>(), taken = Set<Text>()
+  sorry = apologies(edit rng, landmarks)
+  wished = wishes(edit rng, game, family, landmarks, sorry)
+
+  // A landmark that can't have its wish mustn't take a later one's.
+  var names = List<Text>(), spoken_for = Set.of(wished)
   for i, landmark in landmarks {
-    var choices: List<Text> = if reserved.get(i) is some(name) {
-      [name]
+    name = if names.has(wished[i]) {
+      christen(edit rng, family, choices_for(game, family, landmark, sorry.get(i)), spoken_for)
     } else {
-      candidates(game, family, landmark)
+      wished[i]
     }
 
-    if landmark.feature is :town(_) and is_at_sea(game.coast, landmark.at) {
-      choices = choices.map(name => "{name}-under-Tea")
-    }
-
-    name = christen(edit rng, family, choices, taken)
-    taken.add(name)
+    spoken_for.add(name)
     names.push(name)
   }
 

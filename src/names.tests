@@ -2,6 +2,7 @@ import ./country { Event, landmarks }
 import ./game { play }
 import ./gazetteer { compile }
 import ./geometry { point }
+import ./household { Household }
 
 type Few = Int where 1 <= it <= 10
 
@@ -115,4 +116,32 @@ test "a Revenge hit another player's bone on its own turn" (seed: Int, players: 
 test "it's no Revenge to hit your own bone, or to be knocked into someone else's" {
   (seed, players) = each((200030, 4), (316, 1), (41, 3), (91, 3))
   expect_revenges_earned(seed, players)
+}
+
+test "new turns put the new players into the same names" (seed: Int, players: Few, choice: u8) {
+  family: Family = List.filled_by(players, i => "<{i}>")
+  game = play(seed, players, 9, Household { tea: Int(choice) % players })
+  stock = compile(play(seed, players, 9), family)
+  turned = compile(play(seed, players, 9), family[game.starter..] + family[..game.starter])
+  for i, entry in compile(game, family) {
+    expected = if entry.landmark.feature is :range(_) | :hazard(_) { stock[i] } else { turned[i] }
+    expect entry.name == expected.name
+  }
+}
+
+// The two Jos' landmarks compete for names, and new turns change which landmarks those are.
+test "new turns keep the same names when two players share theirs" {
+  seed = each(1..7)
+  family: Family = ["Jo", "Mum", "Jo"]
+  stock = compile(play(seed, 3, 7), family)
+  entries = compile(play(seed, 3, 7, Household { tea: 1 }), family)
+  expect Set.of(entries.map(entry => copy entry.name)).size == entries.size
+  for i, entry in entries {
+    if entry.landmark.feature is :range(_) | :hazard(_) { expect entry.name == stock[i].name }
+    if entry.landmark.feature is :town(_) { continue }  // A town's name may have two players.
+
+    expected =
+      stock[i].name.replace(family[stock[i].landmark.culprit], family[entry.landmark.culprit])
+    expect (entry.name == expected) != entries[..i].any(earlier => earlier.name == expected)
+  }
 }
