@@ -251,7 +251,7 @@ pub fn play(seed: Int, players: Count, bones: Count, home: Household = Household
 
   var rng = luck.stream(seed, :game)
   starter = if home.tea is some(who) { (who - (bones - 1)).floor_mod(players) } else { 0 }
-  var game = Game { seed, rug: lay_out(seed, players, bones), bones: [], starter }
+  var game = Game { seed, rug: lay_out(seed, players, bones, home), bones: [], starter }
 
   // The wild flick comes last, but it's surveyed first, so that the others keep out of its way.
   wild_skids = wild_flick.plan(edit rng, game.rug, bones - 1)

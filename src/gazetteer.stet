@@ -3,8 +3,8 @@ import ./country { Event, Feature, Landmark, has_cause, is_in, landmarks }
 import ./family { Family }
 import ./game { Game }
 import ./geometry { Point }
-import ./names { name_all, reword }
-import ./rug { Clutter, Habit }
+import ./names { name_all, own_name, reword }
+import ./rug { Clutter, Ruck }
 
 pub const title = "The Country on the Rug"
 pub const grid_square = 180.0
@@ -26,10 +26,18 @@ pub fn Entry.heading(self, space: Str = " ") -> Text {
 // Returns the heading with its grid square.
 pub fn Entry.citation(self) -> Text { "{@heading()} ({grid_reference(@landmark.at)})" }
 
-fn how_raised(habit: Habit, who: Str) -> Text {
+fn full_stop_after(deed: Str) -> Str {
+  if deed.ends_with(".") or deed.ends_with("!") or deed.ends_with("?") { "" } else { "." }
+}
+
+fn how_raised(ruck: Ruck, who: Str) -> Text {
   claim result.contains(who)
 
-  match habit {
+  if ruck.own_habit is some(own) {
+    return "Raised when {who} {own.deed}{full_stop_after(own.deed)}"
+  }
+
+  match ruck.habit {
     :knee => "Raised when {who} knelt on the felt for a better look."
     :elbow => "Raised when {who} leaned on one elbow to give advice."
     :sitting => "Raised when {who} sat down all at once."
@@ -62,7 +70,10 @@ type Scribe {
 // Returns a landmark's name as it's written in the middle of a sentence.
 fn Scribe.mention(self, feature: Feature) -> Text {
   name = @names[feature]
-  reword(name, @family, "The", "the") else name
+
+  // The household's own "The" is lowered even if it opens a player's name too.
+  spared: [Text] = if own_name(@game.rug, feature) is none { @family } else { [] }
+  reword(name, spared, "The", "the") else name
 }
 
 // Tells of the collision that moved a bone on from this resting place.
@@ -142,7 +153,7 @@ fn Scribe.cause(self, landmark: Landmark) -> Text {
       range = @mention(:range(event.crossed_ruck(@game)))
       "Opened when {who}’s {@deed(event, "went over", "over")} {range}."
     }
-    :range(ruck) => how_raised(@game.rug.rucks[ruck].habit, who)
+    :range(ruck) => how_raised(@game.rug.rucks[ruck], who)
     :hazard(hazard) => how_left(@game.rug.hazards[hazard].clutter, who)
   }
 }

@@ -1,5 +1,6 @@
 import ./game { play }
 import ./geometry { point }
+import ./household
 
 type Few = Int where 1 <= it <= 10
 
@@ -111,5 +112,60 @@ test "a player's name is printed as given, even if it has one of the map's own w
     var expected = as_text(seed, entries)
     for i, stranger in strangers { expected = expected.replace(stranger, family[i]) }
     expect as_text(seed, compile(game, family)) == expected
+  }
+}
+
+fn entries_at_home(seed: Int, bones: Few, family: Family, facts: Str) -> List<Entry> {
+  compile(play(seed, family.size, bones, household.parse(facts, family)), family)
+}
+
+test "a habit replaces its player's first range, and not the cat's or a later one" {
+  stock = entries_at_home(1, 1, ["Mum"], "")
+  entries = entries_at_home(1, 1, ["Mum"], "habit | Mum | Alps | slipped")
+  expect entries.size == stock.size
+  for i, entry in entries {
+    own = Entry { ..stock[i], name: "Alps", cause: "Raised when Mum slipped." }
+    expect entry == if entry.landmark.feature == :range(1) { own } else { stock[i] }
+  }
+}
+
+test "a deed gets a full stop unless it has an ending" {
+  (deed, ending) = each(("sat", "."), ("sat.", ""), ("sat!", ""), ("sat?", ""), ("said “Oh!”", "."))
+  expect entries_at_home(1, 1, ["Mum"], "habit | Mum | Alps | {deed}")
+    .any(entry => entry.cause == "Raised when Mum {deed}{ending}")
+}
+
+test "a habit's opening The is lowered in mid-sentence, and nothing else is" {
+  (name, mention) = each(
+    ("The Alps of The North", "the Alps of The North"),
+    ("The Boss’s Alps", "the Boss’s Alps"),
+    ("Theatre Hill", "Theatre Hill"),
+    ("THE ALPS", "THE ALPS"),
+  )
+  entries = entries_at_home(17, 5, ["Mum", "The Boss", "Al"], "habit | Mum | {name} | slipped")
+  expect entries[3].cause.contains("; off {mention};")
+  expect entries.any(entry => entry.name == name)
+}
+
+test "a landmark whose name the household takes gets another, and the rest keep theirs" (
+  seed: Int,
+  players: Couple,
+) {
+  set_time_limit(120s)
+  family = List.filled_by(players, i => "<{i}>")
+  game = play(seed, players, 8)
+  stock = compile(game, family)
+  for wanted in stock {
+    var ours = copy game
+    ours.rug.rucks[1].own_habit = household.OwnHabit { name: wanted.name, deed: "slipped" }
+    entries = compile(ours, family)
+    expect Set.of(entries.map(entry => copy entry.name)).size == entries.size
+    for i, entry in entries {
+      if entry.landmark.feature == :range(1) {
+        expect entry.name == wanted.name
+      } else {
+        expect (entry.name == stock[i].name) == (stock[i].name != wanted.name)
+      }
+    }
   }
 }

@@ -3,17 +3,29 @@ import unicode
 import ./family { BadName, Family, longest_name, tidy }
 import ./rug { Player }
 
-// `tea` makes the wild flick.
-pub data Household { tea: Player? = none }
+const longest_deed = 80
+
+// `name` is the name of the range that `deed` raised.
+pub data OwnHabit { name: Text, deed: Text }
+
+pub data Household {
+  habits: Map<Player, OwnHabit> = Map(),
+  tea: Player? = none,  // This player makes the wild flick.
+}
+
+fn Household.has_landmark(self, name: Str) -> Bool { @habits.any((_, habit) => habit.name == name) }
 
 // The word that a line opens with.
-table Word | form: Literal | limit: LogLine {
-  tea      | "tea | WHO"   | "only one player can upset the tea"
+table Word | form: Literal               | limit: LogLine {
+  habit    | "habit | WHO | NAME | DEED" | "a player can only have one habit"
+  tea      | "tea | WHO"                 | "only one player can upset the tea"
 }
 
 table Field | label: LogLine   | longest: Int {
   word      | "the first word" | longest_name
   who       | "WHO"            | longest_name
+  name      | "NAME"           | longest_name
+  deed      | "DEED"           | longest_deed
 }
 
 type Problem =
@@ -24,6 +36,7 @@ type Problem =
   | no_such_player(Text)
   | two_players(Text)
   | one_too_many(Word)
+  | name_taken(Text)
 
 fn Problem.message(self) -> LogLine {
   match self {
@@ -31,11 +44,12 @@ fn Problem.message(self) -> LogLine {
     :bad_field(field, :too_long) => "{field.label} can't have more than {field.longest} characters"
     :bad_field(field, :unprintable) => "{field.label} can't have control characters"
     :bad_field(field, _) => "{field.label} can't be blank"
-    :unknown_word(field, word) => "{field.label} has to be tea, and not {word}"
+    :unknown_word(field, word) => "{field.label} has to be habit or tea, and not {word}"
     :wrong_fields(word) => "it has the wrong number of fields for {word.form}"
     :no_such_player(name) => "no player is called {name}"
     :two_players(name) => "more than one player is called {name}"
     :one_too_many(word) => word.limit
+    :name_taken(name) => "another landmark is already called {name}"
   }
 }
 
@@ -57,6 +71,16 @@ fn find_player(family: Family, given: Str) -> Player {
   player
 }
 
+fn Household.check_free(self, name: Str) {
+  if @has_landmark(name) { fail Problem.name_taken(name) }
+}
+
+fn Household.add_habit(edit self, who: Player, take habit: OwnHabit) {
+  if @habits.has(who) { fail Problem.one_too_many(:habit) }
+  @check_free(habit.name)
+  @habits[who] = habit
+}
+
 fn Household.add_line(edit self, family: Family, bytes: [u8]) {
   line = unicode.trim(bytes.utf8() else fail Problem.not_utf8)
   if line.is_empty() or line.starts_with("#") { return }
@@ -65,6 +89,10 @@ fn Household.add_line(edit self, family: Family, bytes: [u8]) {
   opening = Field.word.read(fields[0])
   word = Word.from_name(opening) else fail Problem.unknown_word(:word, opening)
   match (word, fields[1..]) {
+    (:habit, [who, name, deed]) => @add_habit(find_player(family, who), OwnHabit {
+      name: Field.name.read(name),
+      deed: Field.deed.read(deed),
+    })
     (:tea, [who]) => {
       if @tea is not none { fail Problem.one_too_many(:tea) }
       @tea = find_player(family, who)

@@ -18,7 +18,7 @@ test "fields are tidied as players' names are" {
 
 test "a bad line is told by its number and what's wrong with it" {
   (line, message) = each(
-    ("Tea | Mum", "the first word has to be tea, and not Tea"),
+    ("Tea | Mum", "the first word has to be habit or tea, and not Tea"),
     ("| Mum", "the first word can't be blank"),
     ("tea", "it has the wrong number of fields for tea | WHO"),
     ("tea | Mum |", "it has the wrong number of fields for tea | WHO"),
@@ -26,6 +26,9 @@ test "a bad line is told by its number and what's wrong with it" {
     ("tea | Mum\u{202e}", "WHO can't have control characters"),
     ("tea | mum", "no player is called mum"),
     ("tea | Aunt", "no player is called Aunt"),
+    ("habit | Mum | Alps", "it has the wrong number of fields for habit | WHO | NAME | DEED"),
+    ("habit | Mum | | slipped", "NAME can't be blank"),
+    ("habit | Mum | Alps | \u{7}", "DEED can't have control characters"),
     ("tea | Jo", "more than one player is called Jo"),
   )
   expect refusal("# Our house\r\n\n{line}\nnonsense") == "line 3: {message}"
@@ -33,6 +36,23 @@ test "a bad line is told by its number and what's wrong with it" {
 
 test "a fact too many is refused, even if it says the same" {
   expect refusal("tea | Mum\ntea | Mum") == "line 2: only one player can upset the tea"
+  expect refusal("habit | Mum | A | a\nhabit | Aunt Zoé | B | b\nhabit | Mum | C | c")
+    == "line 3: a player can only have one habit"
+}
+
+test "a NAME may have 40 code points once it's tidied, and a DEED 80" {
+  (given, tidied) = each(("W", "W"), ("🐪", "🐪"), ("e\u{301}", "é"))
+  expect read("habit | Mum |  {given.repeat(40)}  |  {given.repeat(80)} ").habits[0]
+    == OwnHabit { name: tidied.repeat(40), deed: tidied.repeat(80) }
+  expect refusal("habit | Mum | {given.repeat(41)} | a")
+    == "line 1: NAME can't have more than 40 characters"
+  expect refusal("habit | Mum | A | {given.repeat(81)}")
+    == "line 1: DEED can't have more than 80 characters"
+}
+
+test "a landmark's name can only be given once" {
+  expect refusal("habit | Mum | Café | a\nhabit | Aunt Zoé | Cafe\u{301} | b")
+    .starts_with("line 2: another landmark is already called ")
 }
 
 test "a line that isn't UTF-8 is bad, but doesn't hide an earlier one" {

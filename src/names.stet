@@ -1,10 +1,10 @@
 // Names that record the damage.
 import random { Rng }
-import ./country { Landmark }
+import ./country { Feature, Landmark }
 import ./family { Family }
 import ./game { Game }
 import ./luck
-import ./rug { Clutter, Habit, Player }
+import ./rug { Clutter, Habit, Player, Rug }
 import ./sea { is_at_sea }
 
 const ordinals: List<Text> = ["First", "Second", "Third", "Fourth", "Fifth", "Sixth", "Seventh"]
@@ -118,6 +118,14 @@ fn candidates(game: Game, family: Family, landmark: Landmark) -> List<Text> {
   }
 }
 
+// Returns the name that the household file gives this feature, if it gives one.
+pub fn own_name(rug: Rug, feature: Feature) -> Text? {
+  match feature {
+    :range(i) => rug.rucks[i].own_habit?.name
+    :sea(_) | :road(_) | :town(_) | :pass(_) | :hazard(_) => none
+  }
+}
+
 // Returns the name with a new first word, if it opens with this one and that's not a player's.
 pub fn reword(name: Str, family: [Text], word: Str, new_word: Str) -> Text? {
   rest = try name.strip_prefix("{word} ")
@@ -210,7 +218,8 @@ fn wishes(
     stock = choices_for(game, stock_family(game, family, landmark), landmark, sorry.get(i))
     lot = draw_lot(edit rng, family, stock, taken)
     taken.add(lot.spell(stock))
-    wished.push(lot.spell(choices_for(game, family, landmark, sorry.get(i))))
+    choices = choices_for(game, family, landmark, sorry.get(i))
+    wished.push(own_name(game.rug, landmark.feature) else lot.spell(choices))
   }
 
   wished
@@ -226,11 +235,15 @@ pub fn name_all(game: Game, family: Family, landmarks: [Landmark]) -> List<Text>
   var rng = luck.stream(game.seed, :names)
   sorry = apologies(edit rng, landmarks)
   wished = wishes(edit rng, game, family, landmarks, sorry)
+  own_names = landmarks.filter_map(landmark => own_name(game.rug, landmark.feature))
 
   // A landmark that can't have its wish mustn't take a later one's.
   var names = List<Text>(), spoken_for = Set.of(wished)
   for i, landmark in landmarks {
-    name = if names.has(wished[i]) {
+    is_own = own_name(game.rug, landmark.feature) is not none
+    is_taken = names.has(wished[i]) or (not is_own and own_names.has(wished[i]))
+    name = if is_taken {
+      if is_own { panic("a household doesn't give one name twice") }
       christen(edit rng, family, choices_for(game, family, landmark, sorry.get(i)), spoken_for)
     } else {
       wished[i]

@@ -1,6 +1,7 @@
 // The rug before the first flick: its rucks, what was left lying on it, and the tea.
 import random { Rng }
 import ./geometry { Point, direction, distance, distance_to, point }
+import ./household { Household, OwnHabit }
 import ./luck
 
 pub type Count = Int where it >= 1, "has to be at least 1"
@@ -22,8 +23,9 @@ const lowland_radius = 310.0
 
 pub type Habit = knee | elbow | sitting | tugging | sweeping | dancing | cat
 
-// `culprit` made the ruck, or let in the cat that did.
-pub data Ruck { spine: List<Point>, habit: Habit, culprit: Player }
+// `culprit` made the ruck, or let in the cat that did. If there's an `own_habit`, the ruck is put
+// down to that, and not to the stock `habit`.
+pub data Ruck { spine: List<Point>, habit: Habit, culprit: Player, own_habit: OwnHabit? = none }
 
 pub fn Ruck.middle(self) -> Point { @spine[@spine.size / 2] }
 
@@ -148,7 +150,7 @@ fn Rug.roomiest_wrinkle(self, edit rng: Rng) -> List<Point> {
 }
 
 // Everyone rucks the felt in turn, so even someone who never gets a flick is to blame.
-fn Rug.rumple(edit self, edit rng: Rng, players: Count, count: Int) {
+fn Rug.rumple(edit self, edit rng: Rng, players: Count, count: Int, home: Household) {
   require count >= players
   claim every player in 0..players { @rucks.any(ruck => ruck.culprit == player) }
 
@@ -160,11 +162,17 @@ fn Rug.rumple(edit self, edit rng: Rng, players: Count, count: Int) {
     invariant every player in 0..min(turn, players) { @rucks[earlier + player].culprit == player }
 
     spine = @roomiest_wrinkle(edit rng)
-    @rucks.push(Ruck { spine, habit: habits[turn % habits.size], culprit: turn % players })
+    own_habit = if turn < players { home.habits.get(turn) } else { none }
+    @rucks.push(Ruck {
+      spine,
+      habit: habits[turn % habits.size],
+      culprit: turn % players,
+      own_habit,
+    })
   }
 }
 
-pub fn lay_out(seed: Int, players: Count, bones: Count) -> Rug {
+pub fn lay_out(seed: Int, players: Count, bones: Count, home: Household = Household {}) -> Rug {
   claim every player in 0..players { result.rucks.any(ruck => ruck.culprit == player) }
 
   var rng = luck.stream(seed, :rug)
@@ -186,6 +194,6 @@ pub fn lay_out(seed: Int, players: Count, bones: Count) -> Rug {
     _ = rug.drop(edit rng, clutter, culprit)
   }
 
-  rug.rumple(edit rng, players, ruck_count)
+  rug.rumple(edit rng, players, ruck_count, home)
   rug
 }
