@@ -7,12 +7,12 @@ import ./family { Family }
 import ./game { Game }
 import ./gazetteer { Entry, title }
 import ./geometry { Point, point }
-import ./ink { block, number, pair, stamps }
+import ./ink { block, household_stamps, number, pair, stamps }
 import ./labels { Label }
 import ./legend { selvedge, title_height }
 import ./luck
 import ./roads
-import ./rug { width }
+import ./rug { Rug, width }
 import ./settlements
 import ./terrain { Peak }
 
@@ -104,11 +104,17 @@ pub fn draw(game: Game, family: Family, entries: [Entry]) -> Chart uses nothing 
       "Seed {game.seed} • {bones} • Scale: one rug to the rug • North is toward the stove",
     ),
   ]
-  Chart { svg: sheet(corner, size, layers).xml(), left_off }
+  Chart { svg: sheet(corner, size, stamps_for(game.rug), layers).xml(), left_off }
+}
+
+// A map with only the stock hazards doesn't carry the household's pictures.
+fn stamps_for(rug: Rug) -> Html {
+  is_stock = rug.hazards.all(hazard => terrain.own_likeness(rug, hazard) is none)
+  if is_stock { stamps } else { Html.join([stamps, household_stamps]) }
 }
 
 // The cloth is cut to size, or the crackle would run on across a viewer's window.
-fn sheet(corner: Point, size: Point, layers: [Html]) -> Html {
+fn sheet(corner: Point, size: Point, carved: Html, layers: [Html]) -> Html {
   shown = size * pixels_per_unit
   """
     <svg xmlns='http://www.w3.org/2000/svg' viewBox='{pair(corner)} {pair(size)}'
@@ -116,7 +122,7 @@ fn sheet(corner: Point, size: Point, layers: [Html]) -> Html {
       font-family="Georgia, 'DejaVu Serif Condensed', 'Liberation Serif', serif" font-weight='bold'
       stroke-linecap='round' stroke-linejoin='round' fill-rule='evenodd'>
     <title>{title}</title>
-    <defs>{stamps}</defs>
+    <defs>{carved}</defs>
     <clipPath id='cut'>{block(corner, size, :indigo)}</clipPath>
     <g clip-path='url(#cut)'>{layers}</g>
     </svg>

@@ -1,5 +1,6 @@
 import ./game { Animal, play }
 import ./gazetteer { compile }
+import ./household
 
 type Few = Int where 1 <= it <= 10
 
@@ -36,4 +37,22 @@ test "a name can't add markup" {
   game = play(1, 1, 1)
   svg = draw(game, ["<b>&"], compile(game, ["<b>&"])).svg
   expect svg.contains("&lt;b&gt;&amp;") and not svg.lower_ascii().contains("<b>")
+}
+
+fn draw_at_home(facts: Str) -> Text {
+  game = play(1, 1, 1, household.parse(facts, ["Al"]))
+  draw(game, ["Al"], compile(game, ["Al"])).svg
+}
+
+test "each kind of pet has its own picture" {
+  kind = each("cat", "dog", "rabbit")
+  svg = draw_at_home("pet | Al | {kind} | Rex")
+  expect svg.count("id=\"{kind}\"") == 1
+  for other in ["cat", "dog", "rabbit"] {
+    expect svg.contains("href='#{other}'") == (other == kind)
+  }
+}
+
+test "a map with the stock hazards doesn't carry the household's pictures" {
+  expect not draw_at_home("").contains("id=\"dog\"")
 }

@@ -3,6 +3,7 @@ import ./country { Event, Feature, Landmark, has_cause, is_in, landmarks }
 import ./family { Family }
 import ./game { Game }
 import ./geometry { Point }
+import ./household { Pet }
 import ./names { name_all, own_name, reword }
 import ./rug { Clutter, Ruck }
 
@@ -30,7 +31,7 @@ fn full_stop_after(deed: Str) -> Str {
   if deed.ends_with(".") or deed.ends_with("!") or deed.ends_with("?") { "" } else { "." }
 }
 
-fn how_raised(ruck: Ruck, who: Str) -> Text {
+fn how_raised(ruck: Ruck, pet: Pet?, who: Str) -> Text {
   claim result.contains(who)
 
   if ruck.own_habit is some(own) {
@@ -44,15 +45,21 @@ fn how_raised(ruck: Ruck, who: Str) -> Text {
     :tugging => "Raised when {who} tried to pull the rug flat."
     :sweeping => "Raised when {who} swept something under the rug."
     :dancing => "Raised when {who} danced before the game had begun."
+    :cat if pet is some(own) => {
+      "{if own.kind is :cat { "Kneaded" } else { "Dug" }} up by {own.name}, whom {who} let in."
+    }
     :cat => "Kneaded up by the cat, whom {who} let in."
   }
 }
 
-fn how_left(clutter: Clutter, who: Str) -> Text {
+fn how_left(clutter: Clutter, pet: Pet?, who: Str) -> Text {
   claim result.contains(who)
 
   match clutter {
     :tea => "{who} put the tea down here, where it would be safe."
+    :cat if pet is some(own) => {
+      "{who} let in {own.name} the {own.kind.name}, who has not recognized any border since."
+    }
     :cat => "{who} let the cat in. It has not recognized any border since."
     :slipper => "Kicked off by {who}, who is still looking for it."
     :dumplings => "Set down by {who}, just for a moment."
@@ -153,8 +160,8 @@ fn Scribe.cause(self, landmark: Landmark) -> Text {
       range = @mention(:range(event.crossed_ruck(@game)))
       "Opened when {who}’s {@deed(event, "went over", "over")} {range}."
     }
-    :range(ruck) => how_raised(@game.rug.rucks[ruck], who)
-    :hazard(hazard) => how_left(@game.rug.hazards[hazard].clutter, who)
+    :range(ruck) => how_raised(@game.rug.rucks[ruck], @game.rug.pet, who)
+    :hazard(hazard) => how_left(@game.rug.hazards[hazard].clutter, @game.rug.pet, who)
   }
 }
 

@@ -169,3 +169,18 @@ test "a landmark whose name the household takes gets another, and the rest keep 
     }
   }
 }
+
+test "a pet changes the cat's names, and no others" (seed: Int, bones: Few) {
+  // This player's name opens the pet's pass, but that can still be made Lesser.
+  family: Family = ["Mum", "Great Re"]
+  stock = entries_at_home(seed, bones, family, "")
+  for i, entry in entries_at_home(seed, bones, family, "pet | Mum | rabbit | Rex") {
+    expect entry.name == match entry.landmark.feature {
+      :range(0) => "Mount Rex"
+      :hazard(1) => "Sovereign Territory of Rex"
+      else => stock[i].name.replace("Cat Pass", "Rex Pass").replace("to the Cat", "to Rex")
+    }
+
+    expect not entry.cause.lower_ascii().contains(" cat")
+  }
+}

@@ -5,18 +5,31 @@ import ./rug { Player }
 
 const longest_deed = 80
 
+pub type Species = cat | dog | rabbit
+
+pub data Pet { who: Player, kind: Species, name: Text }
+
+pub fn Pet.territory(self) -> Text { "Sovereign Territory of {@name}" }
+
+pub fn Pet.mountain(self) -> Text { "Mount {@name}" }
+
 // `name` is the name of the range that `deed` raised.
 pub data OwnHabit { name: Text, deed: Text }
 
 pub data Household {
+  pet: Pet? = none,
   habits: Map<Player, OwnHabit> = Map(),
   tea: Player? = none,  // This player makes the wild flick.
 }
 
-fn Household.has_landmark(self, name: Str) -> Bool { @habits.any((_, habit) => habit.name == name) }
+fn Household.has_landmark(self, name: Str) -> Bool {
+  (@pet is some(pet) and (pet.territory() == name or pet.mountain() == name))
+    or @habits.any((_, habit) => habit.name == name)
+}
 
 // The word that a line opens with.
 table Word | form: Literal               | limit: LogLine {
+  pet      | "pet | WHO | KIND | NAME"   | "there can only be one pet"
   habit    | "habit | WHO | NAME | DEED" | "a player can only have one habit"
   tea      | "tea | WHO"                 | "only one player can upset the tea"
 }
@@ -24,6 +37,7 @@ table Word | form: Literal               | limit: LogLine {
 table Field | label: LogLine   | longest: Int {
   word      | "the first word" | longest_name
   who       | "WHO"            | longest_name
+  kind      | "KIND"           | longest_name
   name      | "NAME"           | longest_name
   deed      | "DEED"           | longest_deed
 }
@@ -31,7 +45,8 @@ table Field | label: LogLine   | longest: Int {
 type Problem =
   | not_utf8
   | bad_field(Field, BadName)
-  | unknown_word(Field, Text)
+  | unknown_word(Text)
+  | unknown_kind(Text)
   | wrong_fields(Word)
   | no_such_player(Text)
   | two_players(Text)
@@ -44,7 +59,8 @@ fn Problem.message(self) -> LogLine {
     :bad_field(field, :too_long) => "{field.label} can't have more than {field.longest} characters"
     :bad_field(field, :unprintable) => "{field.label} can't have control characters"
     :bad_field(field, _) => "{field.label} can't be blank"
-    :unknown_word(field, word) => "{field.label} has to be habit or tea, and not {word}"
+    :unknown_word(word) => "the first word has to be pet, habit or tea, and not {word}"
+    :unknown_kind(word) => "KIND has to be cat, dog or rabbit, and not {word}"
     :wrong_fields(word) => "it has the wrong number of fields for {word.form}"
     :no_such_player(name) => "no player is called {name}"
     :two_players(name) => "more than one player is called {name}"
@@ -71,8 +87,20 @@ fn find_player(family: Family, given: Str) -> Player {
   player
 }
 
+fn find_species(given: Str) -> Species {
+  word = Field.kind.read(given)
+  Species.from_name(word) else fail Problem.unknown_kind(word)
+}
+
 fn Household.check_free(self, name: Str) {
   if @has_landmark(name) { fail Problem.name_taken(name) }
+}
+
+fn Household.add_pet(edit self, take pet: Pet) {
+  if @pet is not none { fail Problem.one_too_many(:pet) }
+  @check_free(pet.territory())
+  @check_free(pet.mountain())
+  @pet = pet
 }
 
 fn Household.add_habit(edit self, who: Player, take habit: OwnHabit) {
@@ -87,8 +115,13 @@ fn Household.add_line(edit self, family: Family, bytes: [u8]) {
 
   fields = line.split('|').list()
   opening = Field.word.read(fields[0])
-  word = Word.from_name(opening) else fail Problem.unknown_word(:word, opening)
+  word = Word.from_name(opening) else fail Problem.unknown_word(opening)
   match (word, fields[1..]) {
+    (:pet, [who, kind, name]) => @add_pet(Pet {
+      who: find_player(family, who),
+      kind: find_species(kind),
+      name: Field.name.read(name),
+    })
     (:habit, [who, name, deed]) => @add_habit(find_player(family, who), OwnHabit {
       name: Field.name.read(name),
       deed: Field.deed.read(deed),

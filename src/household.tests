@@ -18,7 +18,7 @@ test "fields are tidied as players' names are" {
 
 test "a bad line is told by its number and what's wrong with it" {
   (line, message) = each(
-    ("Tea | Mum", "the first word has to be habit or tea, and not Tea"),
+    ("Tea | Mum", "the first word has to be pet, habit or tea, and not Tea"),
     ("| Mum", "the first word can't be blank"),
     ("tea", "it has the wrong number of fields for tea | WHO"),
     ("tea | Mum |", "it has the wrong number of fields for tea | WHO"),
@@ -29,6 +29,9 @@ test "a bad line is told by its number and what's wrong with it" {
     ("habit | Mum | Alps", "it has the wrong number of fields for habit | WHO | NAME | DEED"),
     ("habit | Mum | | slipped", "NAME can't be blank"),
     ("habit | Mum | Alps | \u{7}", "DEED can't have control characters"),
+    ("pet | Mum | dog", "it has the wrong number of fields for pet | WHO | KIND | NAME"),
+    ("pet | Mum | goat | Al", "KIND has to be cat, dog or rabbit, and not goat"),
+    ("pet | Mum | dog | {"W".repeat(41)}", "NAME can't have more than 40 characters"),
     ("tea | Jo", "more than one player is called Jo"),
   )
   expect refusal("# Our house\r\n\n{line}\nnonsense") == "line 3: {message}"
@@ -38,6 +41,8 @@ test "a fact too many is refused, even if it says the same" {
   expect refusal("tea | Mum\ntea | Mum") == "line 2: only one player can upset the tea"
   expect refusal("habit | Mum | A | a\nhabit | Aunt Zoé | B | b\nhabit | Mum | C | c")
     == "line 3: a player can only have one habit"
+  expect refusal("pet | Mum | dog | A\npet | Aunt Zoé | cat | B")
+    == "line 2: there can only be one pet"
 }
 
 test "a NAME may have 40 code points once it's tidied, and a DEED 80" {
@@ -53,6 +58,14 @@ test "a NAME may have 40 code points once it's tidied, and a DEED 80" {
 test "a landmark's name can only be given once" {
   expect refusal("habit | Mum | Café | a\nhabit | Aunt Zoé | Cafe\u{301} | b")
     .starts_with("line 2: another landmark is already called ")
+}
+
+test "the pet's two landmarks' names are taken, whichever line comes first" {
+  pet = "pet | Mum | dog | Rex"
+  other = "habit | Mum | {each("Mount Rex", "Sovereign Territory of Rex")} | a"
+  expect refusal(each("{pet}\n{other}", "{other}\n{pet}"))
+    .starts_with("line 2: another landmark is already called ")
+  expect refusal("{pet}\nhabit | Mum | Rex | a") == "accepted"
 }
 
 test "a line that isn't UTF-8 is bad, but doesn't hide an earlier one" {

@@ -46,7 +46,8 @@ pub fn centered_text(text: Str, middle: Point, size: F64, ink: Ink) -> Html {
   "<text x='{number(middle.x)}' y='{baseline}' font-size='{number(size)}' text-anchor='middle' fill='{ink.hex}'>{text}</text>"
 }
 
-// The carved blocks in stamps.svg, each of which is centered on the origin.
+// The carved blocks in stamps.svg and household_stamps.svg, each of which is centered on the
+// origin.
 pub type Stamp =
   | anklebone
   | bowl
@@ -64,8 +65,11 @@ pub type Stamp =
   | sheep
   | goat
   | ger
+  | dog
+  | rabbit
 
 pub const stamps: Html = embed "stamps.svg"
+pub const household_stamps: Html = embed "household_stamps.svg"
 
 pub data Pose { scale: F64 = 1.0, degrees: F64 = 0.0, is_mirrored: Bool = false }
 

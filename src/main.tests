@@ -363,6 +363,7 @@ test "a bad household is told its first bad line, and nothing is written" with s
   (facts, players, line) = each(
     ("# Who?\ntea | Nobody\ntea | Mum\n", "Mum Dad", "line 2"),
     ("tea | Jo", "Jo Mum Jo", "line 1"),
+    ("# Which Jo?\ntea | Mum\npet | Jo | dog | Rex\ntea | Nobody\n", "Jo Mum Jo", "line 3"),
   )
   output = each("", "--story", "-o saved")
   with_tool(() => {
@@ -437,5 +438,119 @@ test "the turns go round so that the one who always upsets the tea does" with sc
     """
   with_tool(() => {
     expect run_at_home(facts, "-s 6 -b 5 --story Mum Dad Priya") == CommandResult { stdout }
+  })
+}
+
+test "the pet replaces the stock cat everywhere" with scenarios {
+  facts = "pet | Priya | dog | Biscuit\n"
+  stdout = """
+    The Country on the Rug, seed 116
+
+    1. Mum’s Eviction (B6)
+      Flicked by Mum from A3; over Great Biscuit Pass; off the hem; struck by bone 3 at Lower Pardon; off the hem; at rest as goats.
+
+    2. Dad’s Practice Go (D7)
+      Flicked by Dad from E1; over Gently Dad Pass; at rest as sheep.
+
+    3. Priya’s Apology to Biscuit (B5)
+      Flicked by Priya from C8; into bone 1 at Lower Pardon; off Sovereign Territory of Biscuit; at rest as horses.
+
+    4. Mum’s Second Attempt (A4)
+      Flicked by Mum from F1; over Lesser Biscuit Pass; off Dad’s Impenetrable Wool; at rest as sheep.
+
+    5. Dad’s Last Turn Ever (F5)
+      Flicked by Dad from H8; through the air; into the tea; camels, marooned.
+
+    The Sea of Oh, Dad (F5)
+      Tea, until Dad flicked bone 5. It maroons 1 herd of camels.
+
+    Lower Pardon (B7)
+      Founded when Priya’s bone 3 hit Mum’s bone 1.
+
+    Great Biscuit Pass (C5)
+      Opened when Mum’s bone 1 went over Mount Biscuit.
+
+    Gently Dad Pass (D2)
+      Opened when Dad’s bone 2 went over the Mum Sat Here Massif.
+
+    Lesser Biscuit Pass (C4)
+      Opened when Mum’s bone 4 went over Mount Biscuit.
+
+    Mount Biscuit (C5)
+      Dug up by Biscuit, whom Priya let in.
+
+    The Mum Sat Here Massif (D2)
+      Raised when Mum sat down all at once.
+
+    Dad’s Improvements (I6)
+      Raised when Dad tried to pull the rug flat.
+
+    The Premature Celebrations (E7)
+      Raised when Priya danced before the game had begun.
+
+    Dad’s Empty Bowl (G4)
+      Dad put the tea down here, where it would be safe.
+
+    Sovereign Territory of Biscuit (C6)
+      Priya let in Biscuit the dog, who has not recognized any border since.
+
+    Dad’s Impenetrable Wool (B3)
+      Dropped by Dad in the middle of a row.
+
+    The Lost Slipper of Mum (I2)
+      Kicked off by Mum, who is still looking for it.
+
+    """
+  with_tool(() => {
+    expect run_at_home(facts, "-s 116 -b 5 --story Mum Dad Priya") == CommandResult { stdout }
+  })
+}
+
+test "a pet cat kneads, and the stock family can have a household" with scenarios {
+  facts = """
+    pet | Little Bat | cat | Муур
+    tea | Saraa
+    habit | Little Bat | The Somersaults | showed everyone a somersault
+
+    """
+  stdout = """
+    The Country on the Rug, seed 3
+
+    1. Saraa’s “Watch This” (F5)
+      Flicked by Saraa from J5; through the air; into the tea; camels, marooned.
+
+    The Sea of It Was Already Wobbling (F5)
+      Tea, until Saraa flicked bone 1. It maroons 1 herd of camels.
+
+    Mount Муур (I4)
+      Kneaded up by Муур, whom Little Bat let in.
+
+    Mount Grandmother’s Knee (B7)
+      Raised when Grandmother knelt on the felt for a better look.
+
+    The Nothing-Under-There Range (F2)
+      Raised when Uncle swept something under the rug.
+
+    Saraa’s Improvements (H7)
+      Raised when Saraa tried to pull the rug flat.
+
+    The Somersaults (D7)
+      Raised when Little Bat showed everyone a somersault.
+
+    Saraa’s Empty Bowl (F6)
+      Saraa put the tea down here, where it would be safe.
+
+    Sovereign Territory of Муур (I3)
+      Little Bat let in Муур the cat, who has not recognized any border since.
+
+    Saraa’s Impenetrable Wool (C3)
+      Dropped by Saraa in the middle of a row.
+
+    Little Bat’s Other Slipper (C5)
+      Kicked off by Little Bat, who is still looking for it.
+
+    """
+  with_tool(() => {
+    expect run_at_home(facts, "-s 3 -b 1 --story") == CommandResult { stdout }
   })
 }

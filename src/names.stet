@@ -3,6 +3,7 @@ import random { Rng }
 import ./country { Feature, Landmark }
 import ./family { Family }
 import ./game { Game }
+import ./household { Pet }
 import ./luck
 import ./rug { Clutter, Habit, Player, Rug }
 import ./sea { is_at_sea }
@@ -21,8 +22,8 @@ fn range_names(habit: Habit, who: Str) -> List<Text> {
   }
 }
 
-fn pass_names(habit: Habit, who: Str) -> List<Text> {
-  if habit is :cat { return ["Great Cat Pass"] }
+fn pass_names(habit: Habit, who: Str, pet: Pet?) -> List<Text> {
+  if habit is :cat { return ["Great {pet?.name else "Cat"} Pass"] }
   [
     "{who}’s Leap",
     "{who}’s Shortcut",
@@ -79,7 +80,7 @@ fn did_harm(game: Game, number: Int) -> Bool {
   })
 }
 
-fn road_names(game: Game, number: Int, who: Str) -> List<Text> {
+fn road_names(game: Game, number: Int, who: Str, pet: Pet?) -> List<Text> {
   bone = game.bones[number]
   endings = bone.legs.map(leg => leg.ending)
   if endings.has(:into_tea) {
@@ -100,19 +101,19 @@ fn road_names(game: Game, number: Int, who: Str) -> List<Text> {
   if endings.any(ending => ending is :into_bone(_)) { names.push("{who}’s So-Called Accident") }
   if endings.count(ending => ending is :at_rest) > 1 { names.push("{who}’s Eviction") }
   if endings.any(ending => ending is :off_hazard(i) and game.rug.hazards[i].clutter is :cat) {
-    names.push("{who}’s Apology to the Cat")
+    names.push("{who}’s Apology to {pet?.name else "the Cat"}")
   }
 
   names
 }
 
-fn candidates(game: Game, family: Family, landmark: Landmark) -> List<Text> {
+fn candidates(game: Game, family: Family, landmark: Landmark, pet: Pet? = none) -> List<Text> {
   who = family[landmark.culprit]
   match landmark.feature {
     :sea(_) => sea_names(who)
-    :road(bone) => road_names(game, bone, who)
+    :road(bone) => road_names(game, bone, who, pet)
     :town(event) => town_names(family, landmark.culprit, game.bones[event.struck_bone(game)].player)
-    :pass(event) => pass_names(game.rug.rucks[event.crossed_ruck(game)].habit, who)
+    :pass(event) => pass_names(game.rug.rucks[event.crossed_ruck(game)].habit, who, pet)
     :range(ruck) => range_names(game.rug.rucks[ruck].habit, who)
     :hazard(hazard) => hazard_names(game.rug.hazards[hazard].clutter, who)
   }
@@ -121,7 +122,9 @@ fn candidates(game: Game, family: Family, landmark: Landmark) -> List<Text> {
 // Returns the name that the household file gives this feature, if it gives one.
 pub fn own_name(rug: Rug, feature: Feature) -> Text? {
   match feature {
+    :range(i) if rug.rucks[i].habit is :cat => rug.pet?.mountain()
     :range(i) => rug.rucks[i].own_habit?.name
+    :hazard(i) if rug.hazards[i].clutter is :cat => rug.pet?.territory()
     :sea(_) | :road(_) | :town(_) | :pass(_) | :hazard(_) => none
   }
 }
@@ -185,11 +188,17 @@ fn apologies(edit rng: Rng, landmarks: [Landmark]) -> Map<Int, Text> {
 }
 
 // A town that has an apology has no other choice.
-fn choices_for(game: Game, family: Family, landmark: Landmark, apology: Text?) -> List<Text> {
+fn choices_for(
+  game: Game,
+  family: Family,
+  landmark: Landmark,
+  pet: Pet?,
+  apology: Text?,
+) -> List<Text> {
   choices: List<Text> = if apology is some(name) {
     [name]
   } else {
-    candidates(game, family, landmark)
+    candidates(game, family, landmark, pet)
   }
 
   is_under_tea = landmark.feature is :town(_) and is_at_sea(game.coast, landmark.at)
@@ -215,10 +224,10 @@ fn wishes(
 
   var wished = List<Text>(), taken = Set<Text>()
   for i, landmark in landmarks {
-    stock = choices_for(game, stock_family(game, family, landmark), landmark, sorry.get(i))
+    stock = choices_for(game, stock_family(game, family, landmark), landmark, none, sorry.get(i))
     lot = draw_lot(edit rng, family, stock, taken)
     taken.add(lot.spell(stock))
-    choices = choices_for(game, family, landmark, sorry.get(i))
+    choices = choices_for(game, family, landmark, game.rug.pet, sorry.get(i))
     wished.push(own_name(game.rug, landmark.feature) else lot.spell(choices))
   }
 
@@ -244,7 +253,8 @@ pub fn name_all(game: Game, family: Family, landmarks: [Landmark]) -> List<Text>
     is_taken = names.has(wished[i]) or (not is_own and own_names.has(wished[i]))
     name = if is_taken {
       if is_own { panic("a household doesn't give one name twice") }
-      christen(edit rng, family, choices_for(game, family, landmark, sorry.get(i)), spoken_for)
+      choices = choices_for(game, family, landmark, game.rug.pet, sorry.get(i))
+      christen(edit rng, family, choices, spoken_for)
     } else {
       wished[i]
     }

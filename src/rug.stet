@@ -1,7 +1,7 @@
 // The rug before the first flick: its rucks, what was left lying on it, and the tea.
 import random { Rng }
 import ./geometry { Point, direction, distance, distance_to, point }
-import ./household { Household, OwnHabit }
+import ./household { Household, OwnHabit, Pet }
 import ./luck
 
 pub type Count = Int where it >= 1, "has to be at least 1"
@@ -50,6 +50,7 @@ pub data Rug {
   lowland: Point,         // This is the middle of the flat felt where the tea will run.
   hazards: List<Hazard>,  // The tea comes first.
   rucks: List<Ruck>,
+  pet: Pet? = none,  // This takes the stock cat's place, as a hazard and as the cause of a ruck.
 }
 
 pub fn Rug.tea(self) -> Point { @hazards[0].at }
@@ -185,10 +186,10 @@ pub fn lay_out(seed: Int, players: Count, bones: Count, home: Household = Househ
   )
   bowl = lowland + direction(luck.angle(edit rng)) * 270.0
   tea = Hazard { clutter: :tea, at: bowl, culprit: rng.below(players) }
-  var rug = Rug { length, lowland, hazards: [tea], rucks: [] }
+  var rug = Rug { length, lowland, hazards: [tea], rucks: [], pet: home.pet }
 
   cat_owner = rng.below(players)
-  rug.let_cat_in(edit rng, cat_owner)
+  rug.let_cat_in(edit rng, home.pet?.who else cat_owner)
   for clutter in rng.sample([Clutter.slipper, :dumplings, :wool], if bones > 12 { 3 } else { 2 }) {
     culprit = rng.below(players)
     _ = rug.drop(edit rng, clutter, culprit)

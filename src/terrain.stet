@@ -2,6 +2,7 @@
 import markup
 import random { Rng }
 import ./geometry { Point, angle_of, direction, distance }
+import ./household { Species }
 import ./ink { Ink, Pose, Stamp, disc, group, off_register, outline, stamp, stroke }
 import ./luck
 import ./rug { Clutter, Hazard, Rug, hazard_radius }
@@ -88,6 +89,17 @@ table likeness(clutter: Clutter) -> Stamp {
   :wool      => :wool
 }
 
+table pet_likeness(kind: Species) -> Stamp {
+  :cat    => :cat
+  :dog    => :dog
+  :rabbit => :rabbit
+}
+
+// Returns the picture that the household file gives this hazard, if it gives one.
+pub fn own_likeness(rug: Rug, which: Hazard) -> Stamp? {
+  if which.clutter is :cat { rug.pet.map(pet => pet_likeness(pet.kind)) } else { none }
+}
+
 fn hazard(rug: Rug, which: Hazard) -> Html {
   var marks = List<Html>()
   for petal in 0..24 {
@@ -103,7 +115,8 @@ fn hazard(rug: Rug, which: Hazard) -> Html {
     marks.push(stamp(:bowl, which.at, :cream, Pose { scale: 1.55, degrees }))
   } else {
     marks.push(disc(which.at, hazard_radius - 12.0, :cream))
-    marks.push(stamp(likeness(which.clutter), which.at, pose: Pose { scale: 1.05 }))
+    picture = own_likeness(rug, which) else likeness(which.clutter)
+    marks.push(stamp(picture, which.at, pose: Pose { scale: 1.05 }))
   }
 
   group("hazard", marks)
