@@ -56,3 +56,14 @@ test "each kind of pet has its own picture" {
 test "a map with the stock hazards doesn't carry the household's pictures" {
   expect not draw_at_home("").contains("id=\"dog\"")
 }
+
+test "a thing is printed with its own picture" {
+  picture = each(household.Picture.all).name
+  svg = draw_at_home("thing | Al | {picture} | A | a\nthing | Al | {picture} | B | b")
+  expect svg.count("id=\"{picture}\"") == 1 and svg.count("href='#{picture}'") == 2
+}
+
+test "the household's words can't add markup" {
+  svg = draw_at_home("pet | Al | dog | <b>\nthing | Al | book | <b>& | <b>\nhabit | Al | <b> | <b>")
+  expect svg.contains("&lt;b&gt;&amp;") and not svg.lower_ascii().contains("<b>")
+}

@@ -5,7 +5,7 @@ import ./game { Game }
 import ./geometry { Point }
 import ./household { Pet }
 import ./names { name_all, own_name, reword }
-import ./rug { Clutter, Ruck }
+import ./rug { Hazard, Ruck }
 
 pub const title = "The Country on the Rug"
 pub const grid_square = 180.0
@@ -52,10 +52,14 @@ fn how_raised(ruck: Ruck, pet: Pet?, who: Str) -> Text {
   }
 }
 
-fn how_left(clutter: Clutter, pet: Pet?, who: Str) -> Text {
+fn how_left(hazard: Hazard, pet: Pet?, who: Str) -> Text {
   claim result.contains(who)
 
-  match clutter {
+  if hazard.thing is some(own) {
+    return "Left here when {who} {own.deed}{full_stop_after(own.deed)}"
+  }
+
+  match hazard.clutter {
     :tea => "{who} put the tea down here, where it would be safe."
     :cat if pet is some(own) => {
       "{who} let in {own.name} the {own.kind.name}, who has not recognized any border since."
@@ -161,7 +165,7 @@ fn Scribe.cause(self, landmark: Landmark) -> Text {
       "Opened when {who}’s {@deed(event, "went over", "over")} {range}."
     }
     :range(ruck) => how_raised(@game.rug.rucks[ruck], @game.rug.pet, who)
-    :hazard(hazard) => how_left(@game.rug.hazards[hazard].clutter, @game.rug.pet, who)
+    :hazard(hazard) => how_left(@game.rug.hazards[hazard], @game.rug.pet, who)
   }
 }
 

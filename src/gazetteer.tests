@@ -184,3 +184,56 @@ test "a pet changes the cat's names, and no others" (seed: Int, bones: Few) {
     expect not entry.cause.lower_ascii().contains(" cat")
   }
 }
+
+// Which of the players a fact is about, if it's in the file.
+type Who = u8?
+
+test "every fact is told, and with no further things nothing else moves or is renamed" (
+  seed: Int,
+  players: Few,
+  bones: Few,
+  pet: Who,
+  things: [Who; 2],
+  habits: [Bool; 10],
+) {
+  family: Family = List.filled_by(players, i => "<{i}>")
+  var facts = List<Text>(), told = Map<Feature, (Text, Int, Text)>()
+  if pet is some(choice) {
+    who = Int(choice) % players
+    facts.push("pet | <{who}> | dog | Rex")
+    told[:range(0)] = ("Mount Rex", who, "Dug up by Rex, whom <{who}> let in.")
+    told[:hazard(1)] = (
+      "Sovereign Territory of Rex",
+      who,
+      "<{who}> let in Rex the dog, who has not recognized any border since.",
+    )
+  }
+
+  for i, choice in things.filter_map(it => it) {
+    who = Int(choice) % players
+    facts.push("thing | <{who}> | book | Cape {i} | read {i}")
+    told[:hazard(2 + i)] = ("Cape {i}", who, "Left here when <{who}> read {i}.")
+  }
+
+  for who in 0..players {
+    if not habits[who] { continue }
+    facts.push("habit | <{who}> | Alp {who} | fell {who}")
+    told[:range(1 + who)] = ("Alp {who}", who, "Raised when <{who}> fell {who}.")
+  }
+
+  stock = play(seed, players, bones)
+  game = play(seed, players, bones, household.parse(facts.join("\n"), family))
+  expect game.bones == stock.bones and game.coast == stock.coast
+  (before, entries) = (compile(stock, family), compile(game, family))
+  expect entries.size == before.size
+  expect entries.count(entry => told.has(entry.landmark.feature)) == told.size
+  for i, entry in entries {
+    expect entry.landmark.at == before[i].landmark.at
+    if told.get(entry.landmark.feature) is some(fact) {
+      expect (entry.name, entry.landmark.culprit, entry.cause) == fact
+    } else {
+      expect entry.landmark == before[i].landmark
+      expect entry.name.replace("Rex Pass", "Cat Pass").replace("Rex", "the Cat") == before[i].name
+    }
+  }
+}

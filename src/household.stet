@@ -4,6 +4,7 @@ import ./family { BadName, Family, longest_name, tidy }
 import ./rug { Player }
 
 const longest_deed = 80
+const most_things = 8
 
 pub type Species = cat | dog | rabbit
 
@@ -13,31 +14,39 @@ pub fn Pet.territory(self) -> Text { "Sovereign Territory of {@name}" }
 
 pub fn Pet.mountain(self) -> Text { "Mount {@name}" }
 
+pub type Picture = slipper | dumplings | wool | glasses | book | phone | teddy | parcel
+
+pub data Thing { who: Player, picture: Picture, name: Text, deed: Text }
+
 // `name` is the name of the range that `deed` raised.
 pub data OwnHabit { name: Text, deed: Text }
 
 pub data Household {
   pet: Pet? = none,
+  things: List<Thing> = [],
   habits: Map<Player, OwnHabit> = Map(),
   tea: Player? = none,  // This player makes the wild flick.
 }
 
 fn Household.has_landmark(self, name: Str) -> Bool {
   (@pet is some(pet) and (pet.territory() == name or pet.mountain() == name))
+    or @things.any(thing => thing.name == name)
     or @habits.any((_, habit) => habit.name == name)
 }
 
 // The word that a line opens with.
-table Word | form: Literal               | limit: LogLine {
-  pet      | "pet | WHO | KIND | NAME"   | "there can only be one pet"
-  habit    | "habit | WHO | NAME | DEED" | "a player can only have one habit"
-  tea      | "tea | WHO"                 | "only one player can upset the tea"
+table Word | form: Literal                         | limit: LogLine {
+  pet      | "pet | WHO | KIND | NAME"             | "there can only be one pet"
+  thing    | "thing | WHO | PICTURE | NAME | DEED" | "there can't be more than {most_things} things"
+  habit    | "habit | WHO | NAME | DEED"           | "a player can only have one habit"
+  tea      | "tea | WHO"                           | "only one player can upset the tea"
 }
 
 table Field | label: LogLine   | longest: Int {
   word      | "the first word" | longest_name
   who       | "WHO"            | longest_name
   kind      | "KIND"           | longest_name
+  picture   | "PICTURE"        | longest_name
   name      | "NAME"           | longest_name
   deed      | "DEED"           | longest_deed
 }
@@ -47,6 +56,7 @@ type Problem =
   | bad_field(Field, BadName)
   | unknown_word(Text)
   | unknown_kind(Text)
+  | unknown_picture(Text)
   | wrong_fields(Word)
   | no_such_player(Text)
   | two_players(Text)
@@ -59,8 +69,11 @@ fn Problem.message(self) -> LogLine {
     :bad_field(field, :too_long) => "{field.label} can't have more than {field.longest} characters"
     :bad_field(field, :unprintable) => "{field.label} can't have control characters"
     :bad_field(field, _) => "{field.label} can't be blank"
-    :unknown_word(word) => "the first word has to be pet, habit or tea, and not {word}"
+    :unknown_word(word) => "the first word has to be pet, thing, habit or tea, and not {word}"
     :unknown_kind(word) => "KIND has to be cat, dog or rabbit, and not {word}"
+    :unknown_picture(word) => {
+      "PICTURE has to be slipper, dumplings, wool, glasses, book, phone, teddy or parcel, and not {word}"
+    }
     :wrong_fields(word) => "it has the wrong number of fields for {word.form}"
     :no_such_player(name) => "no player is called {name}"
     :two_players(name) => "more than one player is called {name}"
@@ -92,6 +105,11 @@ fn find_species(given: Str) -> Species {
   Species.from_name(word) else fail Problem.unknown_kind(word)
 }
 
+fn find_picture(given: Str) -> Picture {
+  word = Field.picture.read(given)
+  Picture.from_name(word) else fail Problem.unknown_picture(word)
+}
+
 fn Household.check_free(self, name: Str) {
   if @has_landmark(name) { fail Problem.name_taken(name) }
 }
@@ -101,6 +119,12 @@ fn Household.add_pet(edit self, take pet: Pet) {
   @check_free(pet.territory())
   @check_free(pet.mountain())
   @pet = pet
+}
+
+fn Household.add_thing(edit self, take thing: Thing) {
+  if @things.size >= most_things { fail Problem.one_too_many(:thing) }
+  @check_free(thing.name)
+  @things.push(thing)
 }
 
 fn Household.add_habit(edit self, who: Player, take habit: OwnHabit) {
@@ -121,6 +145,12 @@ fn Household.add_line(edit self, family: Family, bytes: [u8]) {
       who: find_player(family, who),
       kind: find_species(kind),
       name: Field.name.read(name),
+    })
+    (:thing, [who, picture, name, deed]) => @add_thing(Thing {
+      who: find_player(family, who),
+      picture: find_picture(picture),
+      name: Field.name.read(name),
+      deed: Field.deed.read(deed),
     })
     (:habit, [who, name, deed]) => @add_habit(find_player(family, who), OwnHabit {
       name: Field.name.read(name),

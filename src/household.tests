@@ -18,7 +18,7 @@ test "fields are tidied as players' names are" {
 
 test "a bad line is told by its number and what's wrong with it" {
   (line, message) = each(
-    ("Tea | Mum", "the first word has to be pet, habit or tea, and not Tea"),
+    ("Tea | Mum", "the first word has to be pet, thing, habit or tea, and not Tea"),
     ("| Mum", "the first word can't be blank"),
     ("tea", "it has the wrong number of fields for tea | WHO"),
     ("tea | Mum |", "it has the wrong number of fields for tea | WHO"),
@@ -32,6 +32,16 @@ test "a bad line is told by its number and what's wrong with it" {
     ("pet | Mum | dog", "it has the wrong number of fields for pet | WHO | KIND | NAME"),
     ("pet | Mum | goat | Al", "KIND has to be cat, dog or rabbit, and not goat"),
     ("pet | Mum | dog | {"W".repeat(41)}", "NAME can't have more than 40 characters"),
+    (
+      "thing | Mum | book | A | this | that",
+      "it has the wrong number of fields for thing | WHO | PICTURE | NAME | DEED",
+    ),
+    (
+      "thing | Mum | cat | A | a",
+      "PICTURE has to be slipper, dumplings, wool, glasses, book, phone, teddy or parcel, and not cat",
+    ),
+    ("thing | Mum | book | {"W".repeat(41)} | a", "NAME can't have more than 40 characters"),
+    ("thing | Mum | book | A | {"W".repeat(81)}", "DEED can't have more than 80 characters"),
     ("tea | Jo", "more than one player is called Jo"),
   )
   expect refusal("# Our house\r\n\n{line}\nnonsense") == "line 3: {message}"
@@ -45,6 +55,13 @@ test "a fact too many is refused, even if it says the same" {
     == "line 2: there can only be one pet"
 }
 
+test "there may be eight things, which keep their order" {
+  names = List.filled_by(9, i => "No. #{9 - i}")
+  lines = names.map(name => "thing | Mum | parcel | {name} | ordered it")
+  expect read(lines[..8].join("\n")).things.map(thing => copy thing.name) == names[..8]
+  expect refusal(lines.join("\n")) == "line 9: there can't be more than 8 things"
+}
+
 test "a NAME may have 40 code points once it's tidied, and a DEED 80" {
   (given, tidied) = each(("W", "W"), ("🐪", "🐪"), ("e\u{301}", "é"))
   expect read("habit | Mum |  {given.repeat(40)}  |  {given.repeat(80)} ").habits[0]
@@ -56,13 +73,16 @@ test "a NAME may have 40 code points once it's tidied, and a DEED 80" {
 }
 
 test "a landmark's name can only be given once" {
-  expect refusal("habit | Mum | Café | a\nhabit | Aunt Zoé | Cafe\u{301} | b")
+  first = each("habit | Mum", "thing | Mum | book")
+  second = each("habit | Aunt Zoé", "thing | Aunt Zoé | wool")
+  expect refusal("{first} | Café | a\n{second} | Cafe\u{301} | b")
     .starts_with("line 2: another landmark is already called ")
 }
 
 test "the pet's two landmarks' names are taken, whichever line comes first" {
   pet = "pet | Mum | dog | Rex"
-  other = "habit | Mum | {each("Mount Rex", "Sovereign Territory of Rex")} | a"
+  opening = each("habit | Mum", "thing | Mum | book")
+  other = "{opening} | {each("Mount Rex", "Sovereign Territory of Rex")} | a"
   expect refusal(each("{pet}\n{other}", "{other}\n{pet}"))
     .starts_with("line 2: another landmark is already called ")
   expect refusal("{pet}\nhabit | Mum | Rex | a") == "accepted"

@@ -21,3 +21,45 @@
   <path d="M-47 2h0" stroke-width="6"/>
   <path d="M-45 8q4 4 8 1M-33 7l14 1M-33 10l12 6" fill="none" stroke-width="2"/>
 </g>
+<g id="glasses" stroke="#141b57" stroke-width="3" fill="none" transform="rotate(-10)">
+  <path d="M-48 4L-32-30Q-26-39-18-29M48 4L32-30Q26-39 18-29" stroke-width="4.5"/>
+  <circle cx="-28" cy="10" r="21" fill="#86cdf2" stroke="none"/><circle cx="28" cy="10" r="21" fill="#86cdf2" stroke="none"/>
+  <g stroke="#ff5a0a" stroke-width="6" transform="translate(4 3)"><circle cx="-28" cy="10" r="21"/><circle cx="28" cy="10" r="21"/></g>
+  <circle cx="-28" cy="10" r="21" stroke-width="5"/><circle cx="28" cy="10" r="21" stroke-width="5"/>
+  <path d="M-8 4Q0-5 8 4" stroke-width="5"/>
+  <path d="M-36 11l11-10M-30 18l11-10M20 11l11-10M26 18l11-10" stroke="#fcf0d4"/>
+</g>
+<g id="book" stroke="#141b57" stroke-width="3" transform="rotate(-8) scale(0.94)">
+  <path d="M-50-24H50V30H8Q0 37-8 30H-50Z" fill="#ff5a0a" stroke="none" transform="translate(4 3)"/>
+  <path d="M-50-24H50V30H8Q0 37-8 30H-50Z" fill="none"/>
+  <path d="M12 22V47L18 41L24 47V20Z" fill="#ffc414" stroke-width="2.4"/>
+  <path d="M0-25Q-20-39-43-31V22Q-20 15 0 28Q20 15 43 22V-31Q20-39 0-25ZM0-25V28" fill="#fcf0d4"/>
+  <path d="M-35-21q14-4 27 4M-35-11q14-4 27 4M-35-1q14-4 27 4M-35 9q8-2 16 0M35-21q-14-4-27 4M35-11q-14-4-27 4M35-1q-14-4-27 4M35 9q-14-4-27 4" fill="none" stroke-width="2.2"/>
+</g>
+<g id="phone" stroke="#141b57" stroke-width="3" transform="rotate(14)">
+  <rect x="-22" y="-44" width="52" height="94" rx="9" fill="#ff5a0a" stroke="none"/>
+  <rect x="-26" y="-47" width="52" height="94" rx="9" fill="none"/>
+  <path d="M-20-34H20V31H-20Z" fill="#86cdf2" stroke-width="2.4"/>
+  <path d="M-9-19L-3-11L-6-6Q-3 3 4 7L8 4L14 11C6 24-22-8-9-19Z" stroke-width="2"/>
+  <path d="M-6-40H6M-35-15q-6 15 0 30M-44-21q-9 21 0 42M38-15q6 15 0 30M47-21q9 21 0 42" fill="none"/>
+  <circle cy="39" r="4" fill="#ffc414" stroke-width="2"/>
+</g>
+<g id="teddy" stroke="#141b57" stroke-width="3" fill="#ffc414">
+  <path d="M-14 2L-35 6C-45 10-41 23-31 21L-16 17ZM14 2L35 6C45 10 41 23 31 21L16 17Z"/>
+  <ellipse cy="20" rx="22" ry="25"/><ellipse cy="23" rx="11" ry="13" fill="#fcf0d4" stroke-width="2.2"/>
+  <circle cx="-23" cy="38" r="13"/><circle cx="23" cy="38" r="13"/>
+  <circle cx="-21" cy="-41" r="11"/><circle cx="21" cy="-41" r="11"/>
+  <path d="M-27-45h0M18-45h0M-27 35h0M19 35h0" stroke="#ff5a0a" stroke-width="11" transform="translate(4 3)"/>
+  <ellipse cy="-23" rx="26" ry="23"/><ellipse cy="-14" rx="11" ry="9" fill="#fcf0d4" stroke-width="2.2"/>
+  <path d="M-11-28h0M11-28h0M-1-18h2" stroke-width="6"/>
+  <path d="M0-17v5M-5-11q5 3 5-1q0 4 5 1" fill="none" stroke-width="2"/>
+  <path d="M0 3L-14-3V10ZM0 3L14-3V10Z" fill="#ff5a0a" stroke-width="2.2"/>
+</g>
+<g id="parcel" stroke="#141b57" stroke-width="3">
+  <path d="M-42-14L-22-32H42L22-14ZM-42-14H22V38H-42Z" fill="#ffc414" stroke="none"/>
+  <path d="M20-16L39-33V17L20 35Z" fill="#ff5a0a" stroke="none" transform="translate(4 3)"/>
+  <path d="M-42-14L-22-32H42V20L22 38H-42ZM-42-14H22L42-32M22-14V38" fill="none"/>
+  <path d="M-16 38V-14L4-32M-32-23H32V29M-6-23C-30-30-24-52-12-42Q-7-36-6-23C0-48 20-48 15-37Q10-29-6-23" fill="none" stroke-width="3.4"/>
+  <path d="M-9 10H16V31H-9Z" fill="#fcf0d4" stroke-width="2.2"/>
+  <path d="M-4 17H11M-4 24H7" stroke-width="2.2"/>
+</g>

@@ -67,6 +67,11 @@ pub type Stamp =
   | ger
   | dog
   | rabbit
+  | glasses
+  | book
+  | phone
+  | teddy
+  | parcel
 
 pub const stamps: Html = embed "stamps.svg"
 pub const household_stamps: Html = embed "household_stamps.svg"

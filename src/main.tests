@@ -360,10 +360,20 @@ test "a household file that can't be read is refused" with scenarios {
 }
 
 test "a bad household is told its first bad line, and nothing is written" with scenarios {
+  clashing = """
+    pet | Mum | dog | Biscuit
+
+    thing | Dad | phone | Low Battery | left it charging
+    habit | Priya | Mount Biscuit | hid the biscuits
+
+    """
+  parcels = List.filled_by(9, i => "thing | Dad | parcel | Parcel {i + 1} | ordered another\n")
   (facts, players, line) = each(
     ("# Who?\ntea | Nobody\ntea | Mum\n", "Mum Dad", "line 2"),
     ("tea | Jo", "Jo Mum Jo", "line 1"),
     ("# Which Jo?\ntea | Mum\npet | Jo | dog | Rex\ntea | Nobody\n", "Jo Mum Jo", "line 3"),
+    (clashing, "Mum Dad Priya", "line 4"),
+    (parcels.join(""), "Mum Dad Priya", "line 9"),
   )
   output = each("", "--story", "-o saved")
   with_tool(() => {
@@ -552,5 +562,147 @@ test "a pet cat kneads, and the stock family can have a household" with scenario
     """
   with_tool(() => {
     expect run_at_home(facts, "-s 3 -b 1 --story") == CommandResult { stdout }
+  })
+}
+
+test "things and habits are told in the household's own words" with scenarios {
+  facts = "# Our house\n\nthing | Dad | glasses | Cape Spectacles | put his glasses down\r\n  habit|Mum|The   Yoga Alps|tried a headstand\n  # Priya denies this one.\nthing | Priya | teddy | The Bear & <Friends> | said she’d tidy up later!\nhabit | Dad | Remote Heights | looked for the remote."
+  stdout = """
+    The Country on the Rug, seed 17
+
+    1. Mum’s Eviction (F3)
+      Flicked by Mum from F1; over Gently Mum Pass; off Cape Spectacles; struck by bone 3 at Lower Oops; at rest as goats.
+
+    2. Dad’s Demonstration (E5)
+      Flicked by Dad from A6; over Great Cat Pass; off the hem; over Dad’s Leap; camels, marooned.
+
+    3. Priya’s Practice Go (F6)
+      Flicked by Priya from A5; over Lesser Cat Pass; into bone 1 at Lower Oops; at rest as sheep.
+
+    4. Mum’s Scenic Route (I2)
+      Flicked by Mum from J4; off the Yoga Alps; off the hem; off the Bear & <Friends>; at rest as horses.
+
+    5. Dad’s Wild Flick (F5)
+      Flicked by Dad from J8; through the air; into the tea; camels, marooned.
+
+    The Sea of Dad’s Regret (F5)
+      Tea, until Dad flicked bone 5. It maroons 2 herds of camels.
+
+    Lower Oops (D5)
+      Founded when Priya’s bone 3 hit Mum’s bone 1.
+
+    Gently Mum Pass (D2)
+      Opened when Mum’s bone 1 went over Remote Heights.
+
+    Great Cat Pass (B6)
+      Opened when Dad’s bone 2 went over the Kneaded Mountains.
+
+    Dad’s Leap (E7)
+      Opened when Dad’s bone 2 went over Priya’s Elbow Ridge.
+
+    Lesser Cat Pass (B5)
+      Opened when Priya’s bone 3 went over the Kneaded Mountains.
+
+    The Kneaded Mountains (B6)
+      Kneaded up by the cat, whom Dad let in.
+
+    The Yoga Alps (I5)
+      Raised when Mum tried a headstand.
+
+    Remote Heights (C2)
+      Raised when Dad looked for the remote.
+
+    Priya’s Elbow Ridge (E7)
+      Raised when Priya leaned on one elbow to give advice.
+
+    Priya’s Empty Bowl (G4)
+      Priya put the tea down here, where it would be safe.
+
+    The Great Cat (B4)
+      Dad let the cat in. It has not recognized any border since.
+
+    Cape Spectacles (C6)
+      Left here when Dad put his glasses down.
+
+    The Bear & <Friends> (H2)
+      Left here when Priya said she’d tidy up later!
+
+    """
+  with_tool(() => {
+    expect run_at_home(facts, "-s 17 -b 5 --story Mum Dad Priya") == CommandResult { stdout }
+  })
+}
+
+test "every kind of fact can be in one file, in any order" with scenarios {
+  facts = """
+    tea | Priya
+    habit | Dad | The Snoring Hills | was only resting his eyes
+    thing | Mum | book | Overdue Point | lost her place
+    pet | Dad | rabbit | The Beast
+
+    """
+  stdout = """
+    The Country on the Rug, seed 177
+
+    1. Dad’s Practice Go (J7)
+      Flicked by Dad from H1; over Dad’s Shortcut; off the hem; at rest as goats.
+
+    2. Priya’s Apology to The Beast (H5)
+      Flicked by Priya from A4; off the Nothing-Under-There Range; off Overdue Point; over Is That Allowed Pass; off Sovereign Territory of The Beast; struck by bone 3 at Lower Sorry; at rest as sheep.
+
+    3. Mum’s So-Called Accident (E2)
+      Flicked by Mum from D8; over Great The Beast Pass; into bone 2 at Lower Sorry; at rest as sheep.
+
+    4. Dad’s Second Attempt (G8)
+      Flicked by Dad from J5; over Dad’s Leap; at rest as horses.
+
+    5. Priya’s Last Turn Ever (F4)
+      Flicked by Priya from J3; through the air; into the tea; camels, marooned.
+
+    The Sea of Priya’s Regret (F4)
+      Tea, until Priya flicked bone 5. It maroons 1 herd of camels.
+
+    Lower Sorry (E5)
+      Founded when Mum’s bone 3 hit Priya’s bone 2.
+
+    Dad’s Shortcut (G2)
+      Opened when Dad’s bone 1 went over the Straightened Mountains.
+
+    Is That Allowed Pass (C4)
+      Opened when Priya’s bone 2 went over the Nothing-Under-There Range.
+
+    Great The Beast Pass (D7)
+      Opened when Mum’s bone 3 went over Mount The Beast.
+
+    Dad’s Leap (I4)
+      Opened when Dad’s bone 4 went over the Snoring Hills.
+
+    Mount The Beast (E7)
+      Dug up by The Beast, whom Dad let in.
+
+    The Nothing-Under-There Range (C4)
+      Raised when Mum swept something under the rug.
+
+    The Snoring Hills (I4)
+      Raised when Dad was only resting his eyes.
+
+    The Straightened Mountains (H2)
+      Raised when Priya tried to pull the rug flat.
+
+    Port I’d Only Just Poured That (F3)
+      Dad put the tea down here, where it would be safe.
+
+    Sovereign Territory of The Beast (C6)
+      Dad let in The Beast the rabbit, who has not recognized any border since.
+
+    Overdue Point (C3)
+      Left here when Mum lost her place.
+
+    The Great Tangle (I7)
+      Dropped by Mum in the middle of a row.
+
+    """
+  with_tool(() => {
+    expect run_at_home(facts, "-s 177 -b 5 --story Mum Dad Priya") == CommandResult { stdout }
   })
 }

@@ -125,7 +125,8 @@ pub fn own_name(rug: Rug, feature: Feature) -> Text? {
     :range(i) if rug.rucks[i].habit is :cat => rug.pet?.mountain()
     :range(i) => rug.rucks[i].own_habit?.name
     :hazard(i) if rug.hazards[i].clutter is :cat => rug.pet?.territory()
-    :sea(_) | :road(_) | :town(_) | :pass(_) | :hazard(_) => none
+    :hazard(i) => rug.hazards[i].thing?.name
+    :sea(_) | :road(_) | :town(_) | :pass(_) => none
   }
 }
 

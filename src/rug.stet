@@ -1,7 +1,7 @@
 // The rug before the first flick: its rucks, what was left lying on it, and the tea.
 import random { Rng }
 import ./geometry { Point, direction, distance, distance_to, point }
-import ./household { Household, OwnHabit, Pet }
+import ./household { Household, OwnHabit, Pet, Thing }
 import ./luck
 
 pub type Count = Int where it >= 1, "has to be at least 1"
@@ -20,6 +20,7 @@ pub const ruck_radius = 40.0
 pub const hazard_radius = 78.0
 const spine_step = 48.0
 const lowland_radius = 310.0
+const first_thing = 2  // Among the hazards, the tea and the cat come before it.
 
 pub type Habit = knee | elbow | sitting | tugging | sweeping | dancing | cat
 
@@ -43,7 +44,8 @@ pub table Clutter | spring: F64 | scatter: F64 {
   wool            | 0.9         | 0.5
 }
 
-pub data Hazard { clutter: Clutter, at: Point, culprit: Player }
+// If there's a `thing`, that's what lies here, and `clutter` only says how bones bounce off it.
+pub data Hazard { clutter: Clutter, at: Point, culprit: Player, thing: Thing? = none }
 
 pub data Rug {
   length: F64,
@@ -117,8 +119,12 @@ fn wrinkle(edit rng: Rng, start: Point) -> List<Point> {
   spine
 }
 
+fn Rug.roomiest_spot(self, edit rng: Rng) -> Point {
+  luck.best_of(edit rng, 60, (edit dice) => @anywhere(edit dice, 190.0), at => @room_at(at))
+}
+
 fn Rug.drop(edit self, edit rng: Rng, clutter: Clutter, culprit: Player) -> Point {
-  at = luck.best_of(edit rng, 60, (edit dice) => @anywhere(edit dice, 190.0), at => @room_at(at))
+  at = @roomiest_spot(edit rng)
   @hazards.push(Hazard { clutter, at, culprit })
   at
 }
@@ -173,6 +179,19 @@ fn Rug.rumple(edit self, edit rng: Rng, players: Count, count: Int, home: Househ
   }
 }
 
+// The things replace the stock hazards that follow the cat, and any further ones are added.
+fn Rug.leave_things(edit self, edit rng: Rng, things: [Thing]) {
+  for i, thing in things {
+    slot = first_thing + i
+    if slot < @hazards.size {
+      @hazards[slot] = Hazard { ..@hazards[slot], culprit: thing.who, thing }
+    } else {
+      at = @roomiest_spot(edit rng)
+      @hazards.push(Hazard { clutter: :slipper, at, culprit: thing.who, thing })
+    }
+  }
+}
+
 pub fn lay_out(seed: Int, players: Count, bones: Count, home: Household = Household {}) -> Rug {
   claim every player in 0..players { result.rucks.any(ruck => ruck.culprit == player) }
 
@@ -196,5 +215,6 @@ pub fn lay_out(seed: Int, players: Count, bones: Count, home: Household = Househ
   }
 
   rug.rumple(edit rng, players, ruck_count, home)
+  rug.leave_things(edit rng, home.things)
   rug
 }

@@ -2,7 +2,7 @@
 import markup
 import random { Rng }
 import ./geometry { Point, angle_of, direction, distance }
-import ./household { Species }
+import ./household { Picture, Species }
 import ./ink { Ink, Pose, Stamp, disc, group, off_register, outline, stamp, stroke }
 import ./luck
 import ./rug { Clutter, Hazard, Rug, hazard_radius }
@@ -95,9 +95,21 @@ table pet_likeness(kind: Species) -> Stamp {
   :rabbit => :rabbit
 }
 
+table thing_likeness(picture: Picture) -> Stamp {
+  :slipper   => :slipper
+  :dumplings => :dumplings
+  :wool      => :wool
+  :glasses   => :glasses
+  :book      => :book
+  :phone     => :phone
+  :teddy     => :teddy
+  :parcel    => :parcel
+}
+
 // Returns the picture that the household file gives this hazard, if it gives one.
 pub fn own_likeness(rug: Rug, which: Hazard) -> Stamp? {
-  if which.clutter is :cat { rug.pet.map(pet => pet_likeness(pet.kind)) } else { none }
+  if which.clutter is :cat { return rug.pet.map(pet => pet_likeness(pet.kind)) }
+  which.thing.map(thing => thing_likeness(thing.picture))
 }
 
 fn hazard(rug: Rug, which: Hazard) -> Html {
