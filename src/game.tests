@@ -1,5 +1,6 @@
 import ./finger
 import ./geometry { direction, distance, distance_to, point }
+import ./homes { with_things }
 import ./rug { Ruck, hazard_radius, hem, ruck_radius }
 import ./sea { is_at_sea }
 import ./skid { stride }
@@ -164,4 +165,14 @@ test "whoever upsets the tea, the same game is played in the same order" (
   }
 
   expect game.rug == stock.rug and game.coast == stock.coast
+}
+
+test "every road is clear to follow among eight things" (seed: Int, players: Few, bones: Few) {
+  set_time_limit(120s)
+  expect_clear_roads(play(seed, players, bones, with_things(8)))
+}
+
+test "bones bounce off further things" {
+  game = play(1, 4, 9, with_things(8))
+  expect game.bones.any(bone => bone.legs.any(leg => leg.ending is :off_hazard(i) and i >= 4))
 }

@@ -20,6 +20,11 @@ pub const ruck_radius = 40.0
 pub const hazard_radius = 78.0
 const spine_step = 48.0
 const lowland_radius = 310.0
+
+// A further thing needs this much room around its middle, for roads to pass and for its name.
+const thing_room = 200.0
+const growth_step = 180.0
+
 const first_thing = 2  // Among the hazards, the tea and the cat come before it.
 
 pub type Habit = knee | elbow | sitting | tugging | sweeping | dancing | cat
@@ -119,12 +124,12 @@ fn wrinkle(edit rng: Rng, start: Point) -> List<Point> {
   spine
 }
 
-fn Rug.roomiest_spot(self, edit rng: Rng) -> Point {
-  luck.best_of(edit rng, 60, (edit dice) => @anywhere(edit dice, 190.0), at => @room_at(at))
+fn Rug.roomiest_spot(self, edit rng: Rng, tries: Int) -> Point {
+  luck.best_of(edit rng, tries, (edit dice) => @anywhere(edit dice, 190.0), at => @room_at(at))
 }
 
 fn Rug.drop(edit self, edit rng: Rng, clutter: Clutter, culprit: Player) -> Point {
-  at = @roomiest_spot(edit rng)
+  at = @roomiest_spot(edit rng, 60)
   @hazards.push(Hazard { clutter, at, culprit })
   at
 }
@@ -179,6 +184,15 @@ fn Rug.rumple(edit self, edit rng: Rng, players: Count, count: Int, home: Househ
   }
 }
 
+// Unrolls more of the rug until there's room. It grows at the south end, so nothing on it moves.
+fn Rug.make_room(edit self, edit rng: Rng) -> Point {
+  loop {
+    at = @roomiest_spot(edit rng, 60 + (@length / 4.0).to_int_clamped())
+    if @room_at(at) >= thing_room { return at }
+    @length += growth_step
+  }
+}
+
 // The things replace the stock hazards that follow the cat, and any further ones are added.
 fn Rug.leave_things(edit self, edit rng: Rng, things: [Thing]) {
   for i, thing in things {
@@ -186,7 +200,7 @@ fn Rug.leave_things(edit self, edit rng: Rng, things: [Thing]) {
     if slot < @hazards.size {
       @hazards[slot] = Hazard { ..@hazards[slot], culprit: thing.who, thing }
     } else {
-      at = @roomiest_spot(edit rng)
+      at = @make_room(edit rng)
       @hazards.push(Hazard { clutter: :slipper, at, culprit: thing.who, thing })
     }
   }
