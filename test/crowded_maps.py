@@ -11,5 +11,5 @@ from read_maps import read
 READERS = (roads, gazetteer, sea, names, shortfalls)
 
 if __name__ == "__main__":
-    assert read(4, 9, ["W" * 40], READERS)
-    assert read(3, 9, ["<'👩\u200d👧'>" + "太" * 33], READERS)
+    assert read(4, 9, ["W" * 40], readers=READERS)
+    assert read(3, 9, ["<'👩\u200d👧'>" + "太" * 33], readers=READERS)

@@ -19,7 +19,7 @@ KINDS = {
     "sea": "Tea, until ",
     "town": "Founded when ",
     "pass": "Opened when ",
-    "range": "Raised when |Kneaded up by ",
+    "range": "Raised when |Kneaded up by |Dug up by ",
     "bowl": ".* put the tea down ",
     "cat": ".* let the cat in",
     "slipper": "Kicked off by ",
@@ -32,7 +32,7 @@ Landmark = collections.namedtuple("Landmark", "kind at course")
 
 
 def kind_of(entry):
-    return next(kind for kind, pattern in KINDS.items() if re.match(pattern, entry.cause))
+    return entry.picture or next(kind for kind, pattern in KINDS.items() if re.match(pattern, entry.cause))
 
 
 def is_same(a, b):
@@ -104,7 +104,7 @@ def check_itinerary(sheet, drawn, named, entry):
     """Walks along the road, and expects each stop that it comes to to be the next one told."""
     route = named[entry.name].course
     start, *stages, _ = entry.cause.replace("through the air; ", "").split("; ")
-    who = sheet.family[(entry.number - 1) % len(sheet.family)]
+    who = sheet.owner(entry.number)
     assert start.startswith(f"Flicked by {who} from "), entry
     assert is_in_square(sheet, route[0], start.split()[-1]), entry
 
@@ -136,7 +136,7 @@ def check_cause(sheet, named, entry):
     """A town or a pass has to be on the road of each bone that's said to have made it."""
     at = named[entry.name].at
     for number in map(int, re.findall(r"’s bone (\d+)", entry.cause)):
-        assert f"{sheet.family[(number - 1) % len(sheet.family)]}’s bone {number}" in entry.cause
+        assert f"{sheet.owner(number)}’s bone {number}" in entry.cause
         assert any(is_same(at, spot) for spot in named[sheet.story[number - 1].name].course), entry
 
     if kind_of(entry) == "pass":

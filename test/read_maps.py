@@ -3,6 +3,7 @@
 import multiprocessing
 
 import gazetteer
+import household
 import landmarks
 import names
 import ranges
@@ -13,17 +14,17 @@ import tails
 from sheet import Sheet
 
 FAMILY = ["Grandmother", "Uncle", "Saraa", "Little Bat"]
-READERS = (roads, gazetteer, sea, landmarks, names, tails, ranges, shortfalls)
+READERS = (roads, gazetteer, sea, landmarks, names, tails, ranges, shortfalls, household)
 
 
-def read(seed, bones, family, readers=READERS):
+def read(seed, bones, family, facts=(), readers=READERS):
     """Returns the lines that came with the map on standard error."""
     try:
-        sheet = Sheet(seed, bones, family)
+        sheet = Sheet(seed, bones, family, facts)
         for reader in readers:
             reader.check(sheet)
     except Exception:
-        print(f"This map failed: seed {seed}, {bones} bones, {family}")
+        print(f"This map failed: seed {seed}, {bones} bones, {family}, {facts}")
         raise
     return sheet.map_warnings
 

@@ -4,12 +4,14 @@ import math
 import os
 import re
 import subprocess
+import tempfile
 import xml.etree.ElementTree as tree
 
 SVG = "{http://www.w3.org/2000/svg}"
 ROUNDING = 0.15  # The map's numbers have one decimal place.
 
-Entry = collections.namedtuple("Entry", "number name square cause")
+# `picture` is the one that the household file asks for, if it does.
+Entry = collections.namedtuple("Entry", "number name square cause picture")
 
 
 class Box(collections.namedtuple("Box", "left top right bottom")):
@@ -84,29 +86,41 @@ def run(*arguments):
     return done.stdout.decode(), done.stderr.decode().splitlines()
 
 
-def read_story(story):
+def read_story(story, facts):
+    pictures = {fact[3]: fact[2] for fact in facts if fact[0] == "thing"}
+    pictures |= {f"Sovereign Territory of {fact[3]}": fact[2] for fact in facts if fact[0] == "pet"}
     entries = []
     for paragraph in story.split("\n\n")[1:]:
         number, name, square, cause = re.fullmatch(
             r"(?:(\d+)\. )?(.+) \(([A-Z]\d+)\)\n  (.+)\n?", paragraph
         ).groups()
-        entries.append(Entry(number and int(number), name, square, cause))
+        entries.append(Entry(number and int(number), name, square, cause, pictures.get(name)))
     return entries
 
 
 class Sheet:
-    def __init__(self, seed, bones, family):
+    def __init__(self, seed, bones, family, facts=()):
         arguments = ["--seed", str(seed), "--bones", str(bones), *family]
-        self.bones, self.family = bones, family
-        svg, self.map_warnings = run(*arguments)
-        story, self.story_warnings = run("--story", *arguments)
-        self.svg, self.story = tree.fromstring(svg), read_story(story)
+        self.bones, self.family, self.facts = bones, family, facts
+        with tempfile.NamedTemporaryFile() as file:
+            if facts:
+                file.write("".join(" | ".join(fact) + "\n" for fact in facts).encode())
+                file.flush()
+                arguments += ["--household", file.name]
+            svg, self.map_warnings = run(*arguments)
+            story, self.story_warnings = run("--story", *arguments)
+        self.svg, self.story = tree.fromstring(svg), read_story(story, facts)
         self.by_class = collections.defaultdict(list)
         for group in self.svg.iter(SVG + "g"):
             self.by_class[group.get("class")].append(group)
         self.layers = list(self.svg.find(SVG + "g"))
         ground = next(layer for layer in self.layers if layer.get("fill") == "url(#scales)")
         self.width, self.length = numbers(ground.get("d"))[2:4]
+
+    def owner(self, number):
+        """Returns who flicked this bone, counting back from whoever upsets the tea."""
+        last = next((self.family.index(fact[1]) for fact in self.facts if fact[0] == "tea"), self.bones - 1)
+        return self.family[(last - (self.bones - number)) % len(self.family)]
 
     def groups(self, kind):
         return self.by_class[kind]
