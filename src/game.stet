@@ -3,7 +3,7 @@ import random { Rng }
 import ./geometry { Point, angle_of, distance }
 import ./household { Household }
 import ./luck
-import ./rug { Count, Player, Rug, lay_out }
+import ./rug { Count, Player, Rug, is_lived_in, lay_out }
 import ./sea { Spill }
 import ./skid { Ending, Leg, Motion, Skid, play_out }
 import ./survey { Survey }
@@ -248,6 +248,7 @@ pub fn play(seed: Int, players: Count, bones: Count, home: Household = Household
   }
 
   claim every player in 0..players { result.rug.rucks.any(ruck => ruck.culprit == player) }
+  claim is_lived_in(result.rug, players, home)
 
   var rng = luck.stream(seed, :game)
   starter = if home.tea is some(who) { (who - (bones - 1)).floor_mod(players) } else { 0 }

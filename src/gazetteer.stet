@@ -4,8 +4,8 @@ import ./family { Family }
 import ./game { Game }
 import ./geometry { Point }
 import ./household { Pet }
-import ./names { name_all, own_name, reword }
-import ./rug { Hazard, Ruck }
+import ./names { is_as_given, name_all, own_name, reword }
+import ./rug { Hazard, Ruck, Rug }
 
 pub const title = "The Country on the Rug"
 pub const grid_square = 180.0
@@ -31,8 +31,16 @@ fn full_stop_after(deed: Str) -> Str {
   if deed.ends_with(".") or deed.ends_with("!") or deed.ends_with("?") { "" } else { "." }
 }
 
+spec fn quotes_ruck(cause: Str, ruck: Ruck, pet: Pet?, who: Str) -> Bool {
+  if ruck.own_habit is some(habit) { return cause.starts_with("Raised when {who} {habit.deed}") }
+  if ruck.habit is :cat and pet is some(own) {
+    cause.ends_with(" up by {own.name}, whom {who} let in.")
+  }
+}
+
 fn how_raised(ruck: Ruck, pet: Pet?, who: Str) -> Text {
   claim result.contains(who)
+  claim quotes_ruck(result, ruck, pet, who)
 
   if ruck.own_habit is some(own) {
     return "Raised when {who} {own.deed}{full_stop_after(own.deed)}"
@@ -52,8 +60,19 @@ fn how_raised(ruck: Ruck, pet: Pet?, who: Str) -> Text {
   }
 }
 
+spec fn quotes_hazard(cause: Str, hazard: Hazard, pet: Pet?, who: Str) -> Bool {
+  if hazard.thing is some(thing) {
+    return cause.starts_with("Left here when {who} {thing.deed}")
+  }
+
+  if hazard.clutter is :cat and pet is some(own) {
+    cause.starts_with("{who} let in {own.name} the {own.kind.name}, ")
+  }
+}
+
 fn how_left(hazard: Hazard, pet: Pet?, who: Str) -> Text {
   claim result.contains(who)
+  claim quotes_hazard(result, hazard, pet, who)
 
   if hazard.thing is some(own) {
     return "Left here when {who} {own.deed}{full_stop_after(own.deed)}"
@@ -145,9 +164,19 @@ spec fn accuses(cause: Str, feature: Feature, who: Str) -> Bool {
   }
 }
 
+// If the household had a say in this feature, the cause has its words.
+spec fn quotes(cause: Str, rug: Rug, feature: Feature, who: Str) -> Bool {
+  match feature {
+    :range(i) => rug.rucks.get(i) is some(ruck) and quotes_ruck(cause, ruck, rug.pet, who)
+    :hazard(i) => rug.hazards.get(i) is some(hazard) and quotes_hazard(cause, hazard, rug.pet, who)
+    :sea(_) | :road(_) | :town(_) | :pass(_) => true
+  }
+}
+
 fn Scribe.cause(self, landmark: Landmark) -> Text {
   claim result.contains(@family[landmark.culprit])
   claim accuses(result, landmark.feature, @family[landmark.culprit])
+  claim quotes(result, @game.rug, landmark.feature, @family[landmark.culprit])
 
   who = @family[landmark.culprit]
   match landmark.feature {
@@ -184,6 +213,8 @@ spec fn is_just(entry: Entry, game: Game, family: [Text]) -> Bool {
     and family.get(entry.landmark.culprit) is some(who)
     and entry.cause.contains(who)
     and accuses(entry.cause, entry.landmark.feature, who)
+    and quotes(entry.cause, game.rug, entry.landmark.feature, who)
+    and is_as_given(entry.name, game.rug, entry.landmark.feature)
 }
 
 // Each thing in the game has exactly one entry, and there are no others.

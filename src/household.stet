@@ -28,6 +28,14 @@ pub data Household {
   tea: Player? = none,  // This player makes the wild flick.
 }
 
+// Every fact names one of these players.
+pub spec fn Household.is_about(self, family: [Text]) -> Bool {
+  (if @pet is some(pet) { 0 <= pet.who < family.size })
+    and (every thing in @things { 0 <= thing.who < family.size })
+    and (every who, _ in @habits { 0 <= who < family.size })
+    and if @tea is some(who) { 0 <= who < family.size }
+}
+
 fn Household.has_landmark(self, name: Str) -> Bool {
   (@pet is some(pet) and (pet.territory() == name or pet.mountain() == name))
     or @things.any(thing => thing.name == name)
@@ -94,6 +102,13 @@ fn Field.read(self, given: Str) -> Text {
 }
 
 fn find_player(family: Family, given: Str) -> Player {
+  claim if succeeds {
+    any Field.read(_, _) returned name {
+      0 <= result < family.size
+        and every player in 0..family.size { (family[player] == name) == (player == result) }
+    }
+  }
+
   name = Field.who.read(given)
   player = family.find(name) else fail Problem.no_such_player(name)
   if family[player + 1..].has(name) { fail Problem.two_players(name) }
@@ -134,6 +149,8 @@ fn Household.add_habit(edit self, who: Player, take habit: OwnHabit) {
 }
 
 fn Household.add_line(edit self, family: Family, bytes: [u8]) {
+  claim if (old self).is_about(family) { @is_about(family) }
+
   line = unicode.trim(bytes.utf8() else fail Problem.not_utf8)
   if line.is_empty() or line.starts_with("#") { return }
 
@@ -166,6 +183,8 @@ fn Household.add_line(edit self, family: Family, bytes: [u8]) {
 
 // Each line is decoded by itself, so that the first bad one is reported whatever is wrong with it.
 pub fn parse(file: [u8], family: Family) -> Household uses nothing {
+  claim if succeeds { result.is_about(family) }
+
   var home = Household {}
   for i, line in (file.strip_prefix("\u{feff}") else file).split('\n').list() {
     home.add_line(family, line) catch problem { fail BadLine { number: i + 1, problem } }

@@ -2,6 +2,7 @@
 import cli
 import io
 import ./chart
+import ./facts { tells_of }
 import ./family { Family }
 import ./game
 import ./gazetteer { Entry, is_fit_to_print }
@@ -41,6 +42,15 @@ claim before gazetteer.as_text(_, entries) {
 
 claim before chart.draw(played, _, entries) {
   any family.gather(_) returned players { is_fit_to_print(entries, played, players) }
+}
+
+// They're each told every fact in the household file too.
+claim before gazetteer.as_text(_, entries) {
+  any read_household(_, players) returned home { tells_of(entries, home, players) }
+}
+
+claim before chart.draw(_, _, entries) {
+  any read_household(_, players) returned home { tells_of(entries, home, players) }
 }
 
 // cli's own message for a number that's too long for an Int wouldn't give the limit.
@@ -95,6 +105,7 @@ fn main() -> u8 {
   played = game.play(seed, players.size, options.bones else max(usual_bones, players.size), home)
   entries = gazetteer.compile(played, players)
   proof gazetteer.played_game_is_fit_to_print(entries, played, players)
+  proof facts.household_is_told_of(entries, played, players, home)
   (output, left_off): (Text, List<Entry>) = if options.story {
     (gazetteer.as_text(seed, entries), [])
   } else {

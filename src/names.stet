@@ -122,11 +122,11 @@ fn candidates(game: Game, family: Family, landmark: Landmark, pet: Pet? = none) 
 // Returns the name that the household file gives this feature, if it gives one.
 pub fn own_name(rug: Rug, feature: Feature) -> Text? {
   match feature {
+    :range(i) if rug.rucks[i].own_habit is some(own) => own.name
     :range(i) if rug.rucks[i].habit is :cat => rug.pet?.mountain()
-    :range(i) => rug.rucks[i].own_habit?.name
+    :hazard(i) if rug.hazards[i].thing is some(own) => own.name
     :hazard(i) if rug.hazards[i].clutter is :cat => rug.pet?.territory()
-    :hazard(i) => rug.hazards[i].thing?.name
-    :sea(_) | :road(_) | :town(_) | :pass(_) => none
+    else => none
   }
 }
 
@@ -212,6 +212,23 @@ fn stock_family(game: Game, family: Family, landmark: Landmark) -> Family {
   List.filled_by(family.size, player => copy family[(player - game.starter).floor_mod(family.size)])
 }
 
+// If the household named this feature, that's its name.
+pub spec fn is_as_given(name: Str, rug: Rug, feature: Feature) -> Bool {
+  match feature {
+    :range(i) if rug.rucks.get(i) is some(ruck) => {
+      if ruck.own_habit is some(habit) { return name == habit.name }
+      if ruck.habit is :cat and rug.pet is some(pet) { name == "Mount {pet.name}" }
+    }
+    :hazard(i) if rug.hazards.get(i) is some(hazard) => {
+      if hazard.thing is some(thing) { return name == thing.name }
+      if hazard.clutter is :cat and rug.pet is some(pet) {
+        name == "Sovereign Territory of {pet.name}"
+      }
+    }
+    else => true
+  }
+}
+
 // Returns the name that each landmark would like. The lots are drawn as if there were no household,
 // and only then spelled for it, since any other draw would change the names that come after.
 fn wishes(
@@ -222,6 +239,7 @@ fn wishes(
   sorry: Map<Int, Text>,
 ) -> List<Text> {
   claim result.size == landmarks.size
+  claim every i, name in result { is_as_given(name, game.rug, landmarks[i].feature) }
 
   var wished = List<Text>(), taken = Set<Text>()
   for i, landmark in landmarks {
@@ -238,6 +256,7 @@ fn wishes(
 // Returns a different name for each landmark, in the same order.
 pub fn name_all(game: Game, family: Family, landmarks: [Landmark]) -> List<Text> {
   claim result.size == landmarks.size
+  claim every i, name in result { is_as_given(name, game.rug, landmarks[i].feature) }
   claim every i in 0..result.size {
     every j in 0..i { result[i] != result[j] }
   }

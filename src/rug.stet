@@ -129,6 +129,8 @@ fn Rug.roomiest_spot(self, edit rng: Rng, tries: Int) -> Point {
 }
 
 fn Rug.drop(edit self, edit rng: Rng, clutter: Clutter, culprit: Player) -> Point {
+  claim identical(@hazards, old @hazards + [Hazard { clutter, at: result, culprit }])
+
   at = @roomiest_spot(edit rng, 60)
   @hazards.push(Hazard { clutter, at, culprit })
   at
@@ -161,17 +163,28 @@ fn Rug.roomiest_wrinkle(self, edit rng: Rng) -> List<Point> {
   )
 }
 
+spec fn is_first_ruck(ruck: Ruck, player: Player, home: Household) -> Bool {
+  ruck.culprit == player and ruck.own_habit == home.habits.get(player)
+}
+
 // Everyone rucks the felt in turn, so even someone who never gets a flick is to blame.
 fn Rug.rumple(edit self, edit rng: Rng, players: Count, count: Int, home: Household) {
   require count >= players
   claim every player in 0..players { @rucks.any(ruck => ruck.culprit == player) }
+  claim @rucks.size == old @rucks.size + count
+  claim every i in 0..old @rucks.size { identical(@rucks[i], (old @rucks)[i]) }
+  claim every player in 0..players {
+    is_first_ruck(@rucks[old @rucks.size + player], player, home)
+  }
 
   var habits = Habit.all.filter(habit => habit != :cat)
   rng.shuffle(edit habits)
   spec earlier = @rucks.size
   for turn in 0..count {
     invariant @rucks.size == earlier + turn
-    invariant every player in 0..min(turn, players) { @rucks[earlier + player].culprit == player }
+    invariant every player in 0..min(turn, players) {
+      is_first_ruck(@rucks[earlier + player], player, home)
+    }
 
     spine = @roomiest_wrinkle(edit rng)
     own_habit = if turn < players { home.habits.get(turn) } else { none }
@@ -193,9 +206,21 @@ fn Rug.make_room(edit self, edit rng: Rng) -> Point {
   }
 }
 
+spec fn has_things(hazards: [Hazard], things: [Thing]) -> Bool {
+  hazards.size >= 2 + things.size and every i in 0..things.size {
+    hazards[2 + i].thing == things[i] and hazards[2 + i].culprit == things[i].who
+  }
+}
+
 // The things replace the stock hazards that follow the cat, and any further ones are added.
 fn Rug.leave_things(edit self, edit rng: Rng, things: [Thing]) {
+  require @hazards.size >= first_thing
+  claim identical(@hazards[1], (old @hazards)[1])
+  claim has_things(@hazards, things)
+
   for i, thing in things {
+    invariant has_things(@hazards, things[..i])
+
     slot = first_thing + i
     if slot < @hazards.size {
       @hazards[slot] = Hazard { ..@hazards[slot], culprit: thing.who, thing }
@@ -206,8 +231,22 @@ fn Rug.leave_things(edit self, edit rng: Rng, things: [Thing]) {
   }
 }
 
+// The pet is the first ruck and the second hazard. The things and the players' habits follow it.
+pub spec fn is_lived_in(rug: Rug, players: Count, home: Household) -> Bool {
+  rug.pet == home.pet
+    and rug.rucks.size > players
+    and has_things(rug.hazards, home.things)
+    and (rug.rucks[0].habit is :cat and rug.rucks[0].own_habit is none)
+    and (rug.hazards[1].clutter is :cat and rug.hazards[1].thing is none)
+    and (if home.pet is some(pet) {
+      rug.rucks[0].culprit == pet.who and rug.hazards[1].culprit == pet.who
+    })
+    and every player in 0..players { is_first_ruck(rug.rucks[1 + player], player, home) }
+}
+
 pub fn lay_out(seed: Int, players: Count, bones: Count, home: Household = Household {}) -> Rug {
   claim every player in 0..players { result.rucks.any(ruck => ruck.culprit == player) }
+  claim is_lived_in(result, players, home)
 
   var rng = luck.stream(seed, :rug)
   ruck_count = max(players, max(3, bones / 3))
