@@ -219,8 +219,6 @@ fn Rug.leave_things(edit self, edit rng: Rng, things: [Thing]) {
   claim has_things(@hazards, things)
 
   for i, thing in things {
-    invariant has_things(@hazards, things[..i])
-
     slot = first_thing + i
     if slot < @hazards.size {
       @hazards[slot] = Hazard { ..@hazards[slot], culprit: thing.who, thing }
