@@ -1,7 +1,8 @@
 # Notes
 
 ## Open questions
-There are none.
+1. Do two landmarks "share a name" if theirs differ only in capitals? For now they don't, as with
+   players. So habits called "Alps" and "ALPS" are both accepted, and are lettered alike on the map.
 
 ## Rules that must always hold
 1. I can follow any road with a finger, bounce by bounce, from the flick to the herd.
@@ -55,5 +56,7 @@ There are none.
 - A habit never replaces the stock cat's range either.
 - A further thing bounces bones as the slipper does, whatever its picture. The rug grows for it at
   the south end, so the rucks and the other hazards stay where they were.
+- Names that are too wide for the rug can still be left off with eight things, as they can with
+  none, and are reported. The rug doesn't grow for a name.
 - A landmark that gives up its name to the household takes one that no other landmark has. So does
   the later of two that `tea` would leave with one name, because two players share theirs.

@@ -19,11 +19,16 @@ data Options {
   // who plays, in turn (default: Grandmother, Uncle, Saraa and Little Bat)
   // (at most 100 names, of at most 40 characters each)
   names: List<Text>,
-  seed: Int?,            // which game to play (default: a new one)
-  bones: Bones?,         // how many bones to flick (default: 9, or one each in a larger family)
-  household: cli.File?,  // a file of facts about your own household, one a line
-  story: Bool,           // write the gazetteer as text, instead of the map as SVG
-  out: cli.File?,        // save to this file instead of printing
+  seed: Int?,     // which game to play (default: a new one)
+  bones: Bones?,  // how many bones to flick (default: 9, or one each in a larger family)
+  // a file of facts about your own household, one a line:
+  // pet | WHO | KIND | NAME
+  // thing | WHO | PICTURE | NAME | DEED
+  // habit | WHO | NAME | DEED
+  // tea | WHO
+  household: cli.File?,
+  story: Bool,     // write the gazetteer as text, instead of the map as SVG
+  out: cli.File?,  // save to this file instead of printing
 }
 
 Options is cli.Cli {
