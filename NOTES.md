@@ -1,8 +1,10 @@
 # Notes
 
 ## Open questions
-1. Do two landmarks "share a name" if theirs differ only in capitals? For now they don't, as with
-   players. So habits called "Alps" and "ALPS" are both accepted, and are lettered alike on the map.
+1. What should a `town` line do if WHO founds no town in the game? The ticket doesn't say, and a map
+   without the town would break rule 10. So for now the file is refused, with the line's number and
+   the seed. With no `--seed`, the same command can therefore work one time and be refused the next.
+   Should it then try other seeds by itself?
 
 ## Rules that must always hold
 1. I can follow any road with a finger, bounce by bounce, from the flick to the herd.
@@ -16,8 +18,11 @@
 9. Every name is on the map, or I'm told which isn't.
 10. Every fact in an accepted household file is in the gazetteer, in my words, and blamed on the
     player I named.
-11. No two landmarks share a name.
+11. No two landmarks share a name. Names that differ only in capitals are different names.
 12. With eight things, I can still follow every road and read every name.
+13. The town that I name has my words for its name, wherever it's mentioned.
+14. A household file with no `town` line gives the same output, byte for byte, as it did before there
+    were `town` lines.
 
 ## Other rules
 - Players flick in the order given, one new bone a turn, from anywhere on the hem. The first of them
@@ -35,7 +40,8 @@
   clear to follow, or the least tangled if 20,000 tries find none. Faces favor scarce animals.
 - The wild flick is in the air until it hits the bowl, so it may cross a range without a pass.
 - The tea rolls every bone that it reaches over to camel, starting with the wild one.
-- The tea also maroons a bone that's right on its shore. A town that it covers is "under Tea".
+- The tea also maroons a bone that's right on its shore. A town that it covers is "under Tea",
+  unless the household named it.
 - A camel is marooned even if the foot of a range reaches its island.
 - A ricochet has no name of its own. It's told in its road's entry in the gazetteer.
 - A line of the sheet's gazetteer never breaks between "bone" and its number.
@@ -45,8 +51,9 @@
   clear tail.
 - Spaces in a player's name are tidied. A name that's blank, or has control characters or marks that
   change the direction of text, is refused. Two players may share a name.
-- A player's name is never reworded, though towns and ranges are lettered in capitals. But a thing's
-  or a habit's opening "The" is "the" in mid-sentence even if it opens a player's name too.
+- A player's name is never reworded, though towns and ranges are lettered in capitals. But the opening
+  "The" of a thing's, a habit's or a town's NAME is "the" in mid-sentence even if it opens a player's
+  name too.
 - The names don't affect the game, but the number of players does, and so does the number of further
   things.
 - A household file's words, players and landmark names are matched exactly once they're tidied, so
@@ -60,3 +67,8 @@
   none, and are reported. The rug doesn't grow for a name.
 - A landmark that gives up its name to the household takes one that no other landmark has. So does
   the later of two that `tea` would leave with one name, because two players share theirs.
+- A `town` line changes at most two of the names that the rest of the file gives: the town's, and that
+  of a landmark that had NAME. That landmark never takes the town's old name, though a thing or a
+  habit may be given it.
+- Whether WHO founded a town is only known once the game is played, so any other bad line is reported
+  first, even a later one.
