@@ -31,6 +31,10 @@ pub type Feature =
 
 pub data Landmark { feature: Feature, at: Point, culprit: Player }
 
+pub fn Landmark.is_town_of(self, founder: Player) -> Bool {
+  @feature is :town(_) and @culprit == founder
+}
+
 pub fn herds(game: Game) -> List<Herd> {
   claim result.size == game.bones.size
   claim every i in 0..result.size {

@@ -3,7 +3,7 @@ import ./country { Event, Feature, Landmark, has_cause, is_in, landmarks }
 import ./family { Family }
 import ./game { Game }
 import ./geometry { Point }
-import ./household { Pet }
+import ./household { OwnTown, Pet }
 import ./names { is_as_given, name_all, own_name, reword }
 import ./rug { Hazard, Ruck, Rug }
 
@@ -95,6 +95,7 @@ type Scribe {
   family: read Family,
   landmarks: [Landmark],
   names: Map<Feature, Text>,
+  town: OwnTown?,
 }
 
 // Returns a landmark's name as it's written in the middle of a sentence.
@@ -102,7 +103,8 @@ fn Scribe.mention(self, feature: Feature) -> Text {
   name = @names[feature]
 
   // The household's own "The" is lowered even if it opens a player's name too.
-  spared: [Text] = if own_name(@game.rug, feature) is none { @family } else { [] }
+  is_own = own_name(@game.rug, feature) is not none or @town?.name == name
+  spared: [Text] = if is_own { [] } else { @family }
   reword(name, spared, "The", "the") else name
 }
 
@@ -234,7 +236,7 @@ spec fn blames_everyone(entries: [Entry], family: [Text]) -> Bool {
 }
 
 // Returns an entry for every landmark, with those of one kind together.
-pub fn compile(game: Game, family: Family) -> List<Entry> uses nothing {
+pub fn compile(game: Game, family: Family, town: OwnTown? = none) -> List<Entry> uses nothing {
   claim accounts_for(result, game, family)
   claim every i in 0..result.size {
     every j in 0..i { result[i].name != result[j].name }
@@ -242,7 +244,7 @@ pub fn compile(game: Game, family: Family) -> List<Entry> uses nothing {
 
   found = landmarks(game).sorted_by(landmark => section(landmark.feature))
   var names = Map<Feature, Text>()
-  given = name_all(game, family, found)
+  given = name_all(game, family, found, town)
   prove every i in 0..found.size {
     every j in 0..i { found[i].feature != found[j].feature }
   } by {
@@ -255,7 +257,7 @@ pub fn compile(game: Game, family: Family) -> List<Entry> uses nothing {
     names[found[i].feature] = name
   }
 
-  scribe = Scribe { game, family, landmarks: found, names }
+  scribe = Scribe { game, family, landmarks: found, names, town }
   found.map(landmark => {
     Entry { landmark, name: scribe.names[landmark.feature], cause: scribe.cause(landmark) }
   })

@@ -237,3 +237,75 @@ test "every fact is told, and with no further things nothing else moves or is re
     }
   }
 }
+
+// Goes by the gazetteer's words.
+fn first_town_of(entries: [Entry], who: Str) -> Int? {
+  entries.find_where(entry => entry.cause.starts_with("Founded when {who}’s "))
+}
+
+test "our town is renamed in its entry and on its two roads, and nothing else changes" (
+  seed: Int,
+  players: Few,
+  bones: Few,
+  tea: Who,
+) {
+  family = List.filled_by(players, i => "<{i}>")
+  game = play(seed, players, bones, household.Household { tea: tea.map(it => Int(it) % players) })
+  stock = compile(game, family)
+  for who, player in family {
+    ours = first_town_of(stock, player) else continue
+    entries = compile(game, family, OwnTown { who, name: "The Hague" })
+    expect entries.size == stock.size
+    expect entries.count(entry => entry.cause.contains(" at the Hague;")) == 2
+    for i, entry in entries {
+      name = if i == ours { "The Hague" } else { copy stock[i].name }
+      cause = stock[i].cause.replace(" at {stock[ours].name};", " at the Hague;")
+      expect entry == Entry { ..stock[i], name, cause }
+    }
+  }
+}
+
+// The habit takes a name too, so that two landmarks may each need another.
+fn expect_only_rival_renamed(seed: Int, family: Family, tea: Int, victim: u8) {
+  var game = play(seed, family.size, 8, household.Household { tea })
+  stock = compile(game, family)
+  habit = household.OwnHabit { name: stock[Int(victim) % stock.size].name, deed: "slipped" }
+  game.rug.rucks[1].own_habit = habit
+  before = compile(game, family)
+  for who in 0..family.size {
+    ours = before.find_where(entry => entry.landmark.is_town_of(who)) else continue
+    for wanted in before.filter(entry => entry.name != habit.name) {
+      entries = compile(game, family, OwnTown { who, name: wanted.name })
+      expect entries[ours].name == wanted.name
+      for i, entry in entries {
+        if i == ours { continue }
+        if before[i].name == wanted.name {
+          expect not before.any(other => other.name == entry.name)
+        } else {
+          expect entry.name == before[i].name
+        }
+      }
+    }
+  }
+}
+
+test "a landmark that had our town's name takes an unused one, and the rest keep theirs" (
+  seed: Int,
+  players: Couple,
+  victim: u8,
+) {
+  set_time_limit(120s)
+  expect_only_rival_renamed(seed, List.filled_by(players, i => "<{i}>"), 0, victim)
+}
+
+test "our town renames no more than that when two players share a name" {
+  expect_only_rival_renamed(each(1..4), ["Jo", "Mum", "Jo"], 2, each(7, 10))
+}
+
+test "our town's opening The is lowered even if it opens a player's name" {
+  (name, mention) = each(("The Boss’s Place", "the Boss’s Place"), ("Thetford", "Thetford"))
+  entries = compile(play(2, 3, 6), ["Mum", "The Boss", "Al"], OwnTown { who: 2, name })
+  expect entries[7].name == name
+  expect entries[1].cause.contains("; struck by bone 3 at {mention};")
+  expect entries[2].cause.contains("; into bone 2 at {mention};")
+}

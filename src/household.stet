@@ -21,6 +21,9 @@ pub data Thing { who: Player, picture: Picture, name: Text, deed: Text }
 // `name` is the name of the range that `deed` raised.
 pub data OwnHabit { name: Text, deed: Text }
 
+// The first town in the gazetteer that `who` founded is called `name`.
+pub data OwnTown { who: Player, name: Text }
+
 pub data Household {
   pet: Pet? = none,
   things: List<Thing> = [],

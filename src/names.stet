@@ -3,7 +3,7 @@ import random { Rng }
 import ./country { Feature, Landmark }
 import ./family { Family }
 import ./game { Game }
-import ./household { Pet }
+import ./household { OwnTown, Pet }
 import ./luck
 import ./rug { Clutter, Habit, Player, Rug }
 import ./sea { is_at_sea }
@@ -254,7 +254,12 @@ fn wishes(
 }
 
 // Returns a different name for each landmark, in the same order.
-pub fn name_all(game: Game, family: Family, landmarks: [Landmark]) -> List<Text> {
+pub fn name_all(
+  game: Game,
+  family: Family,
+  landmarks: [Landmark],
+  town: OwnTown? = none,
+) -> List<Text> {
   claim result.size == landmarks.size
   claim every i, name in result { is_as_given(name, game.rug, landmarks[i].feature) }
   claim every i in 0..result.size {
@@ -283,5 +288,17 @@ pub fn name_all(game: Game, family: Family, landmarks: [Landmark]) -> List<Text>
     names.push(name)
   }
 
+  // The household's town is named last, so that it changes none of the draws above. Its old name
+  // stays spoken for.
+  own = town else return names
+  ours = landmarks.find_where(landmark => landmark.is_town_of(own.who)) else return names
+  if names.find(own.name) is some(i) and i != ours {
+    is_own = own_name(game.rug, landmarks[i].feature) is not none
+    if is_own { panic("a household doesn't give one name twice") }
+    choices = choices_for(game, family, landmarks[i], game.rug.pet, sorry.get(i))
+    names[i] = christen(edit rng, family, choices, spoken_for)
+  }
+
+  names[ours] = own.name
   names
 }
