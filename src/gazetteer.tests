@@ -254,7 +254,7 @@ test "our town is renamed in its entry and on its two roads, and nothing else ch
   stock = compile(game, family)
   for who, player in family {
     ours = first_town_of(stock, player) else continue
-    entries = compile(game, family, OwnTown { who, name: "The Hague" })
+    entries = compile(game, family, OwnTown { who, name: "The Hague", line: 1 })
     expect entries.size == stock.size
     expect entries.count(entry => entry.cause.contains(" at the Hague;")) == 2
     for i, entry in entries {
@@ -275,7 +275,7 @@ fn expect_only_rival_renamed(seed: Int, family: Family, tea: Int, victim: u8) {
   for who in 0..family.size {
     ours = before.find_where(entry => entry.landmark.is_town_of(who)) else continue
     for wanted in before.filter(entry => entry.name != habit.name) {
-      entries = compile(game, family, OwnTown { who, name: wanted.name })
+      entries = compile(game, family, OwnTown { who, name: wanted.name, line: 1 })
       expect entries[ours].name == wanted.name
       for i, entry in entries {
         if i == ours { continue }
@@ -304,7 +304,7 @@ test "our town renames no more than that when two players share a name" {
 
 test "our town's opening The is lowered even if it opens a player's name" {
   (name, mention) = each(("The Boss’s Place", "the Boss’s Place"), ("Thetford", "Thetford"))
-  entries = compile(play(2, 3, 6), ["Mum", "The Boss", "Al"], OwnTown { who: 2, name })
+  entries = compile(play(2, 3, 6), ["Mum", "The Boss", "Al"], OwnTown { who: 2, name, line: 1 })
   expect entries[7].name == name
   expect entries[1].cause.contains("; struck by bone 3 at {mention};")
   expect entries[2].cause.contains("; into bone 2 at {mention};")

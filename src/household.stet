@@ -21,14 +21,16 @@ pub data Thing { who: Player, picture: Picture, name: Text, deed: Text }
 // `name` is the name of the range that `deed` raised.
 pub data OwnHabit { name: Text, deed: Text }
 
-// The first town in the gazetteer that `who` founded is called `name`.
-pub data OwnTown { who: Player, name: Text }
+// The first town in the gazetteer that `who` founded is called `name`. The line's number is kept,
+// since only the game can tell whether there's such a town.
+pub data OwnTown { who: Player, name: Text, line: Int }
 
 pub data Household {
   pet: Pet? = none,
   things: List<Thing> = [],
   habits: Map<Player, OwnHabit> = Map(),
   tea: Player? = none,  // This player makes the wild flick.
+  town: OwnTown? = none,
 }
 
 // Every fact names one of these players.
@@ -36,13 +38,15 @@ pub spec fn Household.is_about(self, family: [Text]) -> Bool {
   (if @pet is some(pet) { 0 <= pet.who < family.size })
     and (every thing in @things { 0 <= thing.who < family.size })
     and (every who, _ in @habits { 0 <= who < family.size })
-    and if @tea is some(who) { 0 <= who < family.size }
+    and (if @tea is some(who) { 0 <= who < family.size })
+    and if @town is some(town) { 0 <= town.who < family.size }
 }
 
 fn Household.has_landmark(self, name: Str) -> Bool {
   (@pet is some(pet) and (pet.territory() == name or pet.mountain() == name))
     or @things.any(thing => thing.name == name)
     or @habits.any((_, habit) => habit.name == name)
+    or @town?.name == name
 }
 
 // The word that a line opens with.
@@ -51,6 +55,7 @@ table Word | form: Literal                         | limit: LogLine {
   thing    | "thing | WHO | PICTURE | NAME | DEED" | "there can't be more than {most_things} things"
   habit    | "habit | WHO | NAME | DEED"           | "a player can only have one habit"
   tea      | "tea | WHO"                           | "only one player can upset the tea"
+  town     | "town | WHO | NAME"                   | "only one town can be named"
 }
 
 table Field | label: LogLine   | longest: Int {
@@ -73,6 +78,7 @@ type Problem =
   | two_players(Text)
   | one_too_many(Word)
   | name_taken(Text)
+  | no_town(founder: Text, seed: Int)
 
 fn Problem.message(self) -> LogLine {
   match self {
@@ -80,7 +86,7 @@ fn Problem.message(self) -> LogLine {
     :bad_field(field, :too_long) => "{field.label} can't have more than {field.longest} characters"
     :bad_field(field, :unprintable) => "{field.label} can't have control characters"
     :bad_field(field, _) => "{field.label} can't be blank"
-    :unknown_word(word) => "the first word has to be pet, thing, habit or tea, and not {word}"
+    :unknown_word(word) => "the first word has to be pet, thing, habit, tea or town, and not {word}"
     :unknown_kind(word) => "KIND has to be cat, dog or rabbit, and not {word}"
     :unknown_picture(word) => {
       "PICTURE has to be slipper, dumplings, wool, glasses, book, phone, teddy or parcel, and not {word}"
@@ -90,6 +96,9 @@ fn Problem.message(self) -> LogLine {
     :two_players(name) => "more than one player is called {name}"
     :one_too_many(word) => word.limit
     :name_taken(name) => "another landmark is already called {name}"
+    :no_town(founder, seed) => {
+      "no town is founded by {founder} with seed {seed}, so try another seed or more bones"
+    }
   }
 }
 
@@ -98,6 +107,11 @@ pub data BadLine { number: Int, problem: Problem }
 
 pub BadLine is Shown {
   fn text(self) -> LogLine { "line {@number}: {@problem.message()}" }
+}
+
+// Returns why the town's line is bad for a game in which its player founds no town.
+pub fn OwnTown.unfounded(self, family: Family, seed: Int) -> BadLine {
+  BadLine { number: @line, problem: :no_town(family[@who], seed) }
 }
 
 fn Field.read(self, given: Str) -> Text {
@@ -151,7 +165,13 @@ fn Household.add_habit(edit self, who: Player, take habit: OwnHabit) {
   @habits[who] = habit
 }
 
-fn Household.add_line(edit self, family: Family, bytes: [u8]) {
+fn Household.add_town(edit self, take town: OwnTown) {
+  if @town is not none { fail Problem.one_too_many(:town) }
+  @check_free(town.name)
+  @town = town
+}
+
+fn Household.add_line(edit self, family: Family, number: Int, bytes: [u8]) {
   claim if (old self).is_about(family) { @is_about(family) }
 
   line = unicode.trim(bytes.utf8() else fail Problem.not_utf8)
@@ -180,6 +200,11 @@ fn Household.add_line(edit self, family: Family, bytes: [u8]) {
       if @tea is not none { fail Problem.one_too_many(:tea) }
       @tea = find_player(family, who)
     }
+    (:town, [who, name]) => @add_town(OwnTown {
+      who: find_player(family, who),
+      name: Field.name.read(name),
+      line: number,
+    })
     else => fail Problem.wrong_fields(word)
   }
 }
@@ -190,7 +215,8 @@ pub fn parse(file: [u8], family: Family) -> Household uses nothing {
 
   var home = Household {}
   for i, line in (file.strip_prefix("\u{feff}") else file).split('\n').list() {
-    home.add_line(family, line) catch problem { fail BadLine { number: i + 1, problem } }
+    number = i + 1
+    home.add_line(family, number, line) catch problem { fail BadLine { number, problem } }
   }
 
   home

@@ -18,7 +18,7 @@ test "fields are tidied as players' names are" {
 
 test "a bad line is told by its number and what's wrong with it" {
   (line, message) = each(
-    ("Tea | Mum", "the first word has to be pet, thing, habit or tea, and not Tea"),
+    ("Tea | Mum", "the first word has to be pet, thing, habit, tea or town, and not Tea"),
     ("| Mum", "the first word can't be blank"),
     ("tea", "it has the wrong number of fields for tea | WHO"),
     ("tea | Mum |", "it has the wrong number of fields for tea | WHO"),
@@ -43,6 +43,13 @@ test "a bad line is told by its number and what's wrong with it" {
     ("thing | Mum | book | {"W".repeat(41)} | a", "NAME can't have more than 40 characters"),
     ("thing | Mum | book | A | {"W".repeat(81)}", "DEED can't have more than 80 characters"),
     ("tea | Jo", "more than one player is called Jo"),
+    ("town | Mum", "it has the wrong number of fields for town | WHO | NAME"),
+    ("town | Mum | Ely | moved in", "it has the wrong number of fields for town | WHO | NAME"),
+    ("town | Dad | Ely", "no player is called Dad"),
+    ("town | Jo | Ely", "more than one player is called Jo"),
+    ("town | Mum | ", "NAME can't be blank"),
+    ("town | Mum | Ely\u{202e}", "NAME can't have control characters"),
+    ("town | Mum | {"W".repeat(41)}", "NAME can't have more than 40 characters"),
   )
   expect refusal("# Our house\r\n\n{line}\nnonsense") == "line 3: {message}"
 }
@@ -53,6 +60,8 @@ test "a fact too many is refused, even if it says the same" {
     == "line 3: a player can only have one habit"
   expect refusal("pet | Mum | dog | A\npet | Aunt Zoé | cat | B")
     == "line 2: there can only be one pet"
+  expect refusal("town | Mum | Ely\ntown | {each("Mum | Ely", "Aunt Zoé | Ludlow")}")
+    == "line 2: only one town can be named"
 }
 
 test "there may be eight things, which keep their order" {
@@ -66,6 +75,8 @@ test "a NAME may have 40 code points once it's tidied, and a DEED 80" {
   (given, tidied) = each(("W", "W"), ("🐪", "🐪"), ("e\u{301}", "é"))
   expect read("habit | Mum |  {given.repeat(40)}  |  {given.repeat(80)} ").habits[0]
     == OwnHabit { name: tidied.repeat(40), deed: tidied.repeat(80) }
+  expect read("\ntown|Aunt  Zoé|  {given.repeat(40)} ").town
+    == OwnTown { who: 2, name: tidied.repeat(40), line: 2 }
   expect refusal("habit | Mum | {given.repeat(41)} | a")
     == "line 1: NAME can't have more than 40 characters"
   expect refusal("habit | Mum | A | {given.repeat(81)}")
@@ -86,6 +97,23 @@ test "the pet's two landmarks' names are taken, whichever line comes first" {
   expect refusal(each("{pet}\n{other}", "{other}\n{pet}"))
     .starts_with("line 2: another landmark is already called ")
   expect refusal("{pet}\nhabit | Mum | Rex | a") == "accepted"
+}
+
+test "the town's name can't be given twice, whichever line comes first" {
+  (other, name) = each(
+    ("pet | Mum | dog | Rex", "Mount Rex"),
+    ("pet | Mum | dog | Rex", "Sovereign Territory of Rex"),
+    ("habit | Mum | Café | a", "Cafe\u{301}"),
+    ("thing | Mum | book | Much Wenlock | a", "Much  Wenlock"),
+  )
+  town = "town | Aunt Zoé | {name}"
+  expect refusal(each("{town}\n{other}", "{other}\n{town}"))
+    .starts_with("line 2: another landmark is already called ")
+}
+
+test "names that differ only in capitals are different names" {
+  expect refusal("town | Mum | Alps\nhabit | Mum | ALPS | a\nthing | Mum | book | alps | a")
+    == "accepted"
 }
 
 test "a line that isn't UTF-8 is bad, but doesn't hide an earlier one" {

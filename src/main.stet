@@ -26,6 +26,7 @@ data Options {
   // thing | WHO | PICTURE | NAME | DEED
   // habit | WHO | NAME | DEED
   // tea | WHO
+  // town | WHO | NAME
   household: cli.File?,
   story: Bool,     // write the gazetteer as text, instead of the map as SVG
   out: cli.File?,  // save to this file instead of printing
@@ -108,7 +109,11 @@ fn main() -> u8 {
 
   seed = options.seed else Random.below(1_000_000)
   played = game.play(seed, players.size, options.bones else max(usual_bones, players.size), home)
-  entries = gazetteer.compile(played, players)
+  entries = gazetteer.compile(played, players, home.town)
+  if home.town is some(town) and not entries.any(entry => entry.landmark.is_town_of(town.who)) {
+    return io.report(2, "rug: --household: {town.unfounded(players, seed)}")
+  }
+
   proof gazetteer.played_game_is_fit_to_print(entries, played, players)
   proof facts.household_is_told_of(entries, played, players, home)
   (output, left_off): (Text, List<Entry>) = if options.story {
