@@ -810,3 +810,299 @@ test "a town is named after the place where we live" with scenarios {
     expect run_at_home(facts, "-s 2 -b 6 --story Mum Dad Priya") == CommandResult { stdout }
   })
 }
+
+test "a town's name is tidied, and its opening The is lowered on its roads" with scenarios {
+  facts = "town|Dad|  The   Hague \n"
+  stdout = """
+    The Country on the Rug, seed 3
+
+    1. Mum’s Demonstration (F3)
+      Flicked by Mum from H8; over Mum’s Shortcut; off the High Purrenees; struck by bone 3 at Lower Sorry; off Priya’s Improvements; struck by bone 5 at the Hague; at rest as camels.
+
+    2. Dad’s Demonstration (J1)
+      Flicked by Dad from E1; over Great Cat Pass; off the hem; at rest as goats.
+
+    3. Priya’s Practice Go (I8)
+      Flicked by Priya from J5; into bone 1 at Lower Sorry; off the hem; at rest as sheep.
+
+    4. Mum’s Second Attempt (A5)
+      Flicked by Mum from A3; off the Great Tangle; at rest as horses.
+
+    5. Dad’s So-Called Accident (G3)
+      Flicked by Dad from D8; into bone 1 at the Hague; off the High Purrenees; at rest as horses.
+
+    6. Priya’s Wild Flick (F5)
+      Flicked by Priya from B8; through the air; into the tea; camels, marooned.
+
+    The Lukewarm Sea (F5)
+      Tea, until Priya flicked bone 6. It maroons 1 herd of camels.
+
+    Lower Sorry (I7)
+      Founded when Priya’s bone 3 hit Mum’s bone 1.
+
+    The Hague (H5)
+      Founded when Dad’s bone 5 hit Mum’s bone 1.
+
+    Mum’s Shortcut (H7)
+      Opened when Mum’s bone 1 went over Priya’s Improvements.
+
+    Great Cat Pass (I4)
+      Opened when Dad’s bone 2 went over the High Purrenees.
+
+    The High Purrenees (I4)
+      Kneaded up by the cat, whom Dad let in.
+
+    The Bad Knee Range (B7)
+      Raised when Mum knelt on the felt for a better look.
+
+    Dad’s Hidden Crumb Hills (F2)
+      Raised when Dad swept something under the rug.
+
+    Priya’s Improvements (H7)
+      Raised when Priya tried to pull the rug flat.
+
+    Dad’s Empty Bowl (F6)
+      Dad put the tea down here, where it would be safe.
+
+    The Great Cat (I3)
+      Dad let the cat in. It has not recognized any border since.
+
+    The Great Tangle (C3)
+      Dropped by Priya in the middle of a row.
+
+    Priya’s Other Slipper (C5)
+      Kicked off by Priya, who is still looking for it.
+
+    """
+  with_tool(() => {
+    expect run_at_home(facts, "-s 3 -b 6 --story Mum Dad Priya") == CommandResult { stdout }
+  })
+}
+
+test "our town is its founder's first in the gazetteer, whoever owns the bones" with scenarios {
+  facts = "town | Priya | Дархан\n"
+  stdout = """
+    The Country on the Rug, seed 257
+
+    1. Mum’s Demonstration (E5)
+      Flicked by Mum from B8; over Great Cat Pass; struck by bone 3 at Lower Sorry; into bone 2 at Дархан; camels, marooned.
+
+    2. Dad’s Eviction (E3)
+      Flicked by Dad from C1; over Is That Allowed Pass; off the hem; struck by bone 1 at Дархан; at rest as horses.
+
+    3. Priya’s Demonstration (C1)
+      Flicked by Priya from A6; into bone 1 at Lower Sorry; struck by bone 4 at Priya’s Grievance; at rest as goats.
+
+    4. Mum’s Revenge (A4)
+      Flicked by Mum from A2; into bone 3 at Priya’s Grievance; at rest as sheep.
+
+    5. Dad’s Second Attempt (F8)
+      Flicked by Dad from J6; over Dad’s Leap; off Mum’s Empty Bowl; at rest as camels.
+
+    6. Priya’s Wild Flick (F5)
+      Flicked by Priya from F1; through the air; into the tea; camels, marooned.
+
+    The Sea of Priya’s Regret (F5)
+      Tea, until Priya flicked bone 6. It maroons 2 herds of camels.
+
+    Дархан (D4)
+      Founded when Priya’s flick sent Mum’s bone 1 into Dad’s bone 2.
+
+    Lower Sorry (C4)
+      Founded when Priya’s bone 3 hit Mum’s bone 1.
+
+    Priya’s Grievance (A2)
+      Founded when Mum’s bone 4 hit Priya’s bone 3.
+
+    Great Cat Pass (C7)
+      Opened when Mum’s bone 1 went over the Clawback Range.
+
+    Is That Allowed Pass (F2)
+      Opened when Dad’s bone 2 went over Mount Priya’s Knee.
+
+    Dad’s Leap (I6)
+      Opened when Dad’s bone 5 went over Sierra Elbow.
+
+    The Clawback Range (C7)
+      Kneaded up by the cat, whom Mum let in.
+
+    The Sitting-Down Hills (I3)
+      Raised when Mum sat down all at once.
+
+    Sierra Elbow (I6)
+      Raised when Dad leaned on one elbow to give advice.
+
+    Mount Priya’s Knee (F2)
+      Raised when Priya knelt on the felt for a better look.
+
+    Mum’s Empty Bowl (G6)
+      Mum put the tea down here, where it would be safe.
+
+    Sovereign Territory of the Cat (C6)
+      Mum let the cat in. It has not recognized any border since.
+
+    The Lost Slipper of Mum (D3)
+      Kicked off by Mum, who is still looking for it.
+
+    Priya’s Impenetrable Wool (B4)
+      Dropped by Priya in the middle of a row.
+
+    """
+  with_tool(() => {
+    expect run_at_home(facts, "-s 257 -b 6 --story Mum Dad Priya") == CommandResult { stdout }
+  })
+}
+
+test "the town's founder follows a tea line that comes later" with scenarios {
+  facts = "town | Mum | Much Wenlock\npet | Priya | dog | Biscuit\nhabit | Mum | The Yoga Alps | tried a headstand\ntea | Dad\n"
+  stdout = """
+    The Country on the Rug, seed 6
+
+    1. Priya’s Overshoot (A8)
+      Flicked by Priya from A4; over Meant-to-Do-That Gap; off the hem; at rest as goats.
+
+    2. Mum’s Demonstration (F7)
+      Flicked by Mum from I8; over Is That Allowed Pass; struck by bone 3 at Much Arguing; over Too Hard Pass; struck by bone 4 at Lower Pardon; at rest as sheep.
+
+    3. Dad’s So-Called Accident (G3)
+      Flicked by Dad from J7; off Sierra Elbow; into bone 2 at Much Arguing; off the hem; struck by bone 5 at Much Wenlock; off Port I’d Only Just Poured That; at rest as horses.
+
+    4. Priya’s Apology to Biscuit (G6)
+      Flicked by Priya from E1; off Sovereign Territory of Biscuit; into bone 2 at Lower Pardon; camels, marooned.
+
+    5. Mum’s Second Attempt (E5)
+      Flicked by Mum from G1; into bone 3 at Much Wenlock; camels, marooned.
+
+    6. Dad’s Wild Flick (F5)
+      Flicked by Dad from G8; through the air; into the tea; camels, marooned.
+
+    The Sea of Dad’s Regret (F5)
+      Tea, until Dad flicked bone 6. It maroons 3 herds of camels.
+
+    Much Arguing (J6)
+      Founded when Dad’s bone 3 hit Mum’s bone 2.
+
+    Lower Pardon (F6)
+      Founded when Priya’s bone 4 hit Mum’s bone 2.
+
+    Much Wenlock (G3)
+      Founded when Mum’s bone 5 hit Dad’s bone 3.
+
+    Meant-to-Do-That Gap (D7)
+      Opened when Priya’s bone 1 went over the Yoga Alps.
+
+    Is That Allowed Pass (I7)
+      Opened when Mum’s bone 2 went over Sierra Elbow.
+
+    Too Hard Pass (I5)
+      Opened when Dad’s flick sent Mum’s bone 2 over the Sitting-Down Hills.
+
+    Mount Biscuit (D3)
+      Dug up by Biscuit, whom Priya let in.
+
+    The Yoga Alps (D7)
+      Raised when Mum tried a headstand.
+
+    The Sitting-Down Hills (I5)
+      Raised when Dad sat down all at once.
+
+    Sierra Elbow (I7)
+      Raised when Priya leaned on one elbow to give advice.
+
+    Port I’d Only Just Poured That (G4)
+      Mum put the tea down here, where it would be safe.
+
+    Sovereign Territory of Biscuit (C4)
+      Priya let in Biscuit the dog, who has not recognized any border since.
+
+    The Dumpling Uplands (C5)
+      Set down by Dad, just for a moment.
+
+    Priya’s Impenetrable Wool (H2)
+      Dropped by Priya in the middle of a row.
+
+    """
+  with_tool(() => {
+    expect run_at_home(facts, "-s 6 -b 6 --story Mum Dad Priya") == CommandResult { stdout }
+  })
+}
+
+test "our town is never under Tea" with scenarios {
+  facts = "town | Mum | Ashby-de-la-Zouch\n"
+  stdout = """
+    The Country on the Rug, seed 132
+
+    1. Mum’s Eviction (G2)
+      Flicked by Mum from J6; over Is That Allowed Pass; off Cape Slipper; struck by bone 3 at You Jogged Me; struck by bone 3 at Ashby-de-la-Zouch; camels, marooned.
+
+    2. Dad’s Scenic Route (E5)
+      Flicked by Dad from A7; over Too Hard Pass; off the Dumpling Uplands; struck by bone 5 at Nobody Saw; camels, marooned.
+
+    3. Priya’s Practice Go (H2)
+      Flicked by Priya from H1; off the hem; into bone 1 at You Jogged Me; struck by bone 4 at Lower Sorry-under-Tea; into bone 1 at Ashby-de-la-Zouch; at rest as sheep.
+
+    4. Mum’s So-Called Accident (J5)
+      Flicked by Mum from E8; over Mum’s Leap; into bone 3 at Lower Sorry-under-Tea; at rest as sheep.
+
+    5. Dad’s Second Attempt (E1)
+      Flicked by Dad from A3; over Great Cat Pass; into bone 2 at Nobody Saw; at rest as horses.
+
+    6. Priya’s “Watch This” (G4)
+      Flicked by Priya from A2; through the air; into the tea; camels, marooned.
+
+    The Sea of Oh, Priya (G4)
+      Tea, until Priya flicked bone 6. It maroons 3 herds of camels.
+
+    You Jogged Me (H4)
+      Founded when Priya’s bone 3 hit Mum’s bone 1.
+
+    Ashby-de-la-Zouch (H3)
+      Founded when Mum’s flick sent Priya’s bone 3 into Mum’s bone 1.
+
+    Lower Sorry-under-Tea (H4)
+      Founded when Mum’s bone 4 hit Priya’s bone 3.
+
+    Nobody Saw (D3)
+      Founded when Dad’s bone 5 hit Dad’s bone 2.
+
+    Is That Allowed Pass (I7)
+      Opened when Mum’s bone 1 went over the Bad Knee Range.
+
+    Too Hard Pass (B6)
+      Opened when Dad’s bone 2 went over Mum’s Hidden Crumb Hills.
+
+    Mum’s Leap (F7)
+      Opened when Mum’s bone 4 went over the Elbows of Dad.
+
+    Great Cat Pass (C3)
+      Opened when Dad’s bone 5 went over the Clawback Range.
+
+    The Clawback Range (C3)
+      Kneaded up by the cat, whom Priya let in.
+
+    Mum’s Hidden Crumb Hills (B6)
+      Raised when Mum swept something under the rug.
+
+    The Elbows of Dad (F7)
+      Raised when Dad leaned on one elbow to give advice.
+
+    The Bad Knee Range (I6)
+      Raised when Priya knelt on the felt for a better look.
+
+    Port I’d Only Just Poured That (E3)
+      Dad put the tea down here, where it would be safe.
+
+    The Immovable Cat (C5)
+      Priya let the cat in. It has not recognized any border since.
+
+    The Dumpling Uplands (C7)
+      Set down by Mum, just for a moment.
+
+    Cape Slipper (H7)
+      Kicked off by Priya, who is still looking for it.
+
+    """
+  with_tool(() => {
+    expect run_at_home(facts, "-s 132 -b 6 --story Mum Dad Priya") == CommandResult { stdout }
+  })
+}
