@@ -20,5 +20,6 @@ def read_largest(facts):
 if __name__ == "__main__":
     facts = full_house(FAMILY, WIDEST_NAMES)
     facts += [("habit", who, f"{number:M>40}", DEED) for number, who in enumerate(FAMILY[1:])]
+    facts.append(("town", FAMILY[5], "W" * 40))
     with multiprocessing.Pool() as pool:
         pool.map(read_largest, [(), facts])

@@ -1,11 +1,22 @@
 """Looks for each of the household's facts in the story. A fact is a tuple of its line's fields."""
 import re
 
+from sheet import letters, words
+
 HAZARD_CAUSES = "Left here when |Kicked off by |Set down by |Dropped by "
 
 
 def sentence(words):
     return words if words.endswith((".", "!", "?")) else words + "."
+
+
+def check_town(sheet, who, name):
+    town = next(entry for entry in sheet.story if entry.cause.startswith(f"Founded when {who}’s "))
+    assert town.name == name
+    assert all(words(printed) == letters(name.upper()) for printed in sheet.names_of(town))
+
+    roads = [entry.number for entry in sheet.story if f" at {re.sub('^The ', 'the ', name)};" in entry.cause]
+    assert roads == sorted(map(int, re.findall(r"’s bone (\d+)", town.cause)))
 
 
 def check(sheet):
@@ -28,6 +39,8 @@ def check(sheet):
         elif word == "habit":
             name, deed = fields
             assert causes[name] == sentence(f"Raised when {who} {deed}")
+        elif word == "town":
+            check_town(sheet, who, *fields)
         else:
             assert any(cause.startswith(f"Tea, until {who} flicked ") for cause in causes.values())
 

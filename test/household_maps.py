@@ -15,6 +15,7 @@ NAMES = [
 ]
 LONG_NAMES = [f"The Place Where It Was Last Seen, Take {i}" for i in range(10)]
 WIDEST_NAMES = [f"{i:W>40}" for i in range(10)]
+LONG_TOWN = "The Parish of Much Wenlock & <Homer> End"
 
 
 # The widest names are all on the map, but one may have had to settle for a partly hidden tail.
@@ -40,6 +41,9 @@ if __name__ == "__main__":
         (6, 9, FAMILY, full_house(FAMILY, WIDEST_NAMES), True),
         (7, 1, ["Me"], full_house(["Me"], NAMES)),
         (8, 9, FAMILY, [("pet", "Uncle", "rabbit", "The Beast"), ("thing", "Saraa", "teddy", "Ted", "hid!")]),
+        (132, 6, ["Mum", "Dad", "Priya"], [("town", "Mum", "Ashby-de-la-Zouch")]),
+        (257, 6, ["Mum", "Dad", "Priya"], [("town", "Priya", "Дархан")]),
+        (9, 9, FAMILY, [("town", "Saraa", LONG_TOWN), *full_house(FAMILY, NAMES)]),
     ]
     with multiprocessing.Pool() as pool:
         pool.starmap(read_all_names, games, chunksize=1)
