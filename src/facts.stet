@@ -2,8 +2,8 @@
 import ./country { Event, is_in }
 import ./family { Family }
 import ./game { Game }
-import ./gazetteer { Entry, accounts_for }
-import ./household { Household, OwnHabit, Pet, Thing }
+import ./gazetteer { Entry, accounts_for, names_first_town }
+import ./household { Household, OwnHabit, OwnTown, Pet, Thing }
 import ./rug { Player, is_lived_in }
 
 spec fn tells_of_territory(entry: Entry, pet: Pet, family: [Text]) -> Bool {
@@ -34,6 +34,14 @@ spec fn tells_of_habit(entry: Entry, player: Player, habit: OwnHabit, family: [T
     and entry.cause.starts_with("Raised when {who} {habit.deed}")
 }
 
+spec fn tells_of_town(entries: [Entry], town: OwnTown, family: [Text]) -> Bool {
+  entries.find_where(it => it.landmark.feature is :town(_) and it.landmark.culprit == town.who)
+      is some(first)
+    and entries[first].name == town.name
+    and family.get(town.who) is some(who)
+    and entries[first].cause.starts_with("Founded when {who}’s ")
+}
+
 // Every fact is in the gazetteer, in the household's words, and blamed on the player that it names.
 pub spec fn tells_of(entries: [Entry], home: Household, family: [Text]) -> Bool {
   (if home.pet is some(pet) {
@@ -44,6 +52,7 @@ pub spec fn tells_of(entries: [Entry], home: Household, family: [Text]) -> Bool 
     and (every player, habit in home.habits {
       entries.any(entry => tells_of_habit(entry, player, habit, family))
     })
+    and (if home.town is some(town) { tells_of_town(entries, town, family) })
     and if home.tea is some(player) {
       entries.any(entry => entry.landmark.feature is :sea(_) and entry.landmark.culprit == player)
     }
@@ -85,11 +94,16 @@ proof fn habit_is_told_of(
 }
 
 // `play` claims that the household is on the rug, and that the right player flicks the last bone.
+// `compile` claims to name the town, and `main` stops if there isn't one.
 pub proof fn household_is_told_of(entries: [Entry], game: Game, family: Family, home: Household) {
   require accounts_for(entries, game, family) and is_lived_in(game.rug, family.size, home)
   require home.is_about(family)
   require game.bones.last()?.legs.first()?.ending == :into_tea
   require if home.tea is some(who) { game.bones.last()?.player == who }
+  require if home.town is some(town) {
+    names_first_town(entries, town) and entries.any(entry => entry.landmark.is_town_of(town.who))
+  }
+
   claim tells_of(entries, home, family)
 
   if home.pet is some(pet) { pet_is_told_of(entries, game, family, home, pet) }

@@ -235,9 +235,17 @@ spec fn blames_everyone(entries: [Entry], family: [Text]) -> Bool {
   }
 }
 
+// If the player founded any town, the first of them has the household's name.
+pub spec fn names_first_town(entries: [Entry], town: OwnTown) -> Bool {
+  if entries.find_where(entry => entry.landmark.is_town_of(town.who)) is some(i) {
+    entries[i].name == town.name
+  }
+}
+
 // Returns an entry for every landmark, with those of one kind together.
 pub fn compile(game: Game, family: Family, town: OwnTown? = none) -> List<Entry> uses nothing {
   claim accounts_for(result, game, family)
+  claim if town is some(own) { names_first_town(result, own) }
   claim every i in 0..result.size {
     every j in 0..i { result[i].name != result[j].name }
   }

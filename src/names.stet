@@ -266,6 +266,10 @@ pub fn name_all(
     every j in 0..i { result[i] != result[j] }
   }
 
+  claim if town is some(own) and landmarks.find_where(it => it.is_town_of(own.who)) is some(i) {
+    result[i] == own.name
+  }
+
   var rng = luck.stream(game.seed, :names)
   sorry = apologies(edit rng, landmarks)
   wished = wishes(edit rng, game, family, landmarks, sorry)
@@ -274,6 +278,11 @@ pub fn name_all(
   // A landmark that can't have its wish mustn't take a later one's.
   var names = List<Text>(), spoken_for = Set.of(wished)
   for i, landmark in landmarks {
+    invariant every name in names { spoken_for.has(name) }
+    invariant every j in 0..names.size {
+      every k in 0..j { names[j] != names[k] }
+    }
+
     is_own = own_name(game.rug, landmark.feature) is not none
     is_taken = names.has(wished[i]) or (not is_own and own_names.has(wished[i]))
     name = if is_taken {
@@ -299,6 +308,7 @@ pub fn name_all(
     names[i] = christen(edit rng, family, choices, spoken_for)
   }
 
+  prove every i, name in names { i == ours or name != own.name }
   names[ours] = own.name
   names
 }
