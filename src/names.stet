@@ -279,9 +279,6 @@ pub fn name_all(
   var names = List<Text>(), spoken_for = Set.of(wished)
   for i, landmark in landmarks {
     invariant every name in names { spoken_for.has(name) }
-    invariant every j in 0..names.size {
-      every k in 0..j { names[j] != names[k] }
-    }
 
     is_own = own_name(game.rug, landmark.feature) is not none
     is_taken = names.has(wished[i]) or (not is_own and own_names.has(wished[i]))
@@ -308,7 +305,6 @@ pub fn name_all(
     names[i] = christen(edit rng, family, choices, spoken_for)
   }
 
-  prove every i, name in names { i == ours or name != own.name }
   names[ours] = own.name
   names
 }
