@@ -359,6 +359,16 @@ test "a household file that can't be read is refused" with scenarios {
   })
 }
 
+test "--out can't replace the household file" with scenarios {
+  arguments =
+    each("--seed 7 --out home.txt", "--seed 7 --story --out home.txt", "-s 6 -b 5 --out ./home.txt")
+  with_tool(() => {
+    refused = run_at_home("tea | Mum\n", "{arguments} Mum Dad Priya")
+    expect read_file("home.txt") == "tea | Mum\n"
+    expect refused.exit_code == 2 and refused.stderr.contains("--out") and refused.stdout == ""
+  })
+}
+
 test "a bad household is told its first bad line, and nothing is written" with scenarios {
   clashing = """
     pet | Mum | dog | Biscuit
