@@ -36,6 +36,14 @@ Options is cli.Cli {
   names as "NAME", seed as "-s --seed", bones as "-b --bones", out as "-o --out"
 }
 
+// A run only writes to a file that it has found not to be the household's, under any name.
+claim never uses files except [files.read, io.save_or_print]
+claim before io.save_or_print(out, _) {
+  if out is some(written) {
+    every io.read(kept, _) returned _ { io.is_same_file(kept, written) returned false }
+  }
+}
+
 // No game starts that's over the limits.
 claim before game.play(_, players, bones, _) { players <= 100 and bones <= 300 }
 
