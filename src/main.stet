@@ -38,6 +38,7 @@ Options is cli.Cli {
 
 // A run only writes to a file that it has found not to be the household's, under any name.
 claim never uses files except [files.read, io.save_or_print]
+
 claim before io.save_or_print(out, _) {
   if out is some(written) {
     every io.read(kept, _) returned _ { io.is_same_file(kept, written) returned false }
@@ -76,8 +77,12 @@ fn refuse(e: cli.Error) -> u8 {
   cli.report(e)
 }
 
-fn read_household(file: cli.File?, players: Family) -> Household {
-  if file is some(given) { household.parse(io.read(given.path()), players) } else { Household {} }
+fn read_household(file: Path?, players: Family) -> Household {
+  if file is some(given) { household.parse(io.read(given), players) } else { Household {} }
+}
+
+fn are_one_file(first: Path?, second: Path?) -> Bool {
+  first is some(a) and second is some(b) and io.is_same_file(a, b)
 }
 
 fn warn_of_tangles(turns: [Int]) {
@@ -111,8 +116,13 @@ fn main() -> u8 {
     return cli.report(cli.invalid("rug", e.message))
   }
 
-  home = read_household(options.household, players) catch e {
-    return io.report(2, "rug: --household: {e}")
+  home_file = options.household?.path()
+  home = read_household(home_file, players) catch e { return io.report(2, "rug: --household: {e}") }
+
+  out = options.out?.path()
+  is_out_home = are_one_file(home_file, out) catch e { return io.report(1, "rug: {e}") }
+  if is_out_home {
+    return cli.report(cli.invalid("rug", "--out: that would replace the household file"))
   }
 
   seed = options.seed else Random.below(1_000_000)
@@ -131,9 +141,7 @@ fn main() -> u8 {
     (drawn.svg, drawn.left_off)
   }
 
-  io.save_or_print(options.out?.path(), add => add(output)) catch e {
-    return io.report(1, "rug: {e}")
-  }
+  io.save_or_print(out, add => add(output)) catch e { return io.report(1, "rug: {e}") }
 
   warn_of_tangles(played.tangled_turns)
   warn_of_names(left_off)
