@@ -369,6 +369,17 @@ test "--out can't replace the household file" with scenarios {
   })
 }
 
+test "a second household file is refused, and nothing is written" with scenarios {
+  output = each("", "--story", "-o saved")
+  with_tool(() => {
+    write_file("a.txt", "town | Priya | Much Wenlock\n")
+    write_file("b.txt", "tea | Dad\n")
+    refused = run_command("-s 2 -b 6 {output} --household a.txt --household b.txt Mum Dad Priya")
+    expect refused.exit_code == 2 and refused.stderr.contains("--household")
+    expect refused.stdout == "" and read_file("saved") is none
+  })
+}
+
 test "a bad household is told its first bad line, and nothing is written" with scenarios {
   clashing = """
     pet | Mum | dog | Biscuit
