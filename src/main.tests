@@ -380,6 +380,45 @@ test "a second household file is refused, and nothing is written" with scenarios
   })
 }
 
+type Argument = household | joined_household | seed | out
+
+// Each file has the habit of a different player, so no two disagree.
+test "a run tells the facts of every household file that it's given, or is refused" with scenarios {
+  arguments = [each(Argument.all), each(Argument.all), each(Argument.all)]
+  with_tool(() => {
+    var line = "-b 1 --story", ranges = List<Text>()
+    for i, argument in arguments {
+      if argument is :household | :joined_household {
+        write_file("{i}.txt", "habit | P{i} | Alp {i} | napped")
+        ranges.push("Alp {i}")
+      }
+
+      line += match argument {
+        :household => " P{i} --household {i}.txt"
+        :joined_household => " --household={i}.txt P{i}"
+        :seed => " -s {i}"
+        :out => " -o saved"
+      }
+    }
+
+    ran = run_command(line)
+    story = read_file("saved") else ran.stdout
+    if ran.exit_code == 0 {
+      expect ranges.all(range => story.contains(range))
+    } else {
+      expect ranges.size > 1 and ran.exit_code == 2 and story == ""
+    }
+  })
+}
+
+test "of any other option that's repeated, the last counts" with scenarios {
+  with_tool(() => {
+    expect run_command("-s 1 -s 2 -b 3 -b 2 --story --story -o first -o last") == CommandResult {}
+    expect read_file("last") == run_command("-s 2 -b 2 --story").stdout
+    expect read_file("first") is none
+  })
+}
+
 test "a bad household is told its first bad line, and nothing is written" with scenarios {
   clashing = """
     pet | Mum | dog | Biscuit
