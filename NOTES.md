@@ -23,7 +23,7 @@
 13. The town that I name has my words for its name, wherever it's mentioned.
 14. A household file with no `town` line gives the same output, byte for byte, as it did before there
     were `town` lines.
-15. A run never changes my household file.
+15. A run never changes my household file, or drops one that I gave.
 
 ## Other rules
 - Players flick in the order given, one new bone a turn, from anywhere on the hem. The first of them

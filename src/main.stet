@@ -77,6 +77,14 @@ fn refuse(e: cli.Error) -> u8 {
   cli.report(e)
 }
 
+// cli keeps only the last use of an option, and for a List its help would invite repeats. Before
+// `--`, it never takes an argument like these as a value or a name.
+fn count_households() -> Int {
+  arguments = Env.args()
+  end = arguments.find_where(it => it == "--") else arguments.size
+  arguments[..end].count(it => it == "--household" or it.starts_with("--household="))
+}
+
 fn read_household(file: Path?, players: Family) -> Household {
   if file is some(given) { household.parse(io.read(given), players) } else { Household {} }
 }
@@ -112,6 +120,10 @@ fn main() -> u8 {
   }
 
   options = cli.read<Options>("rug") catch e { return refuse(e) }
+  if count_households() > 1 {
+    return cli.report(cli.invalid("rug", "--household: can only be given once"))
+  }
+
   players = family.gather(options.names) catch e {
     return cli.report(cli.invalid("rug", e.message))
   }

@@ -411,6 +411,12 @@ test "a run tells the facts of every household file that it's given, or is refus
   })
 }
 
+test "a player or a file that's called --household isn't a second one" with scenarios {
+  with_tool(() => {
+    expect run_at_home("", "-s 1 -b 1 --story --out=--household -- --household") == CommandResult {}
+  })
+}
+
 test "of any other option that's repeated, the last counts" with scenarios {
   with_tool(() => {
     expect run_command("-s 1 -s 2 -b 3 -b 2 --story --story -o first -o last") == CommandResult {}
