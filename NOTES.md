@@ -1,10 +1,7 @@
 # Notes
 
 ## Open questions
-1. What should a `town` line do if WHO founds no town in the game? The ticket doesn't say, and a map
-   without the town would break rule 10. So for now the file is refused, with the line's number and
-   the seed. With no `--seed`, the same command can therefore work one time and be refused the next.
-   Should it then try other seeds by itself?
+None.
 
 ## Rules that must always hold
 1. I can follow any road with a finger, bounce by bounce, from the flick to the herd.
@@ -71,5 +68,9 @@
 - A `town` line changes at most two of the names that the rest of the file gives: the town's, and that
   of a landmark that had NAME. That landmark never takes the town's old name, though a thing or a
   habit may be given it.
-- Whether WHO founded a town is only known once the game is played, so any other bad line is reported
-  first, even a later one.
+- A `town` line is refused before any game is played if WHO flicks no bone, or none but the game's
+  first and last. That goes by the turns after any `tea` line.
+- With no `--seed`, a `town` line gets the first of up to 20 seeds in which WHO founds a town. Nothing
+  is said of the games that were passed over, not even of their tangles.
+- Whether WHO can found a town is only known once the whole file is read, so any other bad line is
+  reported first, even a later one.
