@@ -232,6 +232,20 @@ fn Game.upset_tea(edit self) {
   @coast = spill.coast(@rug, islands, pastures)
 }
 
+fn starter_for(players: Count, bones: Count, home: Household) -> Player {
+  if home.tea is some(who) { (who - (bones - 1)).floor_mod(players) } else { 0 }
+}
+
+// The first flick has no bone to hit, and the last is wild, so only one between can found a town.
+pub fn could_found_town(who: Player, players: Count, bones: Count, home: Household) -> Bool {
+  starter = starter_for(players, bones, home)
+  for turn in 1..bones - 1 {
+    if (starter + turn) % players == who { return true }
+  }
+
+  false
+}
+
 pub fn play(seed: Int, players: Count, bones: Count, home: Household = Household {}) -> Game
     uses nothing {
   claim result.bones.size == bones
@@ -251,7 +265,7 @@ pub fn play(seed: Int, players: Count, bones: Count, home: Household = Household
   claim is_lived_in(result.rug, players, home)
 
   var rng = luck.stream(seed, :game)
-  starter = if home.tea is some(who) { (who - (bones - 1)).floor_mod(players) } else { 0 }
+  starter = starter_for(players, bones, home)
   var game = Game { seed, rug: lay_out(seed, players, bones, home), bones: [], starter }
 
   // The wild flick comes last, but it's surveyed first, so that the others keep out of its way.

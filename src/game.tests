@@ -167,6 +167,23 @@ test "whoever upsets the tea, the same game is played in the same order" (
   expect game.rug == stock.rug and game.coast == stock.coast
 }
 
+test "just the players who flick between the first bone and the last could found a town" (
+  seed: Int,
+  players: Few,
+  bones: Few,
+  choice: u8?,
+) {
+  set_time_limit(120s)
+  home = Household { tea: choice.map(number => Int(number) % players) }
+  game = play(seed, players, bones, home)
+  blows = game.bones.flat_map(bone => bone.legs.filter(leg => leg.ending is :into_bone(_)))
+  for who in 0..players {
+    has_middle_flick = bones > 2 and game.bones[1..bones - 1].any(bone => bone.player == who)
+    expect could_found_town(who, players, bones, home) == has_middle_flick
+    expect has_middle_flick or not blows.any(leg => game.flicker(leg) == who)
+  }
+}
+
 test "every road is clear to follow among eight things" (seed: Int, players: Few, bones: Few) {
   set_time_limit(120s)
   expect_clear_roads(play(seed, players, bones, with_things(8)))

@@ -78,6 +78,7 @@ type Problem =
   | two_players(Text)
   | one_too_many(Word)
   | name_taken(Text)
+  | too_few_flicks(founder: Text)
   | no_town(founder: Text, seed: Int)
 
 fn Problem.message(self) -> LogLine {
@@ -96,6 +97,8 @@ fn Problem.message(self) -> LogLine {
     :two_players(name) => "more than one player is called {name}"
     :one_too_many(word) => word.limit
     :name_taken(name) => "another landmark is already called {name}"
+    :too_few_flicks(founder) =>
+      "there are too few flicks for {founder} to found a town, so try more bones"
     :no_town(founder, seed) => {
       "no town is founded by {founder} with seed {seed}, so try another seed or more bones"
     }
@@ -107,6 +110,11 @@ pub data BadLine { number: Int, problem: Problem }
 
 pub BadLine is Shown {
   fn text(self) -> LogLine { "line {@number}: {@problem.message()}" }
+}
+
+// Returns why the town's line is bad if its player has no flick that could found one.
+pub fn OwnTown.hopeless(self, family: Family) -> BadLine {
+  BadLine { number: @line, problem: :too_few_flicks(family[@who]) }
 }
 
 // Returns why the town's line is bad for a game in which its player founds no town.

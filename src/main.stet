@@ -137,8 +137,13 @@ fn main() -> u8 {
     return cli.report(cli.invalid("rug", "--out: that would replace the household file"))
   }
 
+  bones = options.bones else max(usual_bones, players.size)
+  if home.town is some(town) and not game.could_found_town(town.who, players.size, bones, home) {
+    return io.report(2, "rug: --household: {town.hopeless(players)}")
+  }
+
   seed = options.seed else Random.below(1_000_000)
-  played = game.play(seed, players.size, options.bones else max(usual_bones, players.size), home)
+  played = game.play(seed, players.size, bones, home)
   entries = gazetteer.compile(played, players, home.town)
   if home.town is some(town) and not entries.any(entry => entry.landmark.is_town_of(town.who)) {
     return io.report(2, "rug: --household: {town.unfounded(players, seed)}")

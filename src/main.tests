@@ -794,16 +794,36 @@ test "a second town, or a second use of its name, is refused at the later line" 
   })
 }
 
-// With six bones, Mum's bone 4 is struck, but her own flicks hit nothing. With one, no bones meet.
+// Mum's bone 4 is struck, but her own flicks hit nothing.
 test "a town whose player founds none is refused, and nothing is written" with scenarios {
-  bones = each(1, 6)
   output = each("", "--story", "-o saved")
   stderr = """
     rug: --household: line 2: no town is founded by Mum with seed 2, so try another seed or more bones
 
     """
   with_tool(() => {
-    expect run_at_home("# Home\ntown | Mum | Ely\n\n", "-s 2 -b {bones} {output} Mum Dad Priya")
+    expect run_at_home("# Home\ntown | Mum | Ely\n\n", "-s 2 -b 6 {output} Mum Dad Priya")
+      == CommandResult { exit_code: 2, stderr }
+    expect read_file("saved") is none
+  })
+}
+
+test "a town whose player has no flick but the first and last is refused whatever the seed"
+    with scenarios {
+  (tea, game) = each(
+    ("", "Mum Dad Priya Gran Bea Jo Al Sam"),
+    ("", "-b 1 Mum Dad Priya"),
+    ("", "-b 2 Mum"),
+    ("", "-b 3 Dad Priya Gran Mum"),
+    ("tea | Mum", "-b 4 Dad Mum Priya"),
+  )
+  (seed, output) = (each("", "-s 2"), each("", "--story", "-o saved"))
+  stderr = """
+    rug: --household: line 2: there are too few flicks for Mum to found a town, so try more bones
+
+    """
+  with_tool(() => {
+    expect run_at_home("# Home\ntown | Mum | Ely\n{tea}", "{seed} {output} {game}")
       == CommandResult { exit_code: 2, stderr }
     expect read_file("saved") is none
   })
