@@ -80,6 +80,7 @@ type Problem =
   | name_taken(Text)
   | too_few_flicks(founder: Text)
   | no_town(founder: Text, seed: Int)
+  | never_a_town(founder: Text, games: Int)
 
 fn Problem.message(self) -> LogLine {
   match self {
@@ -102,6 +103,9 @@ fn Problem.message(self) -> LogLine {
     :no_town(founder, seed) => {
       "no town is founded by {founder} with seed {seed}, so try another seed or more bones"
     }
+    :never_a_town(founder, games) => {
+      "no town is founded by {founder} in any of {games} games, so try more bones"
+    }
   }
 }
 
@@ -117,9 +121,14 @@ pub fn OwnTown.hopeless(self, family: Family) -> BadLine {
   BadLine { number: @line, problem: :too_few_flicks(family[@who]) }
 }
 
-// Returns why the town's line is bad for a game in which its player founds no town.
-pub fn OwnTown.unfounded(self, family: Family, seed: Int) -> BadLine {
-  BadLine { number: @line, problem: :no_town(family[@who], seed) }
+// Returns why the town's line is bad if its player founds no town with any of these seeds.
+pub fn OwnTown.unfounded(self, family: Family, seeds: [Int]) -> BadLine {
+  problem: Problem = match seeds {
+    [seed] => :no_town(family[@who], seed)
+    else => :never_a_town(family[@who], seeds.size)
+  }
+
+  BadLine { number: @line, problem }
 }
 
 fn Field.read(self, given: Str) -> Text {

@@ -2,15 +2,17 @@
 import cli
 import io
 import ./chart
+import ./country { founds_town }
 import ./facts { tells_of }
 import ./family { Family }
-import ./game
+import ./game { Game }
 import ./gazetteer { Entry, is_fit_to_print }
 import ./household { Household }
 import ./rug { Count }
 
 const usual_bones = 9
 const most_bones = 300
+const most_seeds = 20
 
 type Bones = Count where it <= most_bones
 
@@ -47,6 +49,13 @@ claim before io.save_or_print(out, _) {
 
 // No game starts that's over the limits.
 claim before game.play(_, players, bones, _) { players <= 100 and bones <= 300 }
+
+// At most 20 games are played, and only with the seed that's given, if there is one.
+claim before game.play(seed, _, _, _) {
+  game.play.calls.size < 20 and any cli.read<Options>(_, _, _, _, _) returned options {
+    options.seed is none or options.seed == seed
+  }
+}
 
 // The story and the map are each given a full and true account, which blames the whole family.
 claim before gazetteer.as_text(_, entries) {
@@ -93,6 +102,27 @@ fn are_one_file(first: Path?, second: Path?) -> Bool {
   first is some(a) and second is some(b) and io.is_same_file(a, b)
 }
 
+fn seeds_to_try(given: Int?) -> List<Int> {
+  if given is some(seed) {
+    [seed]
+  } else {
+    List.filled_by(most_seeds, _ => Random.below(1_000_000))
+  }
+}
+
+// Returns the game of the first seed that gives the household its town, if it names one.
+fn choose_game(seeds: [Int], players: Family, bones: Count, home: Household) -> Game {
+  town = home.town else return game.play(seeds[0], players.size, bones, home)
+  if not game.could_found_town(town.who, players.size, bones, home) { fail town.hopeless(players) }
+
+  for seed in seeds {
+    played = game.play(seed, players.size, bones, home)
+    if founds_town(played, town.who) { return played }
+  }
+
+  fail town.unfounded(players, seeds)
+}
+
 fn warn_of_tangles(turns: [Int]) {
   claim io.print_error.calls.size == turns.size
 
@@ -110,8 +140,9 @@ fn warn_of_names(left_off: [Entry]) {
 }
 
 fn main() -> u8 {
-  // A run that succeeds has told of every tangled turn, and every name that its map leaves off.
-  claim after game.play(_, _, _, _) returned played {
+  // A run that succeeds has told of every tangled turn in the game that it prints, and of every
+  // name that its map leaves off.
+  claim after gazetteer.compile(played, _, _) returned _ {
     result != 0 or warn_of_tangles(played.tangled_turns) called
   }
 
@@ -138,21 +169,15 @@ fn main() -> u8 {
   }
 
   bones = options.bones else max(usual_bones, players.size)
-  if home.town is some(town) and not game.could_found_town(town.who, players.size, bones, home) {
-    return io.report(2, "rug: --household: {town.hopeless(players)}")
+  played = choose_game(seeds_to_try(options.seed), players, bones, home) catch e {
+    return io.report(2, "rug: --household: {e}")
   }
 
-  seed = options.seed else Random.below(1_000_000)
-  played = game.play(seed, players.size, bones, home)
   entries = gazetteer.compile(played, players, home.town)
-  if home.town is some(town) and not entries.any(entry => entry.landmark.is_town_of(town.who)) {
-    return io.report(2, "rug: --household: {town.unfounded(players, seed)}")
-  }
-
   proof gazetteer.played_game_is_fit_to_print(entries, played, players)
   proof facts.household_is_told_of(entries, played, players, home)
   (output, left_off): (Text, List<Entry>) = if options.story {
-    (gazetteer.as_text(seed, entries), [])
+    (gazetteer.as_text(played.seed, entries), [])
   } else {
     drawn = chart.draw(played, players, entries)
     (drawn.svg, drawn.left_off)

@@ -829,6 +829,45 @@ test "a town whose player has no flick but the first and last is refused whateve
   })
 }
 
+test "a seed that's given isn't swapped for one that has the town" with scenarios {
+  with_tool(() => {
+    refused = run_at_home("town | Mum | Much Wenlock\n", "--seed 3 --story Mum Dad Priya Gran")
+    expect refused.exit_code == 2 and refused.stderr.contains("seed 3") and refused.stdout == ""
+  })
+}
+
+test "with no seed, a game is found that has the town, and it says which" with scenarios {
+  set_time_limit(120s)
+  with_tool(() => {
+    write_file("story.txt", "last week's\n")
+    expect run_at_home("town | Mum | Much Wenlock\n", "--story --out story.txt Mum Dad Priya Gran")
+      == CommandResult {}
+    story = read_file("story.txt") else panic("it was saved")
+    seed = story.lines()[0].words().last() else panic("the story has a title")
+    expect story.contains("\nMuch Wenlock (")
+    expect run_command("--household home.txt --story -s {seed} Mum Dad Priya Gran")
+      == CommandResult { stdout: story }
+  })
+}
+
+// With six bones, Mum founds a town with seed 132, but not with 2.
+fn choose_among(draws: [Int]) -> Int {
+  for seed in draws { Random.below.answer_next(seed) }
+  players: Family = ["Mum", "Dad", "Priya"]
+  choose_game(seeds_to_try(none), players, 6, household.parse("\ntown | Mum | Ely", players)).seed
+}
+
+test "the first seed that has the town is used, even if it's the twentieth" {
+  set_time_limit(120s)
+  expect choose_among(List.filled(each(0, 1, 19), 2) + [132]) == 132
+}
+
+test "a town that twenty seeds lack is refused" {
+  set_time_limit(120s)
+  refusal = "{choose_among(List.filled(20, 2))}" catch e { "{e}" }
+  expect refusal == "line 2: no town is founded by Mum in any of 20 games, so try more bones"
+}
+
 test "a town is named after the place where we live" with scenarios {
   facts = "town | Priya | Much Wenlock\n"
   stdout = """
