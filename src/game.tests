@@ -71,6 +71,11 @@ test "the wild flick doesn't loop over the bowl, or close its loop at a slant" {
   expect_clear_roads(play(seed, players, bones))
 }
 
+test "two roads that climb a range at one bend don't merge at its pass" {
+  set_time_limit(120s)
+  expect_clear_roads(play(11794, 5, 16))
+}
+
 test "a road may graze the foot of a range" { expect_clear_roads(play(2434, 3, 7)) }
 
 test "a turn with no clear flick still plays a bone, and is noted" {
