@@ -166,6 +166,23 @@ spec fn are_in_turn(bones: [Bone], players: Count, starter: Player) -> Bool {
   every turn in 0..bones.size { bones[turn].player == (starter + turn) % players }
 }
 
+spec fn share_a_pass(a: Leg, b: Leg) -> Bool {
+  a.ending is :over_ruck(_) and b.ending is :over_ruck(_) and a.to == b.to
+}
+
+// No two passes are at one spot, unless one of them was opened on a tangled turn.
+spec fn have_own_passes(bones: [Bone], tangled_turns: [Int]) -> Bool {
+  every i in 0..bones.size, j in 0..bones.size {
+    every m, a in bones[i].legs {
+      every n, b in bones[j].legs {
+        if share_a_pass(a, b) {
+          (i == j and m == n) or tangled_turns.has(a.turn) or tangled_turns.has(b.turn)
+        }
+      }
+    }
+  }
+}
+
 // Adds the next player's bone to the game, and extends the road of each bone that its flick moved.
 fn Game.record(edit self, edit rng: Rng, players: Count, skids: [Skid]) {
   // Each leg is put down to the turn that's being played, and so to the player whose turn it is.
@@ -263,6 +280,7 @@ pub fn play(seed: Int, players: Count, bones: Count, home: Household = Household
 
   claim every player in 0..players { result.rug.rucks.any(ruck => ruck.culprit == player) }
   claim is_lived_in(result.rug, players, home)
+  claim have_own_passes(result.bones, result.tangled_turns)
 
   var rng = luck.stream(seed, :game)
   starter = starter_for(players, bones, home)

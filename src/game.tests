@@ -76,6 +76,18 @@ test "two roads that climb a range at one bend don't merge at its pass" {
   expect_clear_roads(play(11794, 5, 16))
 }
 
+// Every bone that climbs the outside of a bend comes to the same point on the spine, so a sharp one
+// makes that common.
+test "every road is clear to follow over a range with a sharp bend" (seed: Int) {
+  set_time_limit(120s)
+  spine: List<Point> = [point(860.0, 660.0), point(900.0, 720.0), point(860.0, 780.0)]
+  rucks: List<Ruck> = [Ruck { spine, habit: :knee, culprit: 0 }]
+  rug = Rug { length: 1440.0, lowland: point(300.0, 300.0), hazards: [], rucks }
+  var game = Game { seed, rug, bones: [] }, survey = Survey.new(), rng = luck.stream(seed, :game)
+  for _ in 0..3 { game.take_turn(edit rng, edit survey, 1) }
+  expect_clear_roads(game)
+}
+
 test "a road may graze the foot of a range" { expect_clear_roads(play(2434, 3, 7)) }
 
 test "a turn with no clear flick still plays a bone, and is noted" {
