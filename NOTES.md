@@ -19,8 +19,9 @@ None.
 12. With eight things, I can still follow every road and read every name.
 13. The town that I name has my words for its name, wherever it's mentioned.
 14. A household file with no `town` line gives the same output, byte for byte, as it did before there
-    were `town` lines.
+    were `town` lines. The one exception is a game in which two passes shared a spot.
 15. A run never changes my household file, or drops one that I gave.
+16. No two passes share a spot, unless I'm told of a tangle.
 
 ## Other rules
 - Players flick in the order given, one new bone a turn, from anywhere on the hem. The first of them

@@ -127,45 +127,6 @@ table fulfills(ending: Ending, plan: Plan) -> Bool {
   _             | _          => false
 }
 
-data Rehearsal { skids: List<Skid>, tangles: Int, appeal: F64 }
-
-// Tries many flicks, and returns the best one that's clear to follow, or else the least tangled.
-fn Game.rehearse(self, edit rng: Rng, survey: Survey, plan: Plan) -> Rehearsal {
-  resting = @bones.map(bone => bone.place())
-  targets: List<Point> = match plan {
-    :collision => copy resting
-    :pass => @rug.rucks.map(ruck => ruck.middle())
-    :anything => []
-  }
-
-  var best = Rehearsal { skids: [], tangles: Int.max_value(), appeal: 0.0 }, clear_flicks = 0
-  for _ in 0..plan.tries {
-    flick = aim(edit rng, @rug, resting.size, targets)
-    skids = play_out(edit rng, @rug, resting, flick)
-    if not skids.any(skid => fulfills(skid.leg.ending, plan)) { continue }
-    tangles = survey.count_tangles(@rug, skids, enough: max(best.tangles, 1))
-    if tangles > 0 and tangles >= best.tangles { continue }
-
-    rehearsal = Rehearsal { skids, tangles, appeal: appeal(@rug, survey, skids) }
-    if tangles < best.tangles or rehearsal.appeal > best.appeal { best = rehearsal }
-    if tangles == 0 { clear_flicks += 1 }
-    if clear_flicks == plan.shortlist { break }
-  }
-
-  best
-}
-
-// Clear collisions and passes are too rare to turn up by luck, so each turn looks for one first.
-fn Game.choose_flick(self, edit rng: Rng, survey: Survey) -> Rehearsal {
-  ambition: Plan = if @bones.size >= 2 and rng.chance(0.9) { :collision } else { :pass }
-  ambitious = @rehearse(edit rng, survey, ambition)
-  if ambitious.tangles == 0 { ambitious } else { @rehearse(edit rng, survey, :anything) }
-}
-
-spec fn are_in_turn(bones: [Bone], players: Count, starter: Player) -> Bool {
-  every turn in 0..bones.size { bones[turn].player == (starter + turn) % players }
-}
-
 spec fn share_a_pass(a: Leg, b: Leg) -> Bool {
   a.ending is :over_ruck(_) and b.ending is :over_ruck(_) and a.to == b.to
 }
@@ -183,11 +144,93 @@ spec fn have_own_passes(bones: [Bone], tangled_turns: [Int]) -> Bool {
   }
 }
 
+spec fn is_new_pass(leg: Leg, bones: [Bone]) -> Bool {
+  every bone in bones {
+    every other in bone.legs { not share_a_pass(leg, other) }
+  }
+}
+
+spec fn open_new_passes(skids: [Skid], bones: [Bone]) -> Bool {
+  every i in 0..skids.size {
+    is_new_pass(skids[i].leg, bones)
+      and every j in 0..i { not share_a_pass(skids[i].leg, skids[j].leg) }
+  }
+}
+
+// Every bone that climbs the outside of a bend comes to the very same point on the spine, which the
+// survey takes for a junction.
+fn Game.reuses_pass(self, skids: [Skid]) -> Bool {
+  claim result or open_new_passes(skids, @bones)
+
+  for i, skid in skids {
+    invariant open_new_passes(skids[..i], @bones)
+
+    if skid.leg.ending is not :over_ruck(_) { continue }
+    if skids[..i].any(earlier => earlier.leg.has_pass_at(skid.leg.to)) { return true }
+    if @bones.any(bone => bone.legs.any(leg => leg.has_pass_at(skid.leg.to))) { return true }
+  }
+
+  false
+}
+
+data Rehearsal { skids: List<Skid>, tangles: Int, appeal: F64 }
+
+// Tries many flicks, and returns the best one that's clear to follow, or else the least tangled.
+fn Game.rehearse(self, edit rng: Rng, survey: Survey, plan: Plan) -> Rehearsal {
+  claim result.tangles > 0 or open_new_passes(result.skids, @bones)
+
+  resting = @bones.map(bone => bone.place())
+  targets: List<Point> = match plan {
+    :collision => copy resting
+    :pass => @rug.rucks.map(ruck => ruck.middle())
+    :anything => []
+  }
+
+  var best = Rehearsal { skids: [], tangles: Int.max_value(), appeal: 0.0 }, shortlisted = 0
+  for _ in 0..plan.tries {
+    flick = aim(edit rng, @rug, resting.size, targets)
+    skids = play_out(edit rng, @rug, resting, flick)
+    if not skids.any(skid => fulfills(skid.leg.ending, plan)) { continue }
+    var tangles = survey.count_tangles(@rug, skids, enough: max(best.tangles, 1))
+    if tangles > 0 and tangles >= best.tangles { continue }
+
+    // A flick that reuses a pass still takes a place on the shortlist. Otherwise it would cost more
+    // tries, and so change the rest of a seed's game, even where it would never have been chosen.
+    if tangles == 0 { shortlisted += 1 }
+    if @reuses_pass(skids) { tangles += 1 }
+
+    rehearsal = Rehearsal { skids, tangles, appeal: appeal(@rug, survey, skids) }
+    if tangles < best.tangles or (tangles == 0 and rehearsal.appeal > best.appeal) {
+      best = rehearsal
+    }
+
+    if shortlisted >= plan.shortlist and best.tangles == 0 { break }
+  }
+
+  best
+}
+
+// Clear collisions and passes are too rare to turn up by luck, so each turn looks for one first.
+fn Game.choose_flick(self, edit rng: Rng, survey: Survey) -> Rehearsal {
+  ambition: Plan = if @bones.size >= 2 and rng.chance(0.9) { :collision } else { :pass }
+  ambitious = @rehearse(edit rng, survey, ambition)
+  if ambitious.tangles == 0 { ambitious } else { @rehearse(edit rng, survey, :anything) }
+}
+
+spec fn are_in_turn(bones: [Bone], players: Count, starter: Player) -> Bool {
+  every turn in 0..bones.size { bones[turn].player == (starter + turn) % players }
+}
+
 // Adds the next player's bone to the game, and extends the road of each bone that its flick moved.
 fn Game.record(edit self, edit rng: Rng, players: Count, skids: [Skid]) {
   // Each leg is put down to the turn that's being played, and so to the player whose turn it is.
   proved require every skid in skids { skid.leg.turn == @bones.size }
   claim if are_in_turn(old @bones, players, @starter) { are_in_turn(@bones, players, @starter) }
+
+  claim if have_own_passes(old @bones, @tangled_turns)
+      and (@tangled_turns.has(old @bones.size) or open_new_passes(skids, old @bones)) {
+    have_own_passes(@bones, @tangled_turns)
+  }
 
   claim @bones.size == old @bones.size + 1 and identical(@rug, old @rug)
   claim if skids[0].bone == old @bones.size {
@@ -195,6 +238,8 @@ fn Game.record(edit self, edit rng: Rng, players: Count, skids: [Skid]) {
   }
 
   turn = @bones.size
+  spec is_sound = have_own_passes(@bones, @tangled_turns)
+    and (@tangled_turns.has(turn) or open_new_passes(skids, @bones))
   face = @tumble(edit rng)
   start = skids[0].from
   player = (@starter + turn) % players
@@ -202,6 +247,11 @@ fn Game.record(edit self, edit rng: Rng, players: Count, skids: [Skid]) {
   for i, skid in skids {
     invariant if skids[0].bone == turn {
       @bones[turn].legs.first()?.ending == if i == 0 { none } else { some(skids[0].leg.ending) }
+    }
+
+    invariant if is_sound { have_own_passes(@bones, @tangled_turns) }
+    invariant if is_sound and not @tangled_turns.has(turn) {
+      every j in i..skids.size { is_new_pass(skids[j].leg, @bones) }
     }
 
     @bones[skid.bone].legs.push(skid.leg)
@@ -212,6 +262,10 @@ fn Game.record(edit self, edit rng: Rng, players: Count, skids: [Skid]) {
 fn Game.take_turn(edit self, edit rng: Rng, edit survey: Survey, players: Count) {
   claim @bones.size == old @bones.size + 1 and identical(@rug, old @rug)
   claim if are_in_turn(old @bones, players, @starter) { are_in_turn(@bones, players, @starter) }
+  claim if have_own_passes(old @bones, old @tangled_turns) {
+    have_own_passes(@bones, @tangled_turns)
+  }
+
   claim any Game.choose_flick(_, _, _) returned chosen {
     @tangled_turns
       == if chosen.tangles > 0 {
@@ -292,6 +346,7 @@ pub fn play(seed: Int, players: Count, bones: Count, home: Household = Household
   survey.add(wild_skids)
   for turn in 0..bones - 1 {
     invariant game.bones.size == turn and are_in_turn(game.bones, players, starter)
+    invariant have_own_passes(game.bones, game.tangled_turns)
 
     game.take_turn(edit rng, edit survey, players)
   }

@@ -38,6 +38,8 @@ pub data Leg { bends: List<Point>, to: Point, ending: Ending, turn: Int }
 
 pub fn Leg.points(self, from: Point) -> List<Point> { [from] + @bends + [@to] }
 
+pub fn Leg.has_pass_at(self, at: Point) -> Bool { @ending is :over_ruck(_) and @to == at }
+
 pub data Skid { bone: Int, from: Point, leg: Leg }
 
 // `spin` is the turn in each stride, and `reach` is how far the bone would go on flat felt.

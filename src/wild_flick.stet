@@ -59,7 +59,9 @@ fn Flight.score(self, rug: Rug) -> F64 {
 // it, and that's why every game has a sea.
 pub fn plan(edit rng: Rng, rug: Rug, bone: Int) -> List<Skid> {
   claim result.size >= 1 and result[0].bone == bone and result[0].leg.ending is :into_tea
-  claim every skid in result { skid.leg.turn == bone }
+  claim every skid in result {
+    skid.leg.turn == bone and skid.leg.ending is not :over_ruck(_)
+  }
 
   tries = 300 + (rug.length / 4.0).to_int_clamped()  // On a long rug, most starts are too far away.
   flight = luck.best_of(edit rng, tries, (edit dice) => propose(edit dice, rug), f => f.score(rug))
