@@ -69,6 +69,17 @@ test "a range's name isn't printed on the foot of another" {
   }
 }
 
+test "a town's tail doesn't vanish under a road" {
+  set_time_limit(120s)
+  game = play(620468, 4, 9)
+  for label in place_for(game, compile(game, ["Grandmother", "Uncle", "Saraa", "Little Bat"])) {
+    if label.feature is not :town(_) { continue }
+    thread = thread_of(label.feature, label.plate, label.target) else panic("a town has a tail")
+    outskirts = thread.tip + (thread.root - thread.tip).normalize_or_zero() * (town_radius + 8.0)
+    expect game.bones.all(bone => distance_to(route(bone), outskirts) > road_width / 2.0)
+  }
+}
+
 // The map is all marks, apart from two clearings that are just big enough for the name. Both are
 // south of its range, and the nearer is on the foot of another.
 fn place_between_ranges(discs: [Disc]) -> Rect? {
