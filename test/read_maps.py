@@ -37,7 +37,12 @@ if __name__ == "__main__":
         (2, 3, [f"Cousin {number}" for number in range(40)]),
         (4, 9, ["Jo", "Jo", "The Boss", "Great-Great-Grandmother Wilhelmina", "W" * 40]),
         (316, 9, ["Mum"]),
+        (11794, 16, ["Mum", "Dad", "Priya", "Gran", "Jo"]),
     ]
-    games += [(seed, 9, FAMILY) for seed in [*range(1, 13), 17, 128, 131, 172, 200030]]
+    games += [(seed, 9, FAMILY) for seed in [*range(1, 13), 17, 128, 131, 172, 200030, 620468]]
     with multiprocessing.Pool() as pool:
-        pool.starmap(read, games, chunksize=1)
+        warnings = pool.starmap(read, games, chunksize=1)
+        assert not any(warnings), warnings
+
+        # Each of these has a town that's hemmed in, whose name may have no place with a clear tail.
+        pool.starmap(read, [(37917, 9, FAMILY), (147076, 9, FAMILY)])
