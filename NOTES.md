@@ -19,9 +19,11 @@ None.
 12. With eight things, I can still follow every road and read every name.
 13. The town that I name has my words for its name, wherever it's mentioned.
 14. A household file with no `town` line gives the same output, byte for byte, as it did before there
-    were `town` lines. The one exception is a game in which two passes shared a spot.
+    were `town` lines. But a game in which two passes shared a spot is played differently, and a
+    map's names may have moved so that their tails are clear.
 15. A run never changes my household file, or drops one that I gave.
 16. No two passes share a spot, unless I'm told of a tangle.
+17. I can follow every name's tail to its landmark, or I'm told which I can't.
 
 ## Other rules
 - Players flick in the order given, one new bone a turn, from anywhere on the hem. The first of them
@@ -45,7 +47,13 @@ None.
 - A ricochet has no name of its own. It's told in its road's entry in the gazetteer.
 - A line of the sheet's gazetteer never breaks between "bone" and its number.
 - A name that fits nowhere on the map, even at a smaller size, is only in the gazetteer, with its
-  grid square. One that has no place with a clear tail is printed with its tail partly hidden.
+  grid square.
+- A tail is clear if it keeps off other names, herds, towns, hazards and flicks, and off every
+  medallion, even one on its own road or its own hazard's rim. It may cross a road or another tail, if
+  it's out of sight for no more than about a quarter of a grid square, and shows again before its
+  landmark. Its length doesn't matter.
+- The warning of a hidden tail gives the landmark's grid square, and not the name's. There's none with
+  `--story`.
 - A range's name keeps off every other range, foot included, unless it has no other place with a
   clear tail.
 - Spaces in a player's name are tidied. A name that's blank, or has control characters or marks that

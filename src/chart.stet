@@ -57,8 +57,9 @@ pub fn raise_peaks(edit rng: Rng, game: Game, entries: [Entry]) -> List<Peak> {
   terrain.peaks(edit rng, game.rug, passes.map(pass => pass.landmark.at))
 }
 
-// `left_off` has the entries whose names found no room on the map.
-pub data Chart { svg: Text, left_off: List<Entry> }
+// `left_off` has the entries whose names found no room on the map, and `astray` those whose tails
+// can't be followed to their landmarks.
+pub data Chart { svg: Text, left_off: List<Entry>, astray: List<Entry> }
 
 pub fn draw(game: Game, family: Family, entries: [Entry]) -> Chart uses nothing {
   // Each name has a plate or is owned up to, and never both.
@@ -69,10 +70,19 @@ pub fn draw(game: Game, family: Family, entries: [Entry]) -> Chart uses nothing 
     }
   }
 
+  // So is each tail that's found to be hidden, and no other.
+  claim any labels.hidden_tails(_, _, _) returned hidden {
+    every entry in entries {
+      hidden.has(entry.landmark.feature) == result.astray.any(other => identical(other, entry))
+    }
+  }
+
   var rng = luck.stream(game.seed, :printing)
   peaks = raise_peaks(edit rng, game, entries)
   names = labels.place(game, entries, peaks)
   left_off = entries.filter(entry => not names.any(name => name.feature == entry.landmark.feature))
+  hidden = labels.hidden_tails(game, entries, names)
+  astray = entries.filter(entry => hidden.has(entry.landmark.feature))
 
   panel_top = game.rug.length + border + margin
   (panel, panel_height) = legend.panel(entries, panel_top)
@@ -104,7 +114,7 @@ pub fn draw(game: Game, family: Family, entries: [Entry]) -> Chart uses nothing 
       "Seed {game.seed} • {bones} • Scale: one rug to the rug • North is toward the stove",
     ),
   ]
-  Chart { svg: sheet(corner, size, stamps_for(game.rug), layers).xml(), left_off }
+  Chart { svg: sheet(corner, size, stamps_for(game.rug), layers).xml(), left_off, astray }
 }
 
 // A map with only the stock hazards doesn't carry the household's pictures.

@@ -9,6 +9,8 @@ import ./ink { Ink, fill, group, line, number, off_register, outline, stroke }
 import ./page { Page, Rect, lies_within, share_no_spot }
 import ./roads { road_ink, road_width, route }
 import ./rug { hazard_radius, width }
+import ./settlements { herd_badge_radius, pasture_radius }
+import ./sight { Stroke, Trail, half_thread }
 import ./survey { flick_radius, herd_radius, medallion_radius, pass_radius, town_radius }
 import ./terrain { Peak, range_radius }
 import ./typeset { Font }
@@ -17,6 +19,8 @@ const padding = 15.0  // This includes the plate's rim.
 const leading = 1.14
 const search_step = 10
 const thread_clearance = 4.0
+const wedge_length = 44.0
+const wedge_half_width = 11.0
 const most_rounds = 8
 
 // A range's name pays this for lying on another range. It's more than any distance can cost.
@@ -24,6 +28,9 @@ const trespass_cost = 10_000.0
 
 // This is more than any place with a clear tail can cost, even on another range.
 const hidden_tail_cost = 100_000.0
+
+// A tail that's hidden in any case is still better under a road than under a herd or another name.
+const buried_tail_cost = hidden_tail_cost + 2.0 * trespass_cost
 
 // A place that costs this much has a tail about two grid squares long, or a hidden one, or is on
 // the wrong range.
@@ -213,27 +220,28 @@ fn Thread.touches(self, plate: Rect) -> Bool {
 // Something round that's printed over the tails.
 data Disc { at: Point, radius: F64 }
 
-// Returns the herds, towns, hazards and medallions that this landmark's tail has to keep clear of.
-fn discs_besides(game: Game, entries: [Entry], own: Landmark) -> List<Disc> {
+// Returns the herds, towns, hazards, medallions and flicks that this tail has to keep clear of.
+fn discs_besides(game: Game, entries: [Entry], own: Feature) -> List<Disc> {
   var discs = List<Disc>()
   for entry in entries {
-    if entry.landmark.feature == own.feature { continue }
-    radius = match entry.landmark.feature {
-      :road(_) => herd_radius
-      :town(_) => town_radius
-      :hazard(_) => hazard_radius
-      :sea(_) | :pass(_) | :range(_) => continue
+    Landmark { feature, at, .. } = entry.landmark
+    if feature == own { continue }
+    match feature {
+      :road(number) => {
+        bone = game.bones[number]
+        discs += [
+          Disc { at, radius: pasture_radius(bone) },
+          Disc { at: roads.pasture_gate(bone), radius: herd_badge_radius },
+          Disc { at: bone.start, radius: flick_radius },
+        ]
+      }
+      :town(_) => discs.push(Disc { at, radius: town_radius })
+      :hazard(_) => discs.push(Disc { at, radius: hazard_radius })
+      :sea(_) | :pass(_) | :range(_) => {}
     }
-
-    discs.push(Disc { at: entry.landmark.at, radius })
   }
 
-  // A medallion on a hazard's own rim leads to that hazard.
   for at in game.bones.flat_map(bone => roads.ricochets(bone)) {
-    if own.feature is :hazard(_) and distance(at, own.at) < hazard_radius + medallion_radius {
-      continue
-    }
-
     discs.push(Disc { at, radius: medallion_radius })
   }
 
@@ -243,6 +251,55 @@ fn discs_besides(game: Game, entries: [Entry], own: Landmark) -> List<Disc> {
 fn Thread.runs_under(self, disc: Disc) -> Bool {
   distance_to([@root, @tip], disc.at) < disc.radius + 2.0 * thread_clearance
 }
+
+// A name would seem to belong to any plate or disc that its tail disappears under.
+fn Thread.is_buried(self, plates: [Rect], discs: [Disc]) -> Bool {
+  plates.any(plate => @touches(plate)) or discs.any(disc => @runs_under(disc))
+}
+
+// How far from its tip a tail meets its landmark.
+table landmark_radius(feature: Feature) -> F64 {
+  :town(_)                         => town_radius
+  :pass(_)                         => pass_radius
+  :hazard(_)                       => hazard_radius
+  :road(_) or :sea(_) or :range(_) => 0.0
+}
+
+// Returns the part of the tail that's between its plate and its landmark.
+fn Thread.trail(self, feature: Feature, plate: Rect, strokes: [Stroke]) -> Trail {
+  toward = (@tip - @root).normalize_or_zero()
+  length = distance(@root, @tip) - landmark_radius(feature)
+  var from = @root
+  while nearest_in(plate, from) == from and distance(@root, from) + 1.0 < length { from += toward }
+  Trail(from, @root + toward * length, feature, strokes)
+}
+
+// Returns strokes that cover the tail as it's printed, with its wedge in four steps.
+fn Thread.footprint(self, owner: Feature) -> List<Stroke> {
+  wedge = (@tip - @root).normalize_or_zero() * min(distance(@root, @tip), wedge_length)
+  var strokes: List<Stroke> = [Stroke { owner, from: @root, to: @tip, radius: half_thread }]
+  for part in [0.0, 0.25, 0.5, 0.75] {
+    radius = 3.0 + wedge_half_width * (1.0 - part)
+    strokes.push(Stroke { owner, from: @root, to: @root + wedge * (part + 0.125), radius })
+  }
+
+  strokes
+}
+
+// A road ends in its herd's pasture, so its tail has arrived once it gets there.
+fn footprint_of_roads(game: Game) -> List<Stroke> {
+  var strokes = List<Stroke>()
+  for number, bone in game.bones {
+    at = bone.place()
+    strokes.push(Stroke { owner: :road(number), from: at, to: at, radius: pasture_radius(bone) })
+    strokes += roads.footprint(number, bone)
+  }
+
+  strokes
+}
+
+// A tail that has been placed. Any later one is printed over it.
+data Tail { thread: Thread, trail: Trail }
 
 // Returns the spines of the ranges that this landmark's name would be taken for, if it lay on them.
 fn rival_spines(game: Game, feature: Feature) -> List<List<Point>> {
@@ -265,8 +322,9 @@ fn lies_on_range(plate: Rect, spine: [Point]) -> Bool {
 // one that costs less than `budget`.
 fn search(
   page: Page,
-  threads: [Thread],
+  tails: [Tail],
   discs: [Disc],
+  strokes: [Stroke],
   rivals: [List<Point>],
   entry: Entry,
   course: [Point],
@@ -281,6 +339,9 @@ fn search(
   nearby = [page.plates[..], page.marks[..]].flat_map(
     rects => rects.filter(rect => not rect.misses(window))
   )
+
+  // A tail may leave the window, but it's never longer than the way to the window's middle.
+  near_strokes = strokes.filter(stroke => distance(stroke.from, entry.landmark.at) < 3.0 * reach)
   near_rivals = rivals.filter(spine => lies_on_range(window, spine))
   var best: Label? = none, least = budget
   for setting in choices {
@@ -298,16 +359,23 @@ fn search(
         target = nearest_on(course, middle(plate))
         gap = distance(nearest_in(plate, target), target)
         var cost = 2.0 * gap + drift + setting.cost
-        if cost >= least or threads.any(thread => thread.touches(plate)) { continue }
+        if cost >= least or tails.any(other => other.thread.touches(plate)) { continue }
 
         if near_rivals.any(spine => lies_on_range(plate, spine)) { cost += trespass_cost }
         if cost >= least { continue }
 
-        // A name would seem to belong to whatever its tail disappears under.
-        is_tail_hidden = thread_of(feature, plate, target) is some(thread)
-          and (page.plates.any(other => thread.touches(other))
-            or discs.any(disc => thread.runs_under(disc)))
-        if is_tail_hidden { cost += hidden_tail_cost }
+        if thread_of(feature, plate, target) is some(thread) {
+          if thread.is_buried(page.plates, discs) {
+            cost += buried_tail_cost
+          } else if not thread.trail(feature, plate, near_strokes).is_clear() {
+            cost += hidden_tail_cost
+          }
+
+          if cost >= least { continue }
+          over = thread.footprint(feature)
+          cost += F64(tails.count(other => other.trail.is_spoiled_by(over))) * hidden_tail_cost
+        }
+
         if cost < least {
           least = cost
           best = Label {
@@ -344,19 +412,35 @@ fn place_in_order(game: Game, entries: [Entry], peaks: [Peak]) -> List<Label> {
   claim are_in_the_clear(result, game, peaks)
 
   var page = Page.new(bounds_of(game), marks_of(game, peaks))
-  var labels = List<Label>(), threads = List<Thread>()
+  var labels = List<Label>(), tails = List<Tail>()
+  strokes = footprint_of_roads(game)
   for entry in entries {
     invariant labels.size == page.plates.size
     invariant every i in 0..labels.size { labels[i].plate == page.plates[i] }
 
     course = course_of(game, entry.landmark)
-    discs = discs_besides(game, entries, entry.landmark)
+    discs = discs_besides(game, entries, entry.landmark.feature)
     rivals = rival_spines(game, entry.landmark.feature)
-    label = search(page, threads, discs, rivals, entry, course, 400, budget: trespass_cost)
-      else search(page, threads, discs, rivals, entry, course, whole(width), budget: F64.infinity())
+    label = search(page, tails, discs, strokes, rivals, entry, course, 400, budget: trespass_cost)
+      else search(
+        page,
+        tails,
+        discs,
+        strokes,
+        rivals,
+        entry,
+        course,
+        whole(width),
+        budget: F64.infinity(),
+      )
       else continue
     if not page.add(label.plate) { panic("the search only finds free places") }
-    if thread_of(label.feature, label.plate, label.target) is some(thread) { threads.push(thread) }
+    if thread_of(label.feature, label.plate, label.target) is some(thread) {
+      over = thread.footprint(label.feature)
+      for edit earlier in tails { earlier.trail.cover(over) }
+      tails.push(Tail { thread, trail: thread.trail(label.feature, label.plate, strokes) })
+    }
+
     labels.push(label)
   }
 
@@ -373,8 +457,10 @@ pub fn place(game: Game, entries: [Entry], peaks: [Peak]) -> List<Label> {
   var order = entries.sorted_by(entry => style_of(entry.landmark.feature).turn)
   var latest = place_in_order(game, order, peaks), best = copy latest
   for _ in 1..most_rounds {
-    // A name that was boxed in by earlier ones gets to choose first in the next round.
-    stranded = latest.filter(label => label.cost > stranded_cost).map(label => label.feature)
+    // A name that was boxed in or crowded out by earlier ones gets to choose first in the next
+    // round.
+    settled = latest.filter(label => label.cost <= stranded_cost).map(label => label.feature)
+    stranded = order.map(entry => entry.landmark.feature).filter(it => not settled.has(it))
     are_first = order[..stranded.size].all(entry => stranded.has(entry.landmark.feature))
     if stranded.is_empty() or are_first { break }
     order.sort_by(entry => not stranded.has(entry.landmark.feature))
@@ -385,19 +471,35 @@ pub fn place(game: Game, entries: [Entry], peaks: [Peak]) -> List<Label> {
   best
 }
 
+// Returns the landmarks whose tails can't be followed, once these labels are printed in order.
+pub fn hidden_tails(game: Game, entries: [Entry], labels: [Label]) -> List<Feature> {
+  var hidden = List<Feature>(), strokes = footprint_of_roads(game)
+  for label in reverse labels {
+    thread = thread_of(label.feature, label.plate, label.target) else continue
+    plates =
+      labels.filter_map(it => if it.feature == label.feature { none } else { some(it.plate) })
+    is_hidden = thread.is_buried(plates, discs_besides(game, entries, label.feature))
+      or not thread.trail(label.feature, label.plate, strokes).is_clear()
+    if is_hidden { hidden.push(label.feature) }
+    strokes += thread.footprint(label.feature)
+  }
+
+  hidden
+}
+
 // A tail is printed under the roads and the herds, so it hides neither.
 pub fn tail(label: Label) -> Html {
   Thread { root, tip } = thread_of(label.feature, label.plate, label.target) else return ""
   toward = (label.target - root).normalize_or_zero()
 
   // Past a short wedge, a tail is a thread, which can't be mistaken for a road.
-  wedge_tip = root + toward * min(distance(root, tip), 44.0)
-  wedge =
-    outline([root + toward.perpendicular() * 11.0, wedge_tip, root - toward.perpendicular() * 11.0])
+  wedge_tip = root + toward * min(distance(root, tip), wedge_length)
+  aside = toward.perpendicular() * wedge_half_width
+  wedge = outline([root + aside, wedge_tip, root - aside])
   thread = line([root, tip])
   rim = style_of(label.feature).rim
   group("tail", [
-    stroke(thread, :indigo, 7.0),
+    stroke(thread, :indigo, 2.0 * half_thread),
     stroke(wedge, :indigo, 6.0),
     fill(wedge, rim),
     stroke(thread, rim, 2.2),

@@ -80,6 +80,30 @@ test "a town's tail doesn't vanish under a road" {
   }
 }
 
+// Returns a small name for a range, whose tail runs between these points.
+fn label_between(range: Int, from: (F64, F64), to: (F64, F64)) -> Label {
+  (plate, target) = (rect_around(point(from.0, from.1), 18.0, 18.0), point(to.0, to.1))
+  Label {
+    feature: :range(range),
+    font: Font { size: 18.0 },
+    lines: ["A"],
+    plate,
+    target,
+    cost: 0.0,
+  }
+}
+
+test "a later tail may cross an earlier one, but not lie along it or cover its end" {
+  game = Game { ..play(1, 1, 1), bones: [] }
+  first = label_between(0, (100.0, 500.0), (724.0, 500.0))
+  (from, to, hidden): ((F64, F64), (F64, F64), List<Feature>) = each(
+    ((400.0, 300.0), (400.0, 700.0), []),
+    ((200.0, 470.0), (800.0, 530.0), [:range(0)]),
+    ((695.0, 300.0), (695.0, 700.0), [:range(0)]),
+  )
+  expect hidden_tails(game, [], [first, label_between(1, from, to)]) == hidden
+}
+
 // The map is all marks, apart from two clearings that are just big enough for the name. Both are
 // south of its range, and the nearer is on the foot of another.
 fn place_between_ranges(discs: [Disc]) -> Rect? {
@@ -93,7 +117,7 @@ fn place_between_ranges(discs: [Disc]) -> Rect? {
   bounds = Rect { left: 850, top: 400, right: 950, bottom: 950 }
   page = Page.new(bounds, [Rect { ..bounds, top: 450, bottom: 900 }])
   rival: List<Point> = [point(970.0, 400.0), point(970.0, 448.0)]
-  search(page, [], discs, [rival], entry, [at], 700, budget: F64.infinity())?.plate
+  search(page, [], discs, [], [rival], entry, [at], 700, budget: F64.infinity())?.plate
 }
 
 test "a range's name only lies on another if no other place has a clear tail" {

@@ -139,15 +139,23 @@ fn warn_of_names(left_off: [Entry]) {
   }
 }
 
+fn warn_of_tails(astray: [Entry]) {
+  claim io.print_error.calls.size == astray.size
+
+  for entry in astray {
+    io.print_error("rug: this name's tail is partly hidden: {entry.citation()}")
+  }
+}
+
 fn main() -> u8 {
   // A run that succeeds has told of every tangled turn in the game that it prints, and of every
-  // name that its map leaves off.
+  // name that its map leaves off or whose tail it hides.
   claim after gazetteer.compile(played, _, _) returned _ {
     result != 0 or warn_of_tangles(played.tangled_turns) called
   }
 
   claim after chart.draw(_, _, _) returned drawn {
-    result != 0 or warn_of_names(drawn.left_off) called
+    result != 0 or (warn_of_names(drawn.left_off) called and warn_of_tails(drawn.astray) called)
   }
 
   options = cli.read<Options>("rug") catch e { return refuse(e) }
@@ -176,16 +184,17 @@ fn main() -> u8 {
   entries = gazetteer.compile(played, players, home.town)
   proof gazetteer.played_game_is_fit_to_print(entries, played, players)
   proof facts.household_is_told_of(entries, played, players, home)
-  (output, left_off): (Text, List<Entry>) = if options.story {
-    (gazetteer.as_text(played.seed, entries), [])
+  (output, left_off, astray): (Text, List<Entry>, List<Entry>) = if options.story {
+    (gazetteer.as_text(played.seed, entries), [], [])
   } else {
     drawn = chart.draw(played, players, entries)
-    (drawn.svg, drawn.left_off)
+    (drawn.svg, drawn.left_off, drawn.astray)
   }
 
   io.save_or_print(out, add => add(output)) catch e { return io.report(1, "rug: {e}") }
 
   warn_of_tangles(played.tangled_turns)
   warn_of_names(left_off)
+  warn_of_tails(astray)
   0
 }

@@ -268,6 +268,17 @@ test "a tangled turn is reported by its bone's number on the map" with scenarios
   })
 }
 
+// Road 5 is hemmed in by medallions, in a corner of the rug.
+test "a name that has no place with a clear tail is printed, and reported" with scenarios {
+  set_time_limit(120s)
+  stderr = "rug: this name's tail is partly hidden: 5. Grandmother’s Scenic Route (I1)\n"
+  with_tool(() => {
+    expect run_command("--seed 2747 --out map.svg") == CommandResult { stderr }
+    svg = read_file("map.svg") else panic("it was saved")
+    expect svg.count("class='name'") == svg.count("class='entry'")
+  })
+}
+
 test "a name is tidied before it's counted" with scenarios {
   stdout = """
     The Country on the Rug, seed 1

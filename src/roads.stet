@@ -1,15 +1,18 @@
 // Prints each bone's road, from the hand that flicked it, with a medallion at every ricochet.
 import markup
 import math { tau }
+import ./country { Event, Feature }
 import ./game { Bone, Game }
-import ./geometry { Point, angle_of, direction, distance }
+import ./geometry { Point, angle_of, direction, distance, point }
 import ./ink {
   Ink, Pose, centered_text, disc, fill, group, line, off_register, outline, pair, stamp, stroke,
 }
+import ./sight { Stroke }
 import ./survey { herd_radius, medallion_radius, town_radius }
 
 pub const road_width = 19.0
 const arrow_spacing = 130.0
+const signpost_radius = 11.0
 
 // Each road has a color and a stitch down its middle, and twelve in a row all differ.
 pub fn road_ink(bone: Int) -> Ink { [Ink.cream, :gold, :sky, :pink][bone % 4] }
@@ -95,23 +98,22 @@ pub fn medallion(at: Point) -> Html {
   group("medallion", marks)
 }
 
-// Spaces arrows evenly along one leg, keeping clear of its ends.
-fn arrows(points: [Point], ink: Ink) -> List<Html> {
+// Spaces arrows evenly along one leg, keeping clear of its ends. Returns the points that get one.
+fn arrows(points: [Point]) -> List<Int> {
   var length = 0.0
   for i in 1..points.size { length += distance(points[i - 1], points[i]) }
   spacing = length / max((length / arrow_spacing).round(), 2.0)
 
-  var marks = List<Html>(), travelled = 0.0, next = spacing
+  var places = List<Int>(), travelled = 0.0, next = spacing
   for i in 1..points.size {
     travelled += distance(points[i - 1], points[i])
     if travelled >= next and travelled < length - spacing / 2.0 {
-      degrees = angle_of(points[i] - points[i - 1]).to_degrees()
-      marks.push(stamp(:arrow, points[i], ink, Pose { scale: 1.25, degrees }))
+      places.push(i)
       next += spacing
     }
   }
 
-  marks
+  places
 }
 
 // A road is one unbroken line, and its dark edge shows which road is on top at a crossing.
@@ -125,7 +127,11 @@ pub fn road(number: Int, bone: Bone) -> Html {
 
   for i, leg in bone.legs {
     points = leg.points(bone.leg_start(i))
-    marks.append(arrows(points, ink))
+    for j in arrows(points) {
+      degrees = angle_of(points[j] - points[j - 1]).to_degrees()
+      marks.push(stamp(:arrow, points[j], ink, Pose { scale: 1.25, degrees }))
+    }
+
     if leg.ending is :over_ruck(_) {
       degrees = angle_of(leg.to - points[points.size - 2]).to_degrees()
       marks.push(stamp(:gate, leg.to, pose: Pose { degrees }))
@@ -136,18 +142,56 @@ pub fn road(number: Int, bone: Bone) -> Html {
   group("road", marks)
 }
 
-// Numbers the road where it leaves each town, since the other road there may look just like it.
-pub fn signposts(number: Int, bone: Bone) -> List<Html> {
-  var posts = List<Html>()
+fn ways_out_of_town(bone: Bone) -> List<Point> {
+  var posts = List<Point>()
   for i in 1..bone.legs.size {
     if bone.legs[i - 1].ending is not (:into_bone(_) | :at_rest) { continue }
     town = bone.leg_start(i)
     way_out = bone.legs[i].points(town).first_where(at => distance(at, town) >= town_radius)
     toward = ((way_out else bone.legs[i].to) - town).normalize_or_zero()
-    posts.push(group("signpost", [badge(number, town + toward * (town_radius - 4.0), 11.0)]))
+    posts.push(town + toward * (town_radius - 4.0))
   }
 
   posts
+}
+
+// Numbers the road where it leaves each town, since the other road there may look just like it.
+pub fn signposts(number: Int, bone: Bone) -> List<Html> {
+  ways_out_of_town(bone).map(at => group("signpost", [badge(number, at, signpost_radius)]))
+}
+
+// Returns strokes that cover all that `road` and `signposts` print, apart from on a medallion.
+pub fn footprint(number: Int, bone: Bone) -> List<Stroke> {
+  owner = Feature.road(number)
+  var strokes = ways_out_of_town(bone)
+    .map(at => Stroke { owner, from: at, to: at, radius: signpost_radius + 3.0 })
+  for i, leg in bone.legs {
+    points = leg.points(bone.leg_start(i))
+    for j in 1..points.size {
+      strokes.push(Stroke { owner, from: points[j - 1], to: points[j], radius: road_width / 2.0 })
+    }
+
+    // An arrow's barbs and a gate's two sides stick out from the road. See stamps.svg.
+    for j in arrows(points) {
+      ahead = (points[j] - points[j - 1]).normalize_or_zero()
+      from = points[j] + ahead.rotate(point(-7.0, -11.0))
+      to = points[j] + ahead.rotate(point(-7.0, 11.0))
+      strokes.push(Stroke { owner, from, to, radius: 8.0 })
+    }
+
+    if leg.ending is not :over_ruck(_) { continue }
+    ahead = (leg.to - points[points.size - 2]).normalize_or_zero()
+    for aside in [-21.0, 21.0] {
+      strokes.push(Stroke {
+        owner: :pass(Event { bone: number, leg: i }),
+        from: leg.to + ahead.rotate(point(-21.0, aside)),
+        to: leg.to + ahead.rotate(point(21.0, aside)),
+        radius: 6.5,
+      })
+    }
+  }
+
+  strokes
 }
 
 // The hand reaches in over the border, square to the edge.

@@ -14,5 +14,5 @@ test "a route visits every bounce in order" {
 
 test "even a short leg has an arrow" {
   (steps, count) = each((10, 1), (65, 4))
-  expect arrows(List.filled_by(steps + 1, i => point(F64(i) * 10.0, 0.0)), :gold).size == count
+  expect arrows(List.filled_by(steps + 1, i => point(F64(i) * 10.0, 0.0))).size == count
 }

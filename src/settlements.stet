@@ -1,17 +1,24 @@
 // Prints the herds, and the towns that collisions founded.
 import markup
 import ./country { Herd }
-import ./game { Animal }
+import ./game { Animal, Bone }
 import ./geometry { Point, direction, point }
 import ./ink { Pose, Stamp, disc, fill, group, off_register, outline, stamp, stroke }
 import ./roads { badge, road_ink, star }
 import ./survey { herd_radius, town_radius }
+
+pub const herd_badge_radius = 15.0
 
 table likeness(animal: Animal) -> Stamp {
   :horse => :horse
   :camel => :camel
   :sheep => :sheep
   :goat  => :goat
+}
+
+// An island's takes in its beach, give or take the wobble.
+pub fn pasture_radius(bone: Bone) -> F64 {
+  herd_radius + if bone.is_marooned { 11.0 } else { 0.0 }
 }
 
 // A pasture has a rim in its road's color. An island has a ragged beach instead.
@@ -54,7 +61,7 @@ pub fn herd(number: Int, which: Herd, gate: Point, is_island: Bool) -> Html {
     marks.push(stamp(animal, at, :indigo, pose))
   }
 
-  marks.push(badge(number, gate, 15.0))
+  marks.push(badge(number, gate, herd_badge_radius))
   group("herd", marks)
 }
 

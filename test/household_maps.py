@@ -5,6 +5,7 @@ import multiprocessing
 import crowded_maps
 import household
 import landmarks
+import tails
 from read_maps import FAMILY, READERS, read
 
 PICTURES = ["glasses", "book", "phone", "teddy", "parcel", "slipper", "dumplings", "wool"]
@@ -18,8 +19,8 @@ WIDEST_NAMES = [f"{i:W>40}" for i in range(10)]
 LONG_TOWN = "The Parish of Much Wenlock & <Homer> End"
 
 
-# The widest names are all on the map, but one may have had to settle for a partly hidden tail.
-WIDEST_READERS = (*crowded_maps.READERS, landmarks, household)
+# The widest names are all on the map, but a range's may have had to settle for lying on another.
+WIDEST_READERS = (*crowded_maps.READERS, landmarks, tails, household)
 
 
 def read_all_names(seed, bones, family, facts, is_widest=False):

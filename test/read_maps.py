@@ -39,10 +39,10 @@ if __name__ == "__main__":
         (316, 9, ["Mum"]),
         (11794, 16, ["Mum", "Dad", "Priya", "Gran", "Jo"]),
     ]
-    games += [(seed, 9, FAMILY) for seed in [*range(1, 13), 17, 128, 131, 172, 200030, 620468]]
+    games += [(seed, 9, FAMILY) for seed in [*range(1, 13), 17, 128, 131, 172, 200030]]
+
+    # On each of these, the handiest place for some name has its tail under a road.
+    games += [(seed, 9, FAMILY) for seed in [47, 37917, 147076, 620468]]
     with multiprocessing.Pool() as pool:
         warnings = pool.starmap(read, games, chunksize=1)
-        assert not any(warnings), warnings
-
-        # Each of these has a town that's hemmed in, whose name may have no place with a clear tail.
-        pool.starmap(read, [(37917, 9, FAMILY), (147076, 9, FAMILY)])
+    assert not any(warnings), warnings

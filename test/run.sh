@@ -18,7 +18,7 @@ fi
 # There's no room for all of this player's landmarks' names.
 "$PROGRAM" --seed 4 WWWWWWWWWWWWWWWWWWWWWWWWWWWWWWWWWWWWWWWW > crowded.svg 2> told.txt
 missing=$(($(grep -c "class='entry'" crowded.svg) - $(grep -c "class='name'" crowded.svg)))
-if [ "$missing" != 5 ] || [ "$(grep -c . told.txt)" != 5 ]; then
+if [ "$missing" != 5 ] || [ "$(grep -c 'no room' told.txt)" != 5 ]; then
   echo "five names should be left off and reported, but $missing are left off, and it said:"
   cat told.txt
   exit 1

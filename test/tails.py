@@ -28,9 +28,6 @@ def check(sheet):
         # A town's or a hazard's own tail ends at its middle, and a road's may end at its own herd.
         others = [(at, radius) for at, radius in discs if math.dist(at, tip) > 1]
         others += [(at, HERD_RADIUS) for i, at in enumerate(herds, 1) if not name.startswith(f"{i}.")]
-
-        # A medallion on a hazard's rim counts as part of it.
-        rim = HAZARD_RADIUS + MEDALLION_RADIUS if tip in hazards else 0
-        others += [(at, MEDALLION_RADIUS) for at in medallions if math.dist(at, tip) >= rim]
+        others += [(at, MEDALLION_RADIUS) for at in medallions]
         for at, radius in others:
             assert all(math.dist(at, spot) >= radius for spot in thread), f"{name} runs under {at}"
