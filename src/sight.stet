@@ -9,8 +9,9 @@ pub const half_thread = 3.5
 // All that's within `radius` of a line. It's printed as part of `owner`.
 pub data Stroke { owner: Feature, from: Point, to: Point, radius: F64 }
 
-// The way from a plate to a landmark, as `length` spots that are one unit apart.
-pub type Trail { start: Point, heading: Point, length: Int, hidden: List<Int> = [] }
+// The way from a plate to a landmark, as `length` spots that are one unit apart. It first
+// touches the landmark at `arrival`.
+pub type Trail { start: Point, heading: Point, length: Int, arrival: Int, hidden: List<Int> = [] }
 
 fn Trail.spots_under(self, stroke: Stroke) -> List<Int> {
   // Here x runs along the trail, and y across it.
@@ -29,14 +30,23 @@ fn Trail.spots_under(self, stroke: Stroke) -> List<Int> {
   spots
 }
 
-// The trail ends early if it meets a stroke of its own landmark, and the rest hide parts of it.
+// The strokes of `own` are the landmark, and the rest hide parts of the trail.
 pub fn Trail.new(from: Point, to: Point, own: Feature, strokes: [Stroke]) -> Trail {
   length = distance(from, to).to_int(0) else panic("the map is finite")
-  var trail = Trail { start: from, heading: (to - from).normalize_or_zero(), length }
+  var trail = Trail {
+    start: from,
+    heading: (to - from).normalize_or_zero(),
+    length,
+    arrival: length,
+  }
+
   for stroke in strokes {
     spots = trail.spots_under(stroke)
-    if spots.is_empty() { continue }
-    if stroke.owner == own { trail.length = spots[0] } else { trail.hidden.extend(spots) }
+    if stroke.owner != own {
+      trail.hidden.extend(spots)
+    } else if spots.first() is some(spot) {
+      trail.arrival = min(trail.arrival, spot)
+    }
   }
 
   trail
@@ -52,13 +62,14 @@ pub fn Trail.is_spoiled_by(self, strokes: [Stroke]) -> Bool {
   not spots.is_empty() and @is_clear() and not Trail { ..self, hidden: @hidden + spots }.is_clear()
 }
 
-// Whether the tail soon comes out from under each stroke, and is seen to reach its landmark.
+// Whether the tail soon comes out from under each stroke, and is in view from just before it
+// arrives to its end.
 pub fn Trail.is_clear(self) -> Bool {
-  spots = @hidden.filter(spot => spot < @length).sorted()
+  spots = @hidden.sorted()
   var gap_start = 0
   for i, spot in spots {
     if i == 0 or spot - spots[i - 1] > glimpse { gap_start = spot }
-    if spot - gap_start >= longest_gap or spot >= @length - glimpse { return false }
+    if spot - gap_start >= longest_gap or spot >= @arrival - glimpse { return false }
   }
 
   true

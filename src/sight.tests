@@ -1,3 +1,5 @@
+import ./country { Event }
+
 // Returns a stretch of road that crosses the x axis at this angle.
 fn crossing(bone: Int, x: F64, degrees: F64) -> Stroke {
   half = point(degrees.to_radians().cos(), degrees.to_radians().sin()) * 400.0
@@ -25,7 +27,16 @@ test "two roads that are close together hide a tail as one wide one would" {
   expect not is_clear_under([crossing(2, 130.0, 90.0), crossing(1, 100.0, 90.0)])
 }
 
-test "a road's tail has arrived once it meets that road" {
-  expect is_clear_under([crossing(1, 300.0, 90.0), crossing(0, 200.0, 90.0)])
-  expect not is_clear_under([crossing(0, 200.0, 90.0), crossing(1, 175.0, 90.0)])
+test "a road's tail is in view as it meets that road, and from then on" {
+  own = crossing(0, 200.0, 90.0)
+  expect is_clear_under([own, crossing(1, 150.0, 90.0)])
+  expect not is_clear_under([own, crossing(1, each(175.0, 200.0, 300.0), 90.0)])
+}
+
+test "a pass's tail hasn't arrived just because it meets the side of its gate" {
+  pass = Feature.pass(Event { bone: 0, leg: 0 })
+  gate = Stroke { ..crossing(0, 270.0, 90.0), owner: pass }
+  expect Trail(point(0.0, 0.0), point(300.0, 0.0), pass, [gate]).is_clear()
+  road = crossing(0, 300.0, 90.0)
+  expect not Trail(point(0.0, 0.0), point(300.0, 0.0), pass, [gate, road]).is_clear()
 }

@@ -42,7 +42,7 @@ if __name__ == "__main__":
     games += [(seed, 9, FAMILY) for seed in [*range(1, 13), 17, 128, 131, 172, 200030]]
 
     # On each of these, the handiest place for some name has its tail under a road.
-    games += [(seed, 9, FAMILY) for seed in [47, 37917, 147076, 620468]]
+    games += [(seed, 9, FAMILY) for seed in [47, 1139, 37917, 147076, 620468]]
     with multiprocessing.Pool() as pool:
         warnings = pool.starmap(read, games, chunksize=1)
     assert not any(warnings), warnings
