@@ -1,7 +1,10 @@
 # Notes
 
 ## Open questions
-None.
+1. Should a run refuse if the shell sends its output to the household file, as `>> home.txt` does? Only
+   `--out` is checked. With `> home.txt`, the shell has emptied the file before the run starts.
+2. On a map that's too crowded for all its names, should a clear tail give way to another name? For
+   now it doesn't, so a name can be left off, and reported, that would fit if a tail were hidden.
 
 ## Rules that must always hold
 1. I can follow any road with a finger, bounce by bounce, from the flick to the herd.

@@ -340,7 +340,8 @@ fn search(
     rects => rects.filter(rect => not rect.misses(window))
   )
 
-  // A tail may leave the window, but it's never longer than the way to the window's middle.
+  // A tail may end outside the window, but on a part of the course that's no further from its plate
+  // than the landmark is.
   near_strokes = strokes.filter(stroke => distance(stroke.from, entry.landmark.at) < 3.0 * reach)
   near_rivals = rivals.filter(spine => lies_on_range(window, spine))
   var best: Label? = none, least = budget
