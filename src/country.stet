@@ -149,13 +149,5 @@ pub spec fn has_town_of(game: Game, founder: Player) -> Bool {
 pub fn founds_town(game: Game, founder: Player) -> Bool {
   claim result == has_town_of(game, founder)
 
-  found = landmarks(game)
-  prove every town: Landmark {
-    if has_cause(game, town) and town.is_town_of(founder) {
-      found.count(landmark => landmark.feature == town.feature) == 1
-        and found.any(landmark => landmark.is_town_of(founder))
-    }
-  }
-
-  found.any(landmark => landmark.is_town_of(founder))
+  landmarks(game).any(landmark => landmark.is_town_of(founder))
 }

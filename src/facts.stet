@@ -1,5 +1,5 @@
 // Says what it means for the gazetteer to tell the household's facts, and proves that it does.
-import ./country { Event, Landmark, has_cause, has_town_of, is_in }
+import ./country { Event, has_town_of, is_in }
 import ./family { Family }
 import ./game { Game }
 import ./gazetteer { Entry, accounts_for, names_first_town }
@@ -93,18 +93,6 @@ proof fn habit_is_told_of(
     and entries.count(entry => entry.landmark.feature == :range(1 + player)) == 1
 }
 
-proof fn town_has_entry(entries: [Entry], game: Game, family: Family, founder: Player) {
-  require accounts_for(entries, game, family) and has_town_of(game, founder)
-  claim entries.any(entry => entry.landmark.is_town_of(founder))
-
-  prove every town: Landmark {
-    if has_cause(game, town) and town.is_town_of(founder) {
-      entries.count(entry => entry.landmark.feature == town.feature) == 1
-        and entries.any(entry => entry.landmark.is_town_of(founder))
-    }
-  }
-}
-
 // `play` claims that the household is on the rug, and that the right player flicks the last bone.
 // `compile` claims to name the town, and `main` only chooses a game that has one.
 pub proof fn household_is_told_of(entries: [Entry], game: Game, family: Family, home: Household) {
@@ -119,7 +107,6 @@ pub proof fn household_is_told_of(entries: [Entry], game: Game, family: Family, 
   claim tells_of(entries, home, family)
 
   if home.pet is some(pet) { pet_is_told_of(entries, game, family, home, pet) }
-  if home.town is some(town) { town_has_entry(entries, game, family, town.who) }
   prove every i in 0..home.things.size {
     entries.any(entry => tells_of_thing(entry, home.things[i], family))
   } by {

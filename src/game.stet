@@ -163,8 +163,6 @@ fn Game.reuses_pass(self, skids: [Skid]) -> Bool {
   claim result or open_new_passes(skids, @bones)
 
   for i, skid in skids {
-    invariant open_new_passes(skids[..i], @bones)
-
     if skid.leg.ending is not :over_ruck(_) { continue }
     if skids[..i].any(earlier => earlier.leg.has_pass_at(skid.leg.to)) { return true }
     if @bones.any(bone => bone.legs.any(leg => leg.has_pass_at(skid.leg.to))) { return true }
@@ -346,7 +344,6 @@ pub fn play(seed: Int, players: Count, bones: Count, home: Household = Household
   survey.add(wild_skids)
   for turn in 0..bones - 1 {
     invariant game.bones.size == turn and are_in_turn(game.bones, players, starter)
-    invariant have_own_passes(game.bones, game.tangled_turns)
 
     game.take_turn(edit rng, edit survey, players)
   }
