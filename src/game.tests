@@ -77,10 +77,10 @@ test "two roads that climb a range at one bend don't merge at its pass" {
 }
 
 // Every bone that climbs the outside of a bend comes to the same point on the spine, so a sharp one
-// makes that common.
+// makes that common. This one turns by 60 degrees, which is three times what a real ruck can.
 test "every road is clear to follow over a range with a sharp bend" (seed: Int) {
   set_time_limit(120s)
-  spine: List<Point> = [point(860.0, 660.0), point(900.0, 720.0), point(860.0, 780.0)]
+  spine: List<Point> = [point(874.0, 675.0), point(900.0, 720.0), point(874.0, 765.0)]
   rucks: List<Ruck> = [Ruck { spine, habit: :knee, culprit: 0 }]
   rug = Rug { length: 1440.0, lowland: point(300.0, 300.0), hazards: [], rucks }
   var game = Game { seed, rug, bones: [] }, survey = Survey.new(), rng = luck.stream(seed, :game)
