@@ -94,3 +94,40 @@ test "the town's founder follows a tea line that comes later" with scenarios {
 test "our town is never under Tea" with scenarios {
   expect_story("town_under_tea", "-s 132 -b 6 Mum Dad Priya", "town | Mum | Ashby-de-la-Zouch\n")
 }
+
+test "a range gives up its name to our town" with scenarios {
+  facts = "town | Priya | The Sitting-Down Hills\n"
+  expect_story("town_takes_name", "-s 2 -b 6 Mum Dad Priya", facts)
+}
+
+test "a pass and a town give up their names to a habit and a thing" with scenarios {
+  facts = """
+    habit | Mum | Great Cat Pass | chased the cat
+    thing | Dad | teddy | Lower Sorry | dropped Ted
+
+    """
+  expect_story("habit_takes_name", "-s 2 -b 6 Mum Dad Priya", facts)
+}
+
+test "a third thing is a further hazard" with scenarios {
+  facts = """
+    thing | Dad | glasses | Cape Spectacles | put his glasses down
+    thing | Mum | book | Overdue Point | lost her place
+    thing | Priya | phone | The Low Battery | left it charging
+
+    """
+  expect_story("further_thing", "-s 7 -b 4 Mum Dad Priya", facts)
+}
+
+test "the turns go round when two players share a name" with scenarios {
+  expect_story("tea_two_jos", "-s 1 -b 7 Jo Mum Jo", "tea | Mum\n")
+}
+
+test "a flick that would reuse a pass isn't played" with scenarios {
+  set_time_limit(120s)
+  expect_story("own_passes", "-s 11794 -b 16 Mum Dad Priya Gran Jo")
+}
+
+test "the last seed and number of bones tell the story" with scenarios {
+  expect_story("pass_blame", "-s 1 -b 9 --seed 18 --bones 4")
+}
