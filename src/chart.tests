@@ -1,8 +1,7 @@
 import ./game { Animal, play }
 import ./gazetteer { compile }
 import ./household
-
-type Few = Int where 1 <= it <= 10
+import ./samples { Few }
 
 test "the printed map has a flick, a road and a herd of the right animal for each bone" (
   seed: Int,

@@ -1,6 +1,5 @@
 import ./game { play }
-
-type Few = Int where 1 <= it <= 12
+import ./samples { Few }
 
 test "each accident leaves one landmark" (seed: Int, players: Few, bones: Few) {
   game = play(seed, players, bones)

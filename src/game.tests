@@ -1,12 +1,10 @@
 import ./finger
 import ./geometry { direction, distance, distance_to, point }
-import ./homes { with_things }
 import ./rug { Ruck, hazard_radius, hem, ruck_radius }
+import ./samples { Few, with_things }
 import ./sea { is_at_sea }
 import ./skid { stride }
 import ./survey { herd_radius }
-
-type Few = Int where 1 <= it <= 12
 
 test "the players take turns" {
   turns = play(7, 3, 5).bones.map(bone => (bone.player, bone.attempt))

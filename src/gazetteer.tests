@@ -1,8 +1,7 @@
 import ./game { play }
 import ./geometry { point }
 import ./household
-
-type Few = Int where 1 <= it <= 10
+import ./samples { Few }
 
 test "grid references count from the northwest corner" {
   expect grid_reference(point(0.0, 0.0)) == "A1"
@@ -194,7 +193,7 @@ test "every fact is told, and with no further things nothing else moves or is re
   bones: Few,
   pet: Who,
   things: [Who; 2],
-  habits: [Bool; 10],
+  habits: [Bool; 12],
 ) {
   family: Family = List.filled_by(players, i => "<{i}>")
   var facts = List<Text>(), told = Map<Feature, (Text, Int, Text)>()

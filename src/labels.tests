@@ -3,8 +3,7 @@ import ./country { Event }
 import ./game { play }
 import ./gazetteer { compile }
 import ./luck
-
-type Few = Int where 1 <= it <= 10
+import ./samples { Few }
 
 fn place_for(game: Game, entries: [Entry]) -> List<Label> {
   var rng = luck.stream(game.seed, :printing)

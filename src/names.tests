@@ -3,8 +3,7 @@ import ./game { play }
 import ./gazetteer { compile }
 import ./geometry { point }
 import ./household { Household }
-
-type Few = Int where 1 <= it <= 10
+import ./samples { Few }
 
 fn names_for(seed: Int, family: Family) -> List<Text> {
   game = play(seed, family.size, 9)

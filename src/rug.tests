@@ -1,6 +1,4 @@
-import ./homes { with_things }
-
-type Few = Int where 1 <= it <= 12
+import ./samples { Few, with_things }
 
 test "everyone makes a ruck" (seed: Int, players: Few, bones: Few) {
   rug = lay_out(seed, players, bones)

@@ -1,5 +1,8 @@
-// Households for other modules' tests.
+// Inputs that the other modules' tests share.
 import ./household { Household, Thing }
+
+// The number of players or of bones in a generated game. README.md gives this range.
+pub type Few = Int where 1 <= it <= 12
 
 // The first player left this many parcels lying about.
 pub fn with_things(count: Size) -> Household {
