@@ -3,12 +3,10 @@ import collections
 import math
 import re
 
+from radii import HAZARD_RADIUS, HERD_RADIUS, RANGE_RADIUS
 from sheet import ROUNDING, SVG, center, distance_to, is_at_sea, middle, plate, points, stamps
 
 GRID_SQUARE = 180
-HERD_RADIUS = 70
-HAZARD_RADIUS = 78
-RANGE_RADIUS = 40
 RANGE_TAIL_REACH = 25  # A range's tail stops at the foot of its peaks.
 STRIDE = 12  # A bone turns back within this distance of what it hits.
 HEM = 46
@@ -56,10 +54,9 @@ def drawn_landmarks(sheet):
 def name_and_tip(sheet, entry):
     """Returns the entry's name on the map, and where its tail ends if it has one."""
     [name] = sheet.names_of(entry)
-    threads = [points(tail[0]) for tail in sheet.groups("tail")]
-    tips = [tip for root, tip in threads if plate(name).has(root)]
-    assert len(tips) == 1 or (not tips and kind_of(entry) == "sea"), entry
-    return name, tips[0] if tips else None
+    tail = sheet.tail_of(name)
+    assert tail or kind_of(entry) == "sea", entry
+    return name, tail.tip if tail else None
 
 
 def is_open_tea(sheet, at):

@@ -1,6 +1,7 @@
 """Reads every name on the map, and every line of the gazetteer."""
 import math
 
+from radii import GATE_RADIUS, HAZARD_RADIUS, HERD_RADIUS, MEDALLION_RADIUS, ROAD_RADIUS, TOWN_RADIUS
 from sheet import ROUNDING, SVG, Box, center, middle, numbers, pairs, plate, points, rect_box, stamps
 
 SMALLEST_TYPE = 14
@@ -9,6 +10,8 @@ ASCENT, DESCENT = 0.8, 0.24  # These are in ems.
 # How far each stamp that's printed among the words reaches from its middle, in stamps.svg.
 REACH = {"#arrow": 15, "#ger": 24, "#bowl": 36, "#knot": 43, "#peak": 46}
 ANIMAL_REACH = 60
+
+PEAK_CORE = 9.5  # A range's name may tuck in over the rest of a peak.
 
 
 def box_around(at, across, down):
@@ -98,16 +101,14 @@ def gap(box, at):
 
 def spots_to_keep_clear(sheet):
     """Returns the discs that a reader needs to see, each as its middle and its radius."""
-    discs = [(middle(herd), 70) for herd in sheet.groups("herd")]
-    discs += [(middle(town), 54) for town in sheet.groups("town")]
-    discs += [(middle(medallion), 40) for medallion in sheet.groups("medallion")]
-    discs += [(stamps(hazard)[0][1], 70) for hazard in sheet.groups("hazard")]
-
-    # A range's name may tuck in over the foot of a peak.
-    discs += [(at, 9.5) for _, at in stamps(sheet.groups("mountains")[0])]
+    discs = [(middle(herd), HERD_RADIUS) for herd in sheet.groups("herd")]
+    discs += [(middle(town), TOWN_RADIUS) for town in sheet.groups("town")]
+    discs += [(middle(medallion), MEDALLION_RADIUS) for medallion in sheet.groups("medallion")]
+    discs += [(stamps(hazard)[0][1], HAZARD_RADIUS) for hazard in sheet.groups("hazard")]
+    discs += [(at, PEAK_CORE) for _, at in stamps(sheet.groups("mountains")[0])]
     for road in sheet.groups("road"):
-        discs += [(at, 9.5) for at in points(road[0])]
-        discs += [(at, 26) for name, at in stamps(road) if name == "gate"]
+        discs += [(at, ROAD_RADIUS) for at in points(road[0])]
+        discs += [(at, GATE_RADIUS) for name, at in stamps(road) if name == "gate"]
 
     for kind in ("flick", "signpost", "herd"):
         badges = [group.findall(SVG + "circle")[-1] for group in sheet.groups(kind)]

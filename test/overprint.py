@@ -3,16 +3,13 @@ import collections
 import math
 import re
 
-from sheet import SVG, Box, center, distance_to, is_at_sea, middle, numbers, pairs, plate, points, rect_box, stamps
+from radii import GATE_RADIUS, HAZARD_RADIUS, TOWN_RADIUS
+from sheet import SVG, Box, center, distance_to, is_at_sea, middle, mix, numbers, pairs, plate, rect_box, stamps
 
 # A tail may go under these, if it soon comes out again and is then seen to reach its landmark.
 CROSSABLE = ("road", "signpost", "tail")
 LONGEST_CROSSING = 50
 SHORTEST_ARRIVAL = 10
-
-TOWN_RADIUS = 54
-HAZARD_RADIUS = 78
-GATE_RADIUS = 26
 
 # This covers all that's within `reach` of the line, and all inside it too if it's filled.
 Shape = collections.namedtuple("Shape", "line reach is_filled")
@@ -39,10 +36,6 @@ def flatten(path):
             assert command == "Z", path
             line.append(line[0])
     return [[at for at, before in zip(line, [None, *line]) if at != before] for line in lines]
-
-
-def mix(a, b, t):
-    return a[0] + (b[0] - a[0]) * t, a[1] + (b[1] - a[1]) * t
 
 
 def on_curve(controls, t):
@@ -135,15 +128,11 @@ class Overprint:
     def hides(self, entry, slack=0):
         """With `slack`, this takes everything to be that much larger, and the reader that much fussier."""
         [name] = self.sheet.names_of(entry)
-        tails = [tail for tail in self.sheet.groups("tail") if plate(name).has(points(tail[0])[0])]
-        if not tails:
+        tail = self.sheet.tail_of(name)
+        if not tail:
             return False
-        [tail] = tails
-        root, tip = points(tail[0])
-        own, radius = self.landmark(entry, tip)
-        steps = math.ceil(math.dist(root, tip)) + 1
-        thread = [mix(root, tip, step / steps) for step in range(steps + 1)]
-        thread = [at for at in thread if not plate(name).has(at) and math.dist(at, tip) >= radius]
+        own, radius = self.landmark(entry, tail.tip)
+        thread = [at for at in tail.spots() if not plate(name).has(at) and math.dist(at, tail.tip) >= radius]
         if thread and entry.number and not slack:
             reached = covered(thread, [it for layer in own for it in self.inked[layer]], 0)
             thread = thread[:min(reached, default=len(thread))]
@@ -152,12 +141,12 @@ class Overprint:
 
         layers = list(self.inked)
         hidden = set()
-        for layer in layers[layers.index(tail) + 1:]:
+        for layer in layers[layers.index(tail.group) + 1:]:
             if layer is name or layer in own:
                 continue
             inked = self.inked[layer]
             if radius == GATE_RADIUS:  # A pass's own gate is printed with its road.
-                inked = [it for it in inked if any(math.dist(at, tip) > 40 for at in it[0].line)]
+                inked = [it for it in inked if any(math.dist(at, tail.tip) > 40 for at in it[0].line)]
             under = covered(thread, inked, slack)
             if under and layer.get("class") not in CROSSABLE:
                 return True

@@ -27,6 +27,19 @@ class Box(collections.namedtuple("Box", "left top right bottom")):
         ]
 
 
+class Tail(collections.namedtuple("Tail", "group name root tip")):
+    """A tail runs from its root, under the plate of its name, to its tip."""
+
+    def spots(self):
+        """Returns points all along it, less than 1 apart."""
+        steps = math.ceil(math.dist(self.root, self.tip)) + 1
+        return [mix(self.root, self.tip, step / steps) for step in range(steps + 1)]
+
+
+def mix(a, b, t):
+    return a[0] + (b[0] - a[0]) * t, a[1] + (b[1] - a[1]) * t
+
+
 def center(circle):
     return float(circle.get("cx")), float(circle.get("cy"))
 
@@ -116,6 +129,21 @@ class Sheet:
         self.layers = list(self.svg.find(SVG + "g"))
         ground = next(layer for layer in self.layers if layer.get("fill") == "url(#scales)")
         self.width, self.length = numbers(ground.get("d"))[2:4]
+        self.tails = self.find_tails()
+
+    def find_tails(self):
+        plates = [(plate(name), name) for name in self.groups("name")]
+        tails = []
+        for group in self.groups("tail"):
+            root, tip = points(group[0])
+            [name] = [name for box, name in plates if box.has(root)]
+            tails.append(Tail(group, name, root, tip))
+        return tails
+
+    def tail_of(self, name):
+        """Returns the name's tail, or None if it has none."""
+        [tail] = [tail for tail in self.tails if tail.name is name] or [None]
+        return tail
 
     def owner(self, number):
         """Returns who flicked this bone, counting back from whoever upsets the tea."""

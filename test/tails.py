@@ -1,12 +1,8 @@
 """Follows each name's tail, which would seem to belong to anything that it disappears under."""
 import math
 
-from sheet import middle, plate, points, stamps, words
-
-HERD_RADIUS = 70
-TOWN_RADIUS = 54
-HAZARD_RADIUS = 78
-MEDALLION_RADIUS = 40
+from radii import HAZARD_RADIUS, HERD_RADIUS, MEDALLION_RADIUS, TOWN_RADIUS
+from sheet import middle, plate, stamps, words
 
 
 def check(sheet):
@@ -16,17 +12,13 @@ def check(sheet):
     medallions = [middle(medallion) for medallion in sheet.groups("medallion")]
     herds = [middle(herd) for herd in sheet.groups("herd")]
     plates = {plate(name): words(name) for name in sheet.groups("name")}
-    for tail in sheet.groups("tail"):
-        root, tip = points(tail[0])
-        [(own, name)] = [(box, name) for box, name in plates.items() if box.has(root)]
-        steps = math.ceil(math.dist(root, tip)) + 1
-        thread = [tuple(a + (b - a) * i / steps for a, b in zip(root, tip)) for i in range(steps + 1)]
-
+    for tail in sheet.tails:
+        own, name, thread = plate(tail.name), words(tail.name), tail.spots()
         for box, other in plates.items():
             assert box == own or not any(map(box.has, thread)), f"{name} runs behind {other}"
 
         # A town's or a hazard's own tail ends at its middle, and a road's may end at its own herd.
-        others = [(at, radius) for at, radius in discs if math.dist(at, tip) > 1]
+        others = [(at, radius) for at, radius in discs if math.dist(at, tail.tip) > 1]
         others += [(at, HERD_RADIUS) for i, at in enumerate(herds, 1) if not name.startswith(f"{i}.")]
         others += [(at, MEDALLION_RADIUS) for at in medallions]
         for at, radius in others:
