@@ -1,13 +1,17 @@
 // Finds a place for each name, and prints it on a solid plate so that no pattern shows through.
 import markup
-import unicode
 import ./country { Feature, Landmark }
+import ./footprints { marks_of }
 import ./game { Game }
 import ./gazetteer { Entry }
 import ./geometry { Point, direction, distance, distance_to, nearest_on, point }
 import ./ink { Ink, fill, group, line, number, off_register, outline, stroke }
-import ./page { Page, Rect, lies_within, share_no_spot }
-import ./roads { road_ink, road_width, route }
+import ./lettering { leading, settings, style_of }
+import ./page {
+  Page, Rect, bottom_right, lies_within, middle, nearest_in, rect_around, share_no_spot, top_left,
+  whole,
+}
+import ./roads { route }
 import ./rug { hazard_radius, width }
 import ./settlements { herd_badge_radius, pasture_radius }
 import ./sight { Stroke, Trail, half_thread }
@@ -15,8 +19,6 @@ import ./survey { flick_radius, herd_radius, medallion_radius, pass_radius, town
 import ./terrain { Peak, range_radius }
 import ./typeset { Font }
 
-const padding = 15.0  // This includes the plate's rim.
-const leading = 1.14
 const search_step = 10
 const thread_clearance = 4.0
 const wedge_length = 44.0
@@ -36,48 +38,6 @@ const buried_tail_cost = hidden_tail_cost + 2.0 * trespass_cost
 // the wrong range.
 const stranded_cost = 800.0
 
-// Plates are placed in order of `turn`, so the names that have to be closest choose first.
-data Style { turn: Int, font: Font, is_capitals: Bool = false, text: Ink, plate: Ink, rim: Ink }
-
-fn style_of(feature: Feature) -> Style {
-  upright = Font { size: 21.0 }
-  italic = Font { size: 20.0, is_italic: true }
-  match feature {
-    :sea(_) => Style {
-      turn: 0,
-      font: Font { ..italic, size: 25.0 },
-      text: :cream,
-      plate: :indigo,
-      rim: :cream,
-    }
-    :town(_) => Style {
-      turn: 1,
-      font: upright,
-      is_capitals: true,
-      text: :gold,
-      plate: :indigo,
-      rim: :gold,
-    }
-    :pass(_) => Style { turn: 2, font: italic, text: :cream, plate: :indigo, rim: :cream }
-    :road(bone) => Style {
-      turn: 3,
-      font: upright,
-      text: :indigo,
-      plate: road_ink(bone),
-      rim: road_ink(bone),
-    }
-    :hazard(_) => Style { turn: 4, font: italic, text: :cream, plate: :indigo, rim: :sky }
-    :range(_) => Style {
-      turn: 5,
-      font: Font { size: 18.0 },
-      is_capitals: true,
-      text: :cream,
-      plate: :blue,
-      rim: :cream,
-    }
-  }
-}
-
 // The plate's tail points at `target`. `cost` is how hard the name is to match to its landmark.
 pub data Label {
   feature: Feature,
@@ -86,93 +46,6 @@ pub data Label {
   plate: Rect,
   target: Point,
   cost: F64,
-}
-
-fn whole(value: F64) -> Int { value.round().to_int() else panic("the map is finite") }
-
-fn rect_around(at: Point, half_width: F64, half_height: F64) -> Rect {
-  Rect {
-    left: whole(at.x - half_width),
-    top: whole(at.y - half_height),
-    right: whole(at.x + half_width),
-    bottom: whole(at.y + half_height),
-  }
-}
-
-fn top_left(rect: Rect) -> Point { point(F64(rect.left), F64(rect.top)) }
-
-fn bottom_right(rect: Rect) -> Point { point(F64(rect.right), F64(rect.bottom)) }
-
-fn middle(rect: Rect) -> Point { top_left(rect).mix(bottom_right(rect), 0.5) }
-
-fn nearest_in(rect: Rect, at: Point) -> Point { at.max(top_left(rect)).min(bottom_right(rect)) }
-
-// Three rectangles cover a disc closely enough for a plate to tuck in beside it.
-fn cover_disc(at: Point, radius: F64) -> List<Rect> {
-  [(1.0, 0.5), (0.87, 0.87), (0.5, 1.0)].map(((x, y)) => rect_around(at, radius * x, radius * y))
-}
-
-fn cover_line(points: [Point], half_width: F64) -> List<Rect> {
-  var rects = List<Rect>()
-  for i in 1..points.size {
-    steps = 1 + whole(distance(points[i - 1], points[i]) / 30.0)
-    for step in 1..=steps {
-      at = points[i - 1].mix(points[i], F64(step) / F64(steps))
-      rects.push(rect_around(at, half_width, half_width))
-    }
-  }
-
-  rects
-}
-
-// Returns everything that a name mustn't hide.
-fn marks_of(game: Game, peaks: [Peak]) -> List<Rect> {
-  var marks = List<Rect>()
-  for bone in game.bones {
-    marks += cover_disc(bone.place(), herd_radius + 8.0)
-    marks += cover_disc(roads.pasture_gate(bone), 19.0)
-    marks += cover_disc(bone.start, flick_radius)
-    marks += cover_disc(bone.start - game.rug.inward_from(bone.start) * 50.0, 36.0)
-    marks += cover_line(route(bone), road_width / 2.0 + 4.0)
-    for leg in bone.legs {
-      if leg.ending.is_ricochet() { marks += cover_disc(leg.to, medallion_radius + 8.0) }
-      if leg.ending is :into_bone(_) { marks += cover_disc(leg.to, town_radius + 10.0) }
-      if leg.ending is :over_ruck(_) { marks += cover_disc(leg.to, pass_radius + 4.0) }
-    }
-  }
-
-  for hazard in game.rug.hazards { marks += cover_disc(hazard.at, hazard_radius + 4.0) }
-  for peak in peaks {
-    marks.push(rect_around(peak.at - point(0.0, 6.0), 24.0 * peak.scale, 30.0 * peak.scale))
-  }
-
-  marks
-}
-
-// One way to set a name, and the size of the plate that it needs. `cost` is how much worse it looks
-// than a single line at full size.
-data Setting { font: Font, lines: List<Text>, width: Int, height: Int, cost: F64 }
-
-fn settings(name: Str, style: Style) -> List<Setting> {
-  text = if style.is_capitals { unicode.upper(name) } else { copy name }
-  var all = List<Setting>()
-  for (scale, squint) in [(1.0, 0.0), (0.82, 110.0)] {
-    font = Font { ..style.font, size: style.font.size * scale }
-    for ems in [17.0, 12.0, 9.0, 6.5] {
-      // A word is only broken if it's too long for the widest plate.
-      lines = font.wrap(text, max(ems * font.size, min(font.narrowest(text), 17.0 * font.size)))
-      widest = lines.map(part => font.measure(part)).max() else panic("a name isn't blank")
-      all.push_unique(Setting {
-        font,
-        lines,
-        width: whole(widest + 2.0 * padding),
-        height: whole(F64(lines.size) * leading * font.size + 20.0),
-        cost: squint + 9.0 * F64(lines.size - 1),
-      })
-    }
-  }
-
-  all
 }
 
 fn circle(center: Point, radius: F64) -> List<Point> {

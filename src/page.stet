@@ -1,7 +1,27 @@
 // Keeps the plates that names are printed on clear of each other, and of the map's own marks.
+import ./geometry { Point, point }
 
 // This covers x from left up to right, and y from top up to bottom, in whole units.
 pub data Rect { left: Int, top: Int, right: Int, bottom: Int }
+
+pub fn whole(value: F64) -> Int { value.round().to_int() else panic("the map is finite") }
+
+pub fn rect_around(at: Point, half_width: F64, half_height: F64) -> Rect {
+  Rect {
+    left: whole(at.x - half_width),
+    top: whole(at.y - half_height),
+    right: whole(at.x + half_width),
+    bottom: whole(at.y + half_height),
+  }
+}
+
+pub fn top_left(rect: Rect) -> Point { point(F64(rect.left), F64(rect.top)) }
+
+pub fn bottom_right(rect: Rect) -> Point { point(F64(rect.right), F64(rect.bottom)) }
+
+pub fn middle(rect: Rect) -> Point { top_left(rect).mix(bottom_right(rect), 0.5) }
+
+pub fn nearest_in(rect: Rect, at: Point) -> Point { at.max(top_left(rect)).min(bottom_right(rect)) }
 
 pub fn Rect.misses(self, other: Rect) -> Bool {
   @right <= other.left or other.right <= @left or @bottom <= other.top or other.bottom <= @top
