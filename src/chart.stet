@@ -41,7 +41,7 @@ fn scenery(game: Game, entries: [Entry], peaks: [Peak], names: [Label]) -> List<
     terrain.mountains(game.rug, peaks),
     cloth.border_around(game.rug.length),
   ]
-  layers += names.map(name => labels.tail(name))
+  layers += names.map(name => labels.print_tail(name))
   layers += ricochets(game).map(at => roads.medallion(at))
   layers += terrain.hazards(game.rug)
   for i, bone in game.bones { layers += [roads.road(i, bone), roads.flick(game, i)] }
@@ -57,9 +57,9 @@ pub fn raise_peaks(edit rng: Rng, game: Game, entries: [Entry]) -> List<Peak> {
   terrain.peaks(edit rng, game.rug, passes.map(pass => pass.landmark.at))
 }
 
-// `left_off` has the entries whose names found no room on the map, and `astray` those whose tails
-// can't be followed to their landmarks.
-pub data Chart { svg: Text, left_off: List<Entry>, astray: List<Entry> }
+// `left_off` has the entries whose names found no room on the map, and `hidden_tails` those whose
+// tails can't be followed to their landmarks.
+pub data Chart { svg: Text, left_off: List<Entry>, hidden_tails: List<Entry> }
 
 pub fn draw(game: Game, family: Family, entries: [Entry]) -> Chart uses nothing {
   // Each name has a plate or is owned up to, and never both.
@@ -73,7 +73,8 @@ pub fn draw(game: Game, family: Family, entries: [Entry]) -> Chart uses nothing 
   // So is each tail that's found to be hidden, and no other.
   claim any labels.hidden_tails(_, _, _) returned hidden {
     every entry in entries {
-      hidden.has(entry.landmark.feature) == result.astray.any(other => identical(other, entry))
+      hidden.has(entry.landmark.feature)
+        == result.hidden_tails.any(other => identical(other, entry))
     }
   }
 
@@ -82,7 +83,7 @@ pub fn draw(game: Game, family: Family, entries: [Entry]) -> Chart uses nothing 
   names = labels.place(game, entries, peaks)
   left_off = entries.filter(entry => not names.any(name => name.feature == entry.landmark.feature))
   hidden = labels.hidden_tails(game, entries, names)
-  astray = entries.filter(entry => hidden.has(entry.landmark.feature))
+  hidden_tails = entries.filter(entry => hidden.has(entry.landmark.feature))
 
   panel_top = game.rug.length + border + margin
   (panel, panel_height) = legend.panel(entries, panel_top)
@@ -98,7 +99,7 @@ pub fn draw(game: Game, family: Family, entries: [Entry]) -> Chart uses nothing 
   layers.push(cloth.crackle(edit rng, corner, cracked, :indigo, 0.45))
 
   // The words come last, so that nothing is printed over them.
-  layers += names.map(name => labels.print(name))
+  layers += names.map(name => labels.print_plate(name))
   bones = game.bones.size.with_noun("bone", "bones")
   layers += [
     legend.heading(family),
@@ -114,7 +115,7 @@ pub fn draw(game: Game, family: Family, entries: [Entry]) -> Chart uses nothing 
       "Seed {game.seed} • {bones} • Scale: one rug to the rug • North is toward the stove",
     ),
   ]
-  Chart { svg: sheet(corner, size, stamps_for(game.rug), layers).xml(), left_off, astray }
+  Chart { svg: sheet(corner, size, stamps_for(game.rug), layers).xml(), left_off, hidden_tails }
 }
 
 // A map with only the stock hazards doesn't carry the household's pictures.

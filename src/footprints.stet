@@ -1,9 +1,12 @@
-// The room that the map's marks take up, which names have to keep clear of.
+// The room that the map's marks take up, which names and their tails have to keep clear of.
+import ./country { Feature, Landmark }
 import ./game { Game }
+import ./gazetteer { Entry }
 import ./geometry { Point, distance, point }
 import ./page { Rect, rect_around, whole }
 import ./roads { road_width, route }
 import ./rug { hazard_radius }
+import ./settlements { herd_badge_radius, pasture_radius }
 import ./survey { flick_radius, herd_radius, medallion_radius, pass_radius, town_radius }
 import ./terrain { Peak }
 
@@ -47,4 +50,56 @@ pub fn marks_of(game: Game, peaks: [Peak]) -> List<Rect> {
   }
 
   marks
+}
+
+// All that's within `radius` of a line. It's printed as part of `owner`.
+pub data Stroke { owner: Feature, from: Point, to: Point, radius: F64 }
+
+// A medallion has no owner, since even the tail of its own road has to keep clear of it.
+pub data Disc { owner: Feature?, at: Point, radius: F64 }
+
+// What's printed over the tails, apart from the names' plates.
+pub data Overprint { discs: List<Disc>, strokes: List<Stroke> }
+
+// Returns the herds, flicks, towns, hazards and medallions.
+fn discs_of(game: Game, entries: [Entry]) -> List<Disc> {
+  var discs = List<Disc>()
+  for entry in entries {
+    Landmark { feature: owner, at, .. } = entry.landmark
+    match owner {
+      :road(number) => {
+        bone = game.bones[number]
+        discs += [
+          Disc { owner, at, radius: pasture_radius(bone) },
+          Disc { owner, at: roads.pasture_gate(bone), radius: herd_badge_radius },
+          Disc { owner, at: bone.start, radius: flick_radius },
+        ]
+      }
+      :town(_) => discs.push(Disc { owner, at, radius: town_radius })
+      :hazard(_) => discs.push(Disc { owner, at, radius: hazard_radius })
+      :sea(_) | :pass(_) | :range(_) => {}
+    }
+  }
+
+  for at in game.bones.flat_map(bone => roads.ricochets(bone)) {
+    discs.push(Disc { owner: none, at, radius: medallion_radius })
+  }
+
+  discs
+}
+
+// A road ends in its herd's pasture, so its tail has arrived once it gets there.
+fn strokes_of(game: Game) -> List<Stroke> {
+  var strokes = List<Stroke>()
+  for number, bone in game.bones {
+    at = bone.place()
+    strokes.push(Stroke { owner: :road(number), from: at, to: at, radius: pasture_radius(bone) })
+    strokes += roads.footprint(number, bone)
+  }
+
+  strokes
+}
+
+pub fn Overprint.of(game: Game, entries: [Entry]) -> Overprint {
+  Overprint { discs: discs_of(game, entries), strokes: strokes_of(game) }
 }

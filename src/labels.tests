@@ -1,10 +1,12 @@
 import unicode
 import ./chart { raise_peaks }
+import ./footprints { Disc }
 import ./game { play }
 import ./gazetteer { compile }
 import ./luck
 import ./roads { road_width }
 import ./samples { Few }
+import ./survey { town_radius }
 
 fn place_for(game: Game, entries: [Entry]) -> List<Label> {
   var rng = luck.stream(game.seed, :printing)
@@ -64,8 +66,8 @@ test "a town's tail doesn't vanish under a road" {
   game = play(620468, 4, 9)
   for label in place_for(game, compile(game, ["Grandmother", "Uncle", "Saraa", "Little Bat"])) {
     if label.feature is not :town(_) { continue }
-    thread = thread_of(label.feature, label.plate, label.target) else panic("a town has a tail")
-    outskirts = thread.tip + (thread.root - thread.tip).normalize_or_zero() * (town_radius + 8.0)
+    tail = label.tail() else panic("a town has a tail")
+    outskirts = tail.tip + (tail.root - tail.tip).normalize_or_zero() * (town_radius + 8.0)
     expect game.bones.all(bone => distance_to(route(bone), outskirts) > road_width / 2.0)
   }
 }
@@ -107,12 +109,21 @@ fn place_between_ranges(discs: [Disc]) -> Rect? {
   bounds = Rect { left: 850, top: 400, right: 950, bottom: 950 }
   page = Page.new(bounds, [Rect { ..bounds, top: 450, bottom: 900 }])
   rival: List<Point> = [point(970.0, 400.0), point(970.0, 448.0)]
-  search(page, [], discs, [], [rival], entry, [at], 700, budget: F64.infinity())?.plate
+  search(
+    page,
+    [],
+    Overprint { discs, strokes: [] },
+    [rival],
+    entry,
+    [at],
+    700,
+    budget: F64.infinity(),
+  )?.plate
 }
 
 test "a range's name only lies on another if no other place has a clear tail" {
   expect place_between_ranges([]) is some(far) and far.top >= 900
-  herd = Disc { at: point(900.0, 700.0), radius: herd_radius }
+  herd = Disc { owner: :road(0), at: point(900.0, 700.0), radius: herd_radius }
   expect place_between_ranges([herd]) is some(near) and near.bottom <= 450
 }
 
@@ -122,18 +133,4 @@ test "a name that's too big for the map is left off it, and the rest are placed"
   labels = place_for(game, entries)
   expect labels.size == entries.count(entry => entry.name.size < 100)
   expect labels.size < entries.size
-}
-
-test "a thread touches a plate that it crosses or grazes, but not one that it passes" {
-  plate = Rect { left: 100, top: 100, right: 200, bottom: 150 }
-  (from, to, is_touching) = each(
-    ((0.0, 120.0), (300.0, 130.0), true),
-    ((0.0, 97.0), (300.0, 97.0), true),
-    ((0.0, 90.0), (300.0, 90.0), false),
-    ((0.0, 120.0), (90.0, 120.0), false),
-    ((0.0, 205.0), (205.0, 0.0), true),
-    ((0.0, 180.0), (180.0, 0.0), false),
-  )
-  expect Thread { root: point(from.0, from.1), tip: point(to.0, to.1) }.touches(plate)
-    == is_touching
 }

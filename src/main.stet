@@ -139,10 +139,10 @@ fn warn_of_names(left_off: [Entry]) {
   }
 }
 
-fn warn_of_tails(astray: [Entry]) {
-  claim io.print_error.calls.size == astray.size
+fn warn_of_tails(hidden_tails: [Entry]) {
+  claim io.print_error.calls.size == hidden_tails.size
 
-  for entry in astray {
+  for entry in hidden_tails {
     io.print_error("rug: this name's tail is partly hidden: {entry.citation()}")
   }
 }
@@ -155,7 +155,8 @@ fn main() -> u8 {
   }
 
   claim after chart.draw(_, _, _) returned drawn {
-    result != 0 or (warn_of_names(drawn.left_off) called and warn_of_tails(drawn.astray) called)
+    result != 0
+      or (warn_of_names(drawn.left_off) called and warn_of_tails(drawn.hidden_tails) called)
   }
 
   options = cli.read<Options>("rug") catch e { return refuse(e) }
@@ -184,17 +185,17 @@ fn main() -> u8 {
   entries = gazetteer.compile(played, players, home.town)
   proof gazetteer.played_game_is_fit_to_print(entries, played, players)
   proof facts.household_is_told_of(entries, played, players, home)
-  (output, left_off, astray): (Text, List<Entry>, List<Entry>) = if options.story {
+  (output, left_off, hidden_tails): (Text, List<Entry>, List<Entry>) = if options.story {
     (gazetteer.as_text(played.seed, entries), [], [])
   } else {
     drawn = chart.draw(played, players, entries)
-    (drawn.svg, drawn.left_off, drawn.astray)
+    (drawn.svg, drawn.left_off, drawn.hidden_tails)
   }
 
   io.save_or_print(out, add => add(output)) catch e { return io.report(1, "rug: {e}") }
 
   warn_of_tangles(played.tangled_turns)
   warn_of_names(left_off)
-  warn_of_tails(astray)
+  warn_of_tails(hidden_tails)
   0
 }

@@ -2,12 +2,12 @@
 import markup
 import math { tau }
 import ./country { Event, Feature }
+import ./footprints { Stroke }
 import ./game { Bone, Game }
 import ./geometry { Point, angle_of, direction, distance, point }
 import ./ink {
   Ink, Pose, centered_text, disc, fill, group, line, off_register, outline, pair, stamp, stroke,
 }
-import ./sight { Stroke }
 import ./survey { herd_radius, medallion_radius, town_radius }
 
 pub const road_width = 19.0
