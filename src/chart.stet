@@ -11,6 +11,7 @@ import ./ink { block, household_stamps, number, pair, stamps }
 import ./labels { Label }
 import ./legend { selvedge, title_height }
 import ./luck
+import ./placement
 import ./roads
 import ./rug { Rug, width }
 import ./settlements
@@ -63,7 +64,7 @@ pub data Chart { svg: Text, left_off: List<Entry>, hidden_tails: List<Entry> }
 
 pub fn draw(game: Game, family: Family, entries: [Entry]) -> Chart uses nothing {
   // Each name has a plate or is owned up to, and never both.
-  claim any labels.place(_, _, _) returned placed {
+  claim any placement.place(_, _, _) returned placed {
     every entry in entries {
       placed.any(label => label.feature == entry.landmark.feature)
         != result.left_off.any(other => identical(other, entry))
@@ -71,7 +72,7 @@ pub fn draw(game: Game, family: Family, entries: [Entry]) -> Chart uses nothing 
   }
 
   // So is each tail that's found to be hidden, and no other.
-  claim any labels.hidden_tails(_, _, _) returned hidden {
+  claim any placement.hidden_tails(_, _, _) returned hidden {
     every entry in entries {
       hidden.has(entry.landmark.feature)
         == result.hidden_tails.any(other => identical(other, entry))
@@ -80,9 +81,9 @@ pub fn draw(game: Game, family: Family, entries: [Entry]) -> Chart uses nothing 
 
   var rng = luck.stream(game.seed, :printing)
   peaks = raise_peaks(edit rng, game, entries)
-  names = labels.place(game, entries, peaks)
+  names = placement.place(game, entries, peaks)
   left_off = entries.filter(entry => not names.any(name => name.feature == entry.landmark.feature))
-  hidden = labels.hidden_tails(game, entries, names)
+  hidden = placement.hidden_tails(game, entries, names)
   hidden_tails = entries.filter(entry => hidden.has(entry.landmark.feature))
 
   panel_top = game.rug.length + border + margin

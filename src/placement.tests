@@ -7,6 +7,7 @@ import ./luck
 import ./roads { road_width }
 import ./samples { Few }
 import ./survey { town_radius }
+import ./typeset { Font }
 
 fn place_for(game: Game, entries: [Entry]) -> List<Label> {
   var rng = luck.stream(game.seed, :printing)
@@ -100,25 +101,17 @@ test "a later tail may cross an earlier one, but not lie along it or cover its e
 // south of its range, and the nearer is on the foot of another.
 fn place_between_ranges(discs: [Disc]) -> Rect? {
   at = point(900.0, 300.0)
-  entry = Entry {
+  request = Request {
     landmark: Landmark { feature: :range(0), at, culprit: 0 },
-    name: "Alp",
-    cause: "",
+    settings: settings("Alp", style_of(:range(0))),
+    course: [at],
+    rivals: [[point(970.0, 400.0), point(970.0, 448.0)]],
   }
 
   bounds = Rect { left: 850, top: 400, right: 950, bottom: 950 }
   page = Page.new(bounds, [Rect { ..bounds, top: 450, bottom: 900 }])
-  rival: List<Point> = [point(970.0, 400.0), point(970.0, 448.0)]
-  search(
-    page,
-    [],
-    Overprint { discs, strokes: [] },
-    [rival],
-    entry,
-    [at],
-    700,
-    budget: F64.infinity(),
-  )?.plate
+  layout = Layout { page, overprint: Overprint { discs, strokes: [] } }
+  layout.search(request, 700, budget: F64.infinity())?.plate
 }
 
 test "a range's name only lies on another if no other place has a clear tail" {
