@@ -4,7 +4,7 @@ import ./family { Family }
 import ./game { Game }
 import ./geometry { Point }
 import ./household { OwnTown, Pet }
-import ./names { is_as_given, name_all, own_name, reword }
+import ./names { is_as_given, name_all, own_names, reword }
 import ./rug { Hazard, Ruck, Rug }
 
 pub const title = "The Country on the Rug"
@@ -95,7 +95,7 @@ type Scribe {
   family: read Family,
   landmarks: [Landmark],
   names: Map<Feature, Text>,
-  town: OwnTown?,
+  own_names: List<Text>,
 }
 
 // Returns a landmark's name as it's written in the middle of a sentence.
@@ -103,8 +103,7 @@ fn Scribe.mention(self, feature: Feature) -> Text {
   name = @names[feature]
 
   // The household's own "The" is lowered even if it opens a player's name too.
-  is_own = own_name(@game.rug, feature) is not none or @town?.name == name
-  spared: [Text] = if is_own { [] } else { @family }
+  spared: [Text] = if @own_names.has(name) { [] } else { @family }
   reword(name, spared, "The", "the") else name
 }
 
@@ -265,7 +264,8 @@ pub fn compile(game: Game, family: Family, town: OwnTown? = none) -> List<Entry>
     names[found[i].feature] = name
   }
 
-  scribe = Scribe { game, family, landmarks: found, names, town }
+  ours = own_names(game.rug, found, town).filter_map(name => name)
+  scribe = Scribe { game, family, landmarks: found, names, own_names: ours }
   found.map(landmark => {
     Entry { landmark, name: scribe.names[landmark.feature], cause: scribe.cause(landmark) }
   })

@@ -119,15 +119,21 @@ fn candidates(game: Game, family: Family, landmark: Landmark, pet: Pet? = none) 
   }
 }
 
-// Returns the name that the household file gives this feature, if it gives one.
-pub fn own_name(rug: Rug, feature: Feature) -> Text? {
-  match feature {
+// Returns the name that the household file gives each landmark, if it gives one.
+pub fn own_names(rug: Rug, landmarks: [Landmark], town: OwnTown?) -> List<Text?> {
+  var names: List<Text?> = landmarks.map(landmark => match landmark.feature {
     :range(i) if rug.rucks[i].own_habit is some(own) => own.name
     :range(i) if rug.rucks[i].habit is :cat => rug.pet?.mountain()
     :hazard(i) if rug.hazards[i].thing is some(own) => own.name
     :hazard(i) if rug.hazards[i].clutter is :cat => rug.pet?.territory()
     else => none
+  })
+
+  if town is some(own) and landmarks.find_where(it => it.is_town_of(own.who)) is some(first) {
+    names[first] = own.name
   }
+
+  names
 }
 
 // Returns the name with a new first word, if it opens with this one and that's not a player's.
@@ -229,28 +235,71 @@ pub spec fn is_as_given(name: Str, rug: Rug, feature: Feature) -> Bool {
   }
 }
 
+// What a landmark's names are chosen from. `sorry` has the towns that are named for the apology.
+type Namer { game: read Game, family: read Family, landmarks: [Landmark], sorry: Map<Int, Text> }
+
+fn Namer.choices(self, i: Int) -> List<Text> {
+  choices_for(@game, @family, @landmarks[i], @game.rug.pet, @sorry.get(i))
+}
+
+// Returns the choices that the landmark would have if there were no household.
+fn Namer.stock_choices(self, i: Int) -> List<Text> {
+  family = stock_family(@game, @family, @landmarks[i])
+  choices_for(@game, family, @landmarks[i], none, @sorry.get(i))
+}
+
 // Returns the name that each landmark would like. The lots are drawn as if there were no household,
 // and only then spelled for it, since any other draw would change the names that come after.
-fn wishes(
-  edit rng: Rng,
-  game: Game,
-  family: Family,
-  landmarks: [Landmark],
-  sorry: Map<Int, Text>,
-) -> List<Text> {
-  claim result.size == landmarks.size
-  claim every i, name in result { is_as_given(name, game.rug, landmarks[i].feature) }
-
+fn Namer.wishes(self, edit rng: Rng, own: [Text?]) -> List<Text> {
   var wished = List<Text>(), taken = Set<Text>()
-  for i, landmark in landmarks {
-    stock = choices_for(game, stock_family(game, family, landmark), landmark, none, sorry.get(i))
-    lot = draw_lot(edit rng, family, stock, taken)
+  for i, given in own {
+    stock = @stock_choices(i)
+    lot = draw_lot(edit rng, @family, stock, taken)
     taken.add(lot.spell(stock))
-    choices = choices_for(game, family, landmark, game.rug.pet, sorry.get(i))
-    wished.push(own_name(game.rug, landmark.feature) else lot.spell(choices))
+    wished.push(given else lot.spell(@choices(i)))
   }
 
   wished
+}
+
+// Gives each landmark its `own` name if it has one. Any other gets its wish, unless that's the
+// household's or an earlier landmark's, and then it gets a name that isn't `spoken_for`.
+fn Namer.settle(
+  self,
+  edit rng: Rng,
+  edit spoken_for: Set<Text>,
+  wished: [Text],
+  own: [Text?],
+) -> List<Text> {
+  claim result.size == own.size
+  claim every i in 0..own.size {
+    if own[i] is some(given) { result[i] == given }
+  }
+
+  claim every i in 0..result.size {
+    every j in 0..i { result[i] != result[j] }
+  }
+
+  // A landmark that can't have its wish mustn't take a later one's.
+  spoken_for.extend(wished)
+  var names = List<Text>()
+  for i, given in own {
+    invariant every name in names { spoken_for.has(name) }
+
+    name = if given is some(ours) {
+      if names.has(ours) { panic("a household doesn't give one name twice") }
+      ours
+    } else if names.has(wished[i]) or own.has(wished[i]) {
+      christen(edit rng, @family, @choices(i), spoken_for)
+    } else {
+      wished[i]
+    }
+
+    spoken_for.add(name)
+    names.push(name)
+  }
+
+  names
 }
 
 // Returns a different name for each landmark, in the same order.
@@ -271,40 +320,13 @@ pub fn name_all(
   }
 
   var rng = luck.stream(game.seed, :names)
-  sorry = apologies(edit rng, landmarks)
-  wished = wishes(edit rng, game, family, landmarks, sorry)
-  own_names = landmarks.filter_map(landmark => own_name(game.rug, landmark.feature))
+  namer = Namer { game, family, landmarks, sorry: apologies(edit rng, landmarks) }
 
-  // A landmark that can't have its wish mustn't take a later one's.
-  var names = List<Text>(), spoken_for = Set.of(wished)
-  for i, landmark in landmarks {
-    invariant every name in names { spoken_for.has(name) }
-
-    is_own = own_name(game.rug, landmark.feature) is not none
-    is_taken = names.has(wished[i]) or (not is_own and own_names.has(wished[i]))
-    name = if is_taken {
-      if is_own { panic("a household doesn't give one name twice") }
-      choices = choices_for(game, family, landmark, game.rug.pet, sorry.get(i))
-      christen(edit rng, family, choices, spoken_for)
-    } else {
-      wished[i]
-    }
-
-    spoken_for.add(name)
-    names.push(name)
-  }
-
-  // The household's town is named last, so that it changes none of the draws above. Its old name
-  // stays spoken for.
-  own = town else return names
-  ours = landmarks.find_where(landmark => landmark.is_town_of(own.who)) else return names
-  if names.find(own.name) is some(i) and i != ours {
-    is_own = own_name(game.rug, landmarks[i].feature) is not none
-    if is_own { panic("a household doesn't give one name twice") }
-    choices = choices_for(game, family, landmarks[i], game.rug.pet, sorry.get(i))
-    names[i] = christen(edit rng, family, choices, spoken_for)
-  }
-
-  names[ours] = own.name
-  names
+  // The names are settled without the household's town first, so that it changes none of those
+  // draws, and its old name stays spoken for.
+  all_but_town = own_names(game.rug, landmarks, none)
+  wished = namer.wishes(edit rng, all_but_town)
+  var spoken_for = Set<Text>()
+  settled = namer.settle(edit rng, edit spoken_for, wished, all_but_town)
+  namer.settle(edit rng, edit spoken_for, settled, own_names(game.rug, landmarks, town))
 }
