@@ -1,20 +1,15 @@
-// The family's game. Each turn flicks one new bone onto the rug.
+// The record of the family's game. Each turn flicks one new bone onto the rug.
 import random { Rng }
-import ./geometry { Point, angle_of, distance }
+import ./geometry { Point, distance }
 import ./household { Household }
 import ./luck
+import ./passes { are_all_listed, have_own_passes, is_listed, is_new_pass, open_new_passes }
+import ./rehearsal { choose_flick }
 import ./rug { Count, Player, Rug, is_lived_in, lay_out }
 import ./sea { Spill }
-import ./skid { Ending, Leg, Motion, Skid, play_out }
+import ./skid { Leg, Skid }
 import ./survey { Survey }
 import ./wild_flick
-
-// A turn is rehearsed until it has a shortlist of clear flicks, or runs out of tries.
-table Plan  | shortlist: Int | tries: Int {
-  collision | 4              | 3000
-  pass      | 4              | 1000
-  anything  | 14             | 20_000
-}
 
 pub table Animal | plural: Str {
   horse          | "horses"
@@ -68,153 +63,6 @@ fn Game.tumble(self, edit rng: Rng) -> Animal {
   Animal.all[rng.weighted(weights) else panic("every weight is positive")]
 }
 
-// A good place to flick from faces the target, at a comfortable distance.
-fn vantage(rug: Rug, at: Point, target: Point) -> F64 {
-  squareness = (target - at).normalize_or_zero().dot(rug.inward_from(at))
-  3000.0 * min(squareness, 0.5) - max((distance(at, target) - 600.0).abs(), 300.0)
-}
-
-// Flicks hard at one of the `targets`, or anywhere if there are none.
-fn aim(edit rng: Rng, rug: Rug, bone: Int, targets: [Point]) -> Motion {
-  target = if targets.is_empty() {
-    rug.anywhere(edit rng, 200.0)
-  } else {
-    luck.pick(edit rng, targets)
-  }
-
-  at = luck.best_of(
-    edit rng,
-    1 + (rug.length / 700.0).to_int_clamped(),
-    (edit dice) => rug.anywhere_on_hem(edit dice),
-    at => vantage(rug, at, target),
-  )
-  shortest = if targets.is_empty() { 450.0 } else { distance(at, target) + 300.0 }
-  Motion {
-    bone,
-    at,
-    heading: angle_of(target - at) + luck.between(edit rng, -0.5, 0.5),
-    spin: luck.sign(edit rng) * luck.between(edit rng, 0.006, 0.03),
-    reach: shortest + luck.between(edit rng, 0.0, 800.0),
-  }
-}
-
-table drama(ending: Ending) -> F64 {
-  :into_bone(_)         => 2.2
-  :over_ruck(_)         => 1.8
-  :off_hazard(_)        => 2.0
-  :off_ruck(_)          => 0.9
-  :off_hem              => 0.7
-  :into_tea or :at_rest => 0.0
-}
-
-// A flick is worth retelling if it has accidents, and reaches empty country. The lowland is
-// empty too, but a sea that's full of islands isn't much of a sea.
-fn appeal(rug: Rug, survey: Survey, skids: [Skid]) -> F64 {
-  var accidents = 0.0, solitude = 0.0
-  for skid in skids {
-    accidents += drama(skid.leg.ending)
-    room = min(survey.solitude(skid.leg.to), distance(skid.leg.to, rug.lowland) - 200.0)
-    solitude += min(room, 400.0) / F64(skids.size)
-  }
-
-  min(accidents, 3.6) + solitude / 100.0
-}
-
-table fulfills(ending: Ending, plan: Plan) -> Bool {
-  :into_bone(_) | :collision => true
-  :over_ruck(_) | :pass      => true
-  _             | :anything  => true
-  _             | _          => false
-}
-
-spec fn share_a_pass(a: Leg, b: Leg) -> Bool {
-  a.ending is :over_ruck(_) and b.ending is :over_ruck(_) and a.to == b.to
-}
-
-// No two passes are at one spot, unless one of them was opened on a tangled turn.
-spec fn have_own_passes(bones: [Bone], tangled_turns: [Int]) -> Bool {
-  every i in 0..bones.size, j in 0..bones.size {
-    every m, a in bones[i].legs {
-      every n, b in bones[j].legs {
-        if share_a_pass(a, b) {
-          (i == j and m == n) or tangled_turns.has(a.turn) or tangled_turns.has(b.turn)
-        }
-      }
-    }
-  }
-}
-
-spec fn is_new_pass(leg: Leg, bones: [Bone]) -> Bool {
-  every bone in bones {
-    every other in bone.legs { not share_a_pass(leg, other) }
-  }
-}
-
-spec fn open_new_passes(skids: [Skid], bones: [Bone]) -> Bool {
-  every i in 0..skids.size {
-    is_new_pass(skids[i].leg, bones)
-      and every j in 0..i { not share_a_pass(skids[i].leg, skids[j].leg) }
-  }
-}
-
-// Every bone that climbs the outside of a bend comes to the very same point on the spine, which the
-// survey takes for a junction.
-fn Game.reuses_pass(self, skids: [Skid]) -> Bool {
-  claim result or open_new_passes(skids, @bones)
-
-  for i, skid in skids {
-    if skid.leg.ending is not :over_ruck(_) { continue }
-    if skids[..i].any(earlier => earlier.leg.has_pass_at(skid.leg.to)) { return true }
-    if @bones.any(bone => bone.legs.any(leg => leg.has_pass_at(skid.leg.to))) { return true }
-  }
-
-  false
-}
-
-data Rehearsal { skids: List<Skid>, tangles: Int, appeal: F64 }
-
-// Tries many flicks, and returns the best one that's clear to follow, or else the least tangled.
-fn Game.rehearse(self, edit rng: Rng, survey: Survey, plan: Plan) -> Rehearsal {
-  claim result.tangles > 0 or open_new_passes(result.skids, @bones)
-
-  resting = @bones.map(bone => bone.place())
-  targets: List<Point> = match plan {
-    :collision => copy resting
-    :pass => @rug.rucks.map(ruck => ruck.middle())
-    :anything => []
-  }
-
-  var best = Rehearsal { skids: [], tangles: Int.max_value(), appeal: 0.0 }, shortlisted = 0
-  for _ in 0..plan.tries {
-    flick = aim(edit rng, @rug, resting.size, targets)
-    skids = play_out(edit rng, @rug, resting, flick)
-    if not skids.any(skid => fulfills(skid.leg.ending, plan)) { continue }
-    var tangles = survey.count_tangles(@rug, skids, enough: max(best.tangles, 1))
-    if tangles > 0 and tangles >= best.tangles { continue }
-
-    // A flick that reuses a pass still takes a place on the shortlist. Otherwise it would cost more
-    // tries, and so change the rest of a seed's game, even where it would never have been chosen.
-    if tangles == 0 { shortlisted += 1 }
-    if @reuses_pass(skids) { tangles += 1 }
-
-    rehearsal = Rehearsal { skids, tangles, appeal: appeal(@rug, survey, skids) }
-    if tangles < best.tangles or (tangles == 0 and rehearsal.appeal > best.appeal) {
-      best = rehearsal
-    }
-
-    if shortlisted >= plan.shortlist and best.tangles == 0 { break }
-  }
-
-  best
-}
-
-// Clear collisions and passes are too rare to turn up by luck, so each turn looks for one first.
-fn Game.choose_flick(self, edit rng: Rng, survey: Survey) -> Rehearsal {
-  ambition: Plan = if @bones.size >= 2 and rng.chance(0.9) { :collision } else { :pass }
-  ambitious = @rehearse(edit rng, survey, ambition)
-  if ambitious.tangles == 0 { ambitious } else { @rehearse(edit rng, survey, :anything) }
-}
-
 spec fn are_in_turn(bones: [Bone], players: Count, starter: Player) -> Bool {
   every turn in 0..bones.size { bones[turn].player == (starter + turn) % players }
 }
@@ -228,6 +76,12 @@ fn Game.record(edit self, edit rng: Rng, players: Count, skids: [Skid]) {
   claim if have_own_passes(old @bones, @tangled_turns)
       and (@tangled_turns.has(old @bones.size) or open_new_passes(skids, old @bones)) {
     have_own_passes(@bones, @tangled_turns)
+  }
+
+  claim every spots: [Point] {
+    if are_all_listed(old @bones, spots) and every skid in skids { is_listed(skid.leg, spots) } {
+      are_all_listed(@bones, spots)
+    }
   }
 
   claim @bones.size == old @bones.size + 1 and identical(@rug, old @rug)
@@ -260,11 +114,12 @@ fn Game.record(edit self, edit rng: Rng, players: Count, skids: [Skid]) {
 fn Game.take_turn(edit self, edit rng: Rng, edit survey: Survey, players: Count) {
   claim @bones.size == old @bones.size + 1 and identical(@rug, old @rug)
   claim if are_in_turn(old @bones, players, @starter) { are_in_turn(@bones, players, @starter) }
-  claim if have_own_passes(old @bones, old @tangled_turns) {
-    have_own_passes(@bones, @tangled_turns)
+  claim if have_own_passes(old @bones, old @tangled_turns)
+      and are_all_listed(old @bones, old survey.passes) {
+    have_own_passes(@bones, @tangled_turns) and are_all_listed(@bones, survey.passes)
   }
 
-  claim any Game.choose_flick(_, _, _) returned chosen {
+  claim any choose_flick(_, _, _, _) returned chosen {
     @tangled_turns
       == if chosen.tangles > 0 {
         old @tangled_turns + [old @bones.size]
@@ -273,7 +128,7 @@ fn Game.take_turn(edit self, edit rng: Rng, edit survey: Survey, players: Count)
       }
   }
 
-  flick = @choose_flick(edit rng, survey)
+  flick = choose_flick(edit rng, @rug, @bones.map(bone => bone.place()), survey)
   if flick.tangles > 0 { @tangled_turns.push(@bones.size) }
   survey.add(flick.skids)
   @record(edit rng, players, flick.skids)

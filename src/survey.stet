@@ -1,5 +1,6 @@
 // Judges whether a flick would leave roads that a finger can follow.
 import ./geometry { Point, distance, distance_to, point }
+import ./passes { avoid_passes, is_listed }
 import ./rug { Rug }
 import ./skid { Ending, Skid }
 
@@ -117,7 +118,7 @@ fn Track.shadows(self, other: Track) -> Bool {
   false
 }
 
-fn Track.tangles_with(self, other: Track) -> Bool {
+fn Track.is_too_near(self, other: Track) -> Bool {
   is_apart =
     @high.x < other.low.x or other.high.x < @low.x or @high.y < other.low.y or other.high.y < @low.y
   not is_apart and (@obstructs(other) or other.obstructs(self) or @shadows(other))
@@ -131,47 +132,81 @@ fn has_room_to_graze(rug: Rug, at: Point) -> Bool {
   min(rug.distance_to_edge(at), rug.distance_to_obstacle(at)) > herd_radius + 8.0
 }
 
-// The roads so far.
-pub type Survey { tracks: List<Track> = [] }
+// The roads so far, and the spot of each pass on them.
+pub type Survey { tracks: List<Track> = [], pub readonly passes: List<Point> = [] }
 
 pub fn Survey.new() -> Survey { Survey {} }
 
 pub fn Survey.add(edit self, skids: [Skid]) {
-  for skid in skids { @tracks.push(Track.of(skid)) }
+  claim @passes.size >= old @passes.size and identical(@passes[..old @passes.size], old @passes)
+  claim every skid in skids { is_listed(skid.leg, @passes) }
+
+  for skid in skids {
+    @tracks.push(Track.of(skid))
+    if skid.leg.ending is :over_ruck(_) { @passes.push(skid.leg.to) }
+  }
+
   towns = collisions(skids)
   for edit track in @tracks {
     if towns.has(track.sites[1].at) { track = track.evicted() }
   }
 }
 
-// Counts the places where these skids would be hard to read. To save time, it stops soon after it
-// has found `enough`.
-pub fn Survey.count_tangles(self, rug: Rug, skids: [Skid], enough: Int = Int.max_value()) -> Int {
-  var tangles = skids.count(skid => {
+fn Survey.count_tight_spots(self, rug: Rug, skids: [Skid], enough: Int) -> Size {
+  var count = skids.count(skid => {
     skid.leg.ending is :at_rest and not has_room_to_graze(rug, skid.leg.to)
   })
 
   towns = collisions(skids)
   var fresh = List<Track>()
   for i, skid in skids {
-    if tangles >= enough { break }
+    if count >= enough { break }
     track = Track.of(skid)
     follows_ricochet = i > 0 and skids[i - 1].leg.ending.is_ricochet()
-    if follows_ricochet and fresh[i - 1].barely_turns_into(track) { tangles += 1 }
-    if track.sites[0].crowds(track.sites[1]) { tangles += 1 }
-    tangles += fresh.count(other => track.tangles_with(other))
-    tangles += @tracks.count(other => {
+    if follows_ricochet and fresh[i - 1].barely_turns_into(track) { count += 1 }
+    if track.sites[0].crowds(track.sites[1]) { count += 1 }
+    count += fresh.count(other => track.is_too_near(other))
+    count += @tracks.count(other => {
       if towns.has(other.sites[1].at) {
-        track.tangles_with(other.evicted())
+        track.is_too_near(other.evicted())
       } else {
-        track.tangles_with(other)
+        track.is_too_near(other)
       }
     })
 
     fresh.push(track)
   }
 
-  tangles
+  count
+}
+
+// Every bone that climbs the outside of a bend comes to the very same point on the spine. That's no
+// tight spot, since tracks that end at one point are taken to meet at a junction.
+fn Survey.reuses_pass(self, skids: [Skid]) -> Bool {
+  claim result or avoid_passes(skids, @passes)
+
+  for i, skid in skids {
+    if skid.leg.ending is not :over_ruck(_) { continue }
+    at = skid.leg.to
+    if @passes.has(at) or skids[..i].any(earlier => earlier.leg.has_pass_at(at)) { return true }
+  }
+
+  false
+}
+
+// A flick can be tangled in two ways. A tight spot is a place where its roads or sites would be too
+// close to something, or turn too little, to be read.
+pub data Verdict { tight_spots: Size, reuses_pass: Bool }
+
+pub fn Verdict.tangles(self) -> Int {
+  @tight_spots + if @reuses_pass { 1 } else { 0 }
+}
+
+// To save time, this stops counting tight spots soon after it has found `enough`.
+pub fn Survey.judge(self, rug: Rug, skids: [Skid], enough: Int = Int.max_value()) -> Verdict {
+  claim result.reuses_pass or avoid_passes(skids, @passes)
+
+  Verdict { tight_spots: @count_tight_spots(rug, skids, enough), reuses_pass: @reuses_pass(skids) }
 }
 
 // Returns the distance from a point to the closest site.

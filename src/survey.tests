@@ -12,7 +12,7 @@ fn tangles(skids: [Skid]) -> Int {
   var survey = Survey.new()
   survey.add([straight((200.0, 600.0), (800.0, 600.0))])
   rug = Rug { length: 1200.0, lowland: point(900.0, 600.0), hazards: [], rucks: [] }
-  survey.count_tangles(rug, skids)
+  survey.judge(rug, skids).tangles()
 }
 
 test "roads may cross squarely, but not at a shallow angle" {
@@ -50,4 +50,17 @@ test "a ricochet has to turn the road" {
 test "a town needs less room than the herd that it replaces" {
   blow = straight((800.0, 100.0), (800.0, 600.0), :into_bone(0))
   expect tangles([blow, straight((800.0, 600.0), (920.0, 720.0))]) == 0
+}
+
+test "a pass that's used twice is a tangle, though its roads are clear of each other" {
+  first = straight((200.0, 600.0), (600.0, 600.0), :over_ruck(0))
+  second = straight((600.0, 200.0), (600.0, 600.0), :over_ruck(0))
+  rug = Rug { length: 1200.0, lowland: point(900.0, 600.0), hazards: [], rucks: [] }
+  var survey = Survey.new()
+  expect survey.judge(rug, [first]).tangles() == 0
+  expect survey.judge(rug, [first, second]) == Verdict { tight_spots: 0, reuses_pass: true }
+
+  survey.add([first])
+  expect survey.judge(rug, [second]) == Verdict { tight_spots: 0, reuses_pass: true }
+  expect survey.judge(rug, [second]).tangles() == 1
 }
