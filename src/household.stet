@@ -67,6 +67,9 @@ table Field | label: LogLine   | longest: Int {
   deed      | "DEED"           | longest_deed
 }
 
+// Why the player that a `town` line names founds no town.
+pub type NoTown = too_few_flicks | not_with_seed(Int) | not_in_games(Int)
+
 type Problem =
   | not_utf8
   | bad_field(Field, BadName)
@@ -78,9 +81,7 @@ type Problem =
   | two_players(Text)
   | one_too_many(Word)
   | name_taken(Text)
-  | too_few_flicks(founder: Text)
-  | no_town(founder: Text, seed: Int)
-  | never_a_town(founder: Text, games: Int)
+  | no_town(founder: Text, why: NoTown)
 
 fn Problem.message(self) -> LogLine {
   match self {
@@ -98,12 +99,12 @@ fn Problem.message(self) -> LogLine {
     :two_players(name) => "more than one player is called {name}"
     :one_too_many(word) => word.limit
     :name_taken(name) => "another landmark is already called {name}"
-    :too_few_flicks(founder) =>
+    :no_town(founder, :too_few_flicks) =>
       "there are too few flicks for {founder} to found a town, so try more bones"
-    :no_town(founder, seed) => {
+    :no_town(founder, :not_with_seed(seed)) => {
       "no town is founded by {founder} with seed {seed}, so try another seed or more bones"
     }
-    :never_a_town(founder, games) => {
+    :no_town(founder, :not_in_games(games)) => {
       "no town is founded by {founder} in any of {games} games, so try more bones"
     }
   }
@@ -116,19 +117,8 @@ pub BadLine is Shown {
   fn text(self) -> LogLine { "line {@number}: {@problem.message()}" }
 }
 
-// Returns why the town's line is bad if its player has no flick that could found one.
-pub fn OwnTown.hopeless(self, family: Family) -> BadLine {
-  BadLine { number: @line, problem: :too_few_flicks(family[@who]) }
-}
-
-// Returns why the town's line is bad if its player founds no town with any of these seeds.
-pub fn OwnTown.unfounded(self, family: Family, seeds: [Int]) -> BadLine {
-  problem: Problem = match seeds {
-    [seed] => :no_town(family[@who], seed)
-    else => :never_a_town(family[@who], seeds.size)
-  }
-
-  BadLine { number: @line, problem }
+pub fn OwnTown.refusal(self, family: Family, why: NoTown) -> BadLine {
+  BadLine { number: @line, problem: :no_town(family[@who], why) }
 }
 
 fn Field.read(self, given: Str) -> Text {

@@ -2,17 +2,16 @@
 import cli
 import io
 import ./chart
-import ./country { founds_town }
 import ./facts { tells_of }
 import ./family { Family }
-import ./game { Game }
+import ./game
 import ./gazetteer { Entry, is_fit_to_print }
 import ./household { Household }
 import ./rug { Count }
+import ./seeds { choose_game }
 
 const usual_bones = 9
 const most_bones = 300
-const most_seeds = 20
 
 type Bones = Count where it <= most_bones
 
@@ -102,27 +101,6 @@ fn are_one_file(first: Path?, second: Path?) -> Bool {
   first is some(a) and second is some(b) and io.is_same_file(a, b)
 }
 
-fn seeds_to_try(given: Int?) -> List<Int> {
-  if given is some(seed) {
-    [seed]
-  } else {
-    List.filled_by(most_seeds, _ => Random.below(1_000_000))
-  }
-}
-
-// Returns the game of the first seed that gives the household its town, if it names one.
-fn choose_game(seeds: [Int], players: Family, bones: Count, home: Household) -> Game {
-  town = home.town else return game.play(seeds[0], players.size, bones, home)
-  if not game.could_found_town(town.who, players.size, bones, home) { fail town.hopeless(players) }
-
-  for seed in seeds {
-    played = game.play(seed, players.size, bones, home)
-    if founds_town(played, town.who) { return played }
-  }
-
-  fail town.unfounded(players, seeds)
-}
-
 fn warn_of_tangles(turns: [Int]) {
   claim io.print_error.calls.size == turns.size
 
@@ -178,7 +156,7 @@ fn main() -> u8 {
   }
 
   bones = options.bones else max(usual_bones, players.size)
-  played = choose_game(seeds_to_try(options.seed), players, bones, home) catch e {
+  played = choose_game(options.seed, players, bones, home) catch e {
     return io.report(2, "rug: --household: {e}")
   }
 
