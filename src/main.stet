@@ -5,8 +5,9 @@ import ./chart
 import ./facts { tells_of }
 import ./family { Family }
 import ./game
-import ./gazetteer { Entry, is_fit_to_print }
+import ./gazetteer { is_fit_to_print }
 import ./household { Household }
+import ./printout { Warning, warns_of_names, warns_of_tangles }
 import ./rug { Count }
 import ./seeds { choose_game }
 
@@ -101,40 +102,21 @@ fn are_one_file(first: Path?, second: Path?) -> Bool {
   first is some(a) and second is some(b) and io.is_same_file(a, b)
 }
 
-fn warn_of_tangles(turns: [Int]) {
-  claim io.print_error.calls.size == turns.size
+fn warn(warnings: [Warning]) {
+  claim io.print_error.calls.size == warnings.size
 
-  for turn in turns {
-    io.print_error("rug: settled for a tangled flick, which may be hard to follow: bone {turn + 1}")
-  }
-}
-
-fn warn_of_names(left_off: [Entry]) {
-  claim io.print_error.calls.size == left_off.size
-
-  for entry in left_off {
-    io.print_error("rug: no room on the map for this name: {entry.citation()}")
-  }
-}
-
-fn warn_of_tails(hidden_tails: [Entry]) {
-  claim io.print_error.calls.size == hidden_tails.size
-
-  for entry in hidden_tails {
-    io.print_error("rug: this name's tail is partly hidden: {entry.citation()}")
-  }
+  for warning in warnings { io.print_error("rug: {warning.message()}") }
 }
 
 fn main() -> u8 {
   // A run that succeeds has told of every tangled turn in the game that it prints, and of every
   // name that its map leaves off or whose tail it hides.
   claim after gazetteer.compile(played, _, _) returned _ {
-    result != 0 or warn_of_tangles(played.tangled_turns) called
+    result != 0 or any warn(told) returned _ { warns_of_tangles(told, played) }
   }
 
   claim after chart.draw(_, _, _) returned drawn {
-    result != 0
-      or (warn_of_names(drawn.left_off) called and warn_of_tails(drawn.hidden_tails) called)
+    result != 0 or any warn(told) returned _ { warns_of_names(told, drawn) }
   }
 
   options = cli.read<Options>("rug") catch e { return refuse(e) }
@@ -163,17 +145,13 @@ fn main() -> u8 {
   entries = gazetteer.compile(played, players, home.town)
   proof gazetteer.played_game_is_fit_to_print(entries, played, players)
   proof facts.household_is_told_of(entries, played, players, home)
-  (output, left_off, hidden_tails): (Text, List<Entry>, List<Entry>) = if options.story {
-    (gazetteer.as_text(played.seed, entries), [], [])
+  output = if options.story {
+    printout.of_story(played, entries)
   } else {
-    drawn = chart.draw(played, players, entries)
-    (drawn.svg, drawn.left_off, drawn.hidden_tails)
+    printout.of_map(played, players, entries)
   }
 
-  io.save_or_print(out, add => add(output)) catch e { return io.report(1, "rug: {e}") }
-
-  warn_of_tangles(played.tangled_turns)
-  warn_of_names(left_off)
-  warn_of_tails(hidden_tails)
+  io.save_or_print(out, add => add(output.text)) catch e { return io.report(1, "rug: {e}") }
+  warn(output.warnings)
   0
 }

@@ -89,7 +89,7 @@ test "with no seed, a game is found that has the town, and it says which" with s
 // Warnings
 
 fn warn_of_two_tangles() -> u8 {
-  warn_of_tangles([0, 6])
+  warn([:tangled(0), :tangled(6)])
   0
 }
 
