@@ -1,4 +1,4 @@
-// The command line. Nothing outside this module uses a port.
+// A run from start to finish, and its exit code. No other module reads or writes a file.
 import cli
 import io
 import ./chart
@@ -7,36 +7,9 @@ import ./family { Family }
 import ./game
 import ./gazetteer { is_fit_to_print }
 import ./household { Household }
+import ./options { Job, Options, read_job }
 import ./printout { Warning, warns_of_names, warns_of_tangles }
-import ./rug { Count }
 import ./seeds { choose_game }
-
-const usual_bones = 9
-const most_bones = 300
-
-type Bones = Count where it <= most_bones
-
-// Plays a family game of anklebones on a rumpled rug, and maps the country that it leaves.
-data Options {
-  // who plays, in turn (default: Grandmother, Uncle, Saraa and Little Bat)
-  // (at most 100 names, of at most 40 characters each)
-  names: List<Text>,
-  seed: Int?,     // which game to play (default: a new one)
-  bones: Bones?,  // how many bones to flick (default: 9, or one each in a larger family)
-  // a file of facts about your own household, one a line:
-  // pet | WHO | KIND | NAME
-  // thing | WHO | PICTURE | NAME | DEED
-  // habit | WHO | NAME | DEED
-  // tea | WHO
-  // town | WHO | NAME
-  household: cli.File?,
-  story: Bool,     // write the gazetteer as text, instead of the map as SVG
-  out: cli.File?,  // save to this file instead of printing
-}
-
-Options is cli.Cli {
-  names as "NAME", seed as "-s --seed", bones as "-b --bones", out as "-o --out"
-}
 
 // A run only writes to a file that it has found not to be the household's, under any name.
 claim never uses files except [files.read, io.save_or_print]
@@ -77,35 +50,43 @@ claim before chart.draw(_, _, entries) {
   any read_household(_, players) returned home { tells_of(entries, home, players) }
 }
 
-// cli's own message for a number that's too long for an Int wouldn't give the limit.
-fn refuse(e: cli.Error) -> u8 {
-  if e.reason is :invalid and "{e.name}" == "--bones" {
-    return cli.report(cli.invalid("rug", "--bones: has to be at least 1 and at most {most_bones}"))
-  }
-
-  cli.report(e)
-}
-
-// cli keeps only the last use of an option, and for a List its help would invite repeats. Before
-// `--`, it never takes an argument like these as a value or a name.
-fn count_households() -> Int {
-  arguments = Env.args()
-  end = arguments.find_where(it => it == "--") else arguments.size
-  arguments[..end].count(it => it == "--household" or it.starts_with("--household="))
-}
+type UnreadHousehold { reason: io.Error }
 
 fn read_household(file: Path?, players: Family) -> Household {
-  if file is some(given) { household.parse(io.read(given), players) } else { Household {} }
+  given = file else return Household {}
+  contents = io.read(given) catch reason { fail UnreadHousehold { reason } }
+  household.parse(contents, players)
 }
 
-fn are_one_file(first: Path?, second: Path?) -> Bool {
-  first is some(a) and second is some(b) and io.is_same_file(a, b)
+fn keep_household(job: Job) {
+  if job.household is some(kept) and job.out is some(written) and io.is_same_file(kept, written) {
+    fail cli.invalid("rug", "--out: that would replace the household file")
+  }
 }
 
 fn warn(warnings: [Warning]) {
   claim io.print_error.calls.size == warnings.size
 
   for warning in warnings { io.print_error("rug: {warning.message()}") }
+}
+
+fn run(job: Job) {
+  home = read_household(job.household, job.players)
+  keep_household(job)
+
+  played = choose_game(job.seed, job.players, job.bones, home)
+  entries = gazetteer.compile(played, job.players, home.town)
+  proof gazetteer.played_game_is_fit_to_print(entries, played, job.players)
+  proof facts.household_is_told_of(entries, played, job.players, home)
+
+  output = if job.is_story {
+    printout.of_story(played, entries)
+  } else {
+    printout.of_map(played, job.players, entries)
+  }
+
+  io.save_or_print(job.out, add => add(output.text))
+  warn(output.warnings)
 }
 
 fn main() -> u8 {
@@ -119,39 +100,14 @@ fn main() -> u8 {
     result != 0 or any warn(told) returned _ { warns_of_names(told, drawn) }
   }
 
-  options = cli.read<Options>("rug") catch e { return refuse(e) }
-  if count_households() > 1 {
-    return cli.report(cli.invalid("rug", "--household: can only be given once"))
+  run(read_job()) catch e {
+    return match e {
+      cli.Error(mistake) => cli.report(mistake)
+      UnreadHousehold(unread) => io.report(2, "rug: --household: {unread.reason}")
+      household.BadLine(line) => io.report(2, "rug: --household: {line}")
+      io.Error(reason) => io.report(1, "rug: {reason}")
+    }
   }
 
-  players = family.gather(options.names) catch e {
-    return cli.report(cli.invalid("rug", e.message))
-  }
-
-  home_file = options.household?.path()
-  home = read_household(home_file, players) catch e { return io.report(2, "rug: --household: {e}") }
-
-  out = options.out?.path()
-  is_out_home = are_one_file(home_file, out) catch e { return io.report(1, "rug: {e}") }
-  if is_out_home {
-    return cli.report(cli.invalid("rug", "--out: that would replace the household file"))
-  }
-
-  bones = options.bones else max(usual_bones, players.size)
-  played = choose_game(options.seed, players, bones, home) catch e {
-    return io.report(2, "rug: --household: {e}")
-  }
-
-  entries = gazetteer.compile(played, players, home.town)
-  proof gazetteer.played_game_is_fit_to_print(entries, played, players)
-  proof facts.household_is_told_of(entries, played, players, home)
-  output = if options.story {
-    printout.of_story(played, entries)
-  } else {
-    printout.of_map(played, players, entries)
-  }
-
-  io.save_or_print(out, add => add(output.text)) catch e { return io.report(1, "rug: {e}") }
-  warn(output.warnings)
   0
 }
