@@ -4,7 +4,7 @@ import ./family { Family }
 import ./game { Game }
 import ./gazetteer { Entry, accounts_for, names_first_town }
 import ./household { Household, OwnHabit, OwnTown, Pet, Thing }
-import ./rug { Player, is_lived_in }
+import ./rug { Player, first_ruck_of, is_lived_in, pet_hazard, pet_ruck, thing_hazard }
 
 spec fn tells_of_territory(entry: Entry, pet: Pet, family: [Text]) -> Bool {
   entry.name == "Sovereign Territory of {pet.name}"
@@ -64,9 +64,10 @@ proof fn pet_is_told_of(entries: [Entry], game: Game, family: Family, home: Hous
   claim entries.any(entry => tells_of_territory(entry, pet, family))
   claim entries.any(entry => tells_of_mountain(entry, pet, family))
 
-  prove is_in(game, :hazard(1))
-    and entries.count(entry => entry.landmark.feature == :hazard(1)) == 1
-  prove is_in(game, :range(0)) and entries.count(entry => entry.landmark.feature == :range(0)) == 1
+  prove is_in(game, :hazard(pet_hazard))
+    and entries.count(entry => entry.landmark.feature == :hazard(pet_hazard)) == 1
+  prove is_in(game, :range(pet_ruck))
+    and entries.count(entry => entry.landmark.feature == :range(pet_ruck)) == 1
 }
 
 proof fn thing_is_told_of(entries: [Entry], game: Game, family: Family, home: Household, i: Int) {
@@ -74,8 +75,8 @@ proof fn thing_is_told_of(entries: [Entry], game: Game, family: Family, home: Ho
   require 0 <= i < home.things.size
   claim entries.any(entry => tells_of_thing(entry, home.things[i], family))
 
-  prove is_in(game, :hazard(2 + i))
-    and entries.count(entry => entry.landmark.feature == :hazard(2 + i)) == 1
+  prove is_in(game, :hazard(thing_hazard(i)))
+    and entries.count(entry => entry.landmark.feature == :hazard(thing_hazard(i))) == 1
 }
 
 proof fn habit_is_told_of(
@@ -89,8 +90,8 @@ proof fn habit_is_told_of(
   require 0 <= player < family.size and home.habits.has(player)
   claim entries.any(entry => tells_of_habit(entry, player, home.habits[player], family))
 
-  prove is_in(game, :range(1 + player))
-    and entries.count(entry => entry.landmark.feature == :range(1 + player)) == 1
+  prove is_in(game, :range(first_ruck_of(player)))
+    and entries.count(entry => entry.landmark.feature == :range(first_ruck_of(player))) == 1
 }
 
 // `play` claims that the household is on the rug, and that the right player flicks the last bone.

@@ -59,7 +59,10 @@ fn count_households() -> Int {
 
 pub fn read_job() -> Job {
   given = cli.read<Options>("rug") catch e { fail with_bones_limit(e) }
-  if count_households() > 1 { fail cli.invalid("rug", "--household: can only be given once") }
+  if count_households() > 1 {
+    fail cli.invalid("rug", "--household: can only be given once")
+  }
+
   players = family.gather(given.names) catch e { fail cli.invalid("rug", e.message) }
   bones = given.bones else max(usual_bones, players.size)
   Job {

@@ -25,7 +25,17 @@ const lowland_radius = 310.0
 const thing_room = 200.0
 const growth_step = 180.0
 
-const first_thing = 2  // Among the hazards, the tea and the cat come before it.
+// The hazards open with the tea and the pet, and the rucks with the pet's. If the household has no
+// pet, the stock cat has its places.
+const tea_hazard = 0
+pub const pet_hazard = 1
+pub const pet_ruck = 0
+const first_thing = 2
+
+// The household's things follow the pet, in order, and so does each player's first ruck.
+pub spec fn thing_hazard(thing: Int) -> Int { pet_hazard + 1 + thing }
+
+pub spec fn first_ruck_of(player: Player) -> Int { pet_ruck + 1 + player }
 
 pub type Habit = knee | elbow | sitting | tugging | sweeping | dancing | cat
 
@@ -60,7 +70,7 @@ pub data Rug {
   pet: Pet? = none,  // This takes the stock cat's place, as a hazard and as the cause of a ruck.
 }
 
-pub fn Rug.tea(self) -> Point { @hazards[0].at }
+pub fn Rug.tea(self) -> Point { @hazards[tea_hazard].at }
 
 // This is negative for a point that's off the rug.
 pub fn Rug.distance_to_edge(self, at: Point) -> F64 {
@@ -207,15 +217,16 @@ fn Rug.make_room(edit self, edit rng: Rng) -> Point {
 }
 
 spec fn has_things(hazards: [Hazard], things: [Thing]) -> Bool {
-  hazards.size >= 2 + things.size and every i in 0..things.size {
-    hazards[2 + i].thing == things[i] and hazards[2 + i].culprit == things[i].who
+  hazards.size >= thing_hazard(things.size) and every i in 0..things.size {
+    hazards[thing_hazard(i)].thing == things[i]
+      and hazards[thing_hazard(i)].culprit == things[i].who
   }
 }
 
 // The things replace the stock hazards that follow the cat, and any further ones are added.
 fn Rug.leave_things(edit self, edit rng: Rng, things: [Thing]) {
   require @hazards.size >= first_thing
-  claim identical(@hazards[1], (old @hazards)[1])
+  claim identical(@hazards[pet_hazard], (old @hazards)[pet_hazard])
   claim has_things(@hazards, things)
 
   for i, thing in things {
@@ -229,17 +240,19 @@ fn Rug.leave_things(edit self, edit rng: Rng, things: [Thing]) {
   }
 }
 
-// The pet is the first ruck and the second hazard. The things and the players' habits follow it.
+// The pet, the things and the players' habits are each in their place on the rug.
 pub spec fn is_lived_in(rug: Rug, players: Count, home: Household) -> Bool {
   rug.pet == home.pet
     and rug.rucks.size > players
     and has_things(rug.hazards, home.things)
-    and (rug.rucks[0].habit is :cat and rug.rucks[0].own_habit is none)
-    and (rug.hazards[1].clutter is :cat and rug.hazards[1].thing is none)
+    and (rug.rucks[pet_ruck].habit is :cat and rug.rucks[pet_ruck].own_habit is none)
+    and (rug.hazards[pet_hazard].clutter is :cat and rug.hazards[pet_hazard].thing is none)
     and (if home.pet is some(pet) {
-      rug.rucks[0].culprit == pet.who and rug.hazards[1].culprit == pet.who
+      rug.rucks[pet_ruck].culprit == pet.who and rug.hazards[pet_hazard].culprit == pet.who
     })
-    and every player in 0..players { is_first_ruck(rug.rucks[1 + player], player, home) }
+    and every player in 0..players {
+      is_first_ruck(rug.rucks[first_ruck_of(player)], player, home)
+    }
 }
 
 pub fn lay_out(seed: Int, players: Count, bones: Count, home: Household = Household {}) -> Rug {
