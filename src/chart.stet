@@ -121,7 +121,7 @@ pub fn draw(game: Game, family: Family, entries: [Entry]) -> Chart uses nothing 
 
 // A map with only the stock hazards doesn't carry the household's pictures.
 fn stamps_for(rug: Rug) -> Html {
-  is_stock = rug.hazards.all(hazard => terrain.own_likeness(rug, hazard) is none)
+  is_stock = rug.hazards.all(hazard => hazard.occupant is :stock(_))
   if is_stock { stamps } else { Html.join([stamps, household_stamps]) }
 }
 

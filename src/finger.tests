@@ -208,9 +208,13 @@ fn faults_of(second: Bone) -> List<Fault> {
   rug = Rug {
     length: 1440.0,
     lowland: point(900.0, 700.0),
-    hazards: [Hazard { clutter: :slipper, at: point(400.0, 1000.0), culprit: 0 }],
+    hazards: [Hazard { occupant: :stock(:slipper), at: point(400.0, 1000.0), culprit: 0 }],
     rucks: [
-      Ruck { spine: [point(1200.0, 900.0), point(1200.0, 1200.0)], habit: :knee, culprit: 0 },
+      Ruck {
+        spine: [point(1200.0, 900.0), point(1200.0, 1200.0)],
+        origin: :stock(:knee),
+        culprit: 0,
+      },
     ],
   }
 

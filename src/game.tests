@@ -79,7 +79,7 @@ test "two roads that climb a range at one bend don't merge at its pass" {
 test "every road is clear to follow over a range with a sharp bend" (seed: Int) {
   set_time_limit(120s)
   spine: List<Point> = [point(874.0, 675.0), point(900.0, 720.0), point(874.0, 765.0)]
-  rucks: List<Ruck> = [Ruck { spine, habit: :knee, culprit: 0 }]
+  rucks: List<Ruck> = [Ruck { spine, origin: :stock(:knee), culprit: 0 }]
   rug = Rug { length: 1440.0, lowland: point(300.0, 300.0), hazards: [], rucks }
   var game = Game { seed, rug, bones: [] }, survey = Survey.new(), rng = luck.stream(seed, :game)
   for _ in 0..3 { game.take_turn(edit rng, edit survey, 1) }
@@ -92,7 +92,7 @@ test "a turn with no clear flick still plays a bone, and is noted" {
   set_time_limit(120s)
 
   // No herd has room to graze on a strip this narrow. The ruck is only something to aim at.
-  ruck = Ruck { spine: [point(0.0, 0.0)], habit: :knee, culprit: 0 }
+  ruck = Ruck { spine: [point(0.0, 0.0)], origin: :stock(:knee), culprit: 0 }
   rug = Rug { length: 150.0, lowland: point(900.0, 75.0), hazards: [], rucks: [ruck] }
   var game = Game { seed: 1, rug, bones: [] }, survey = Survey.new(), rng = luck.stream(1, :game)
   game.take_turn(edit rng, edit survey, 1)

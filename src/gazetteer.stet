@@ -3,9 +3,9 @@ import ./country { Event, Feature, Landmark, has_cause, is_in, landmarks }
 import ./family { Family }
 import ./game { Game }
 import ./geometry { Point }
-import ./household { OwnTown, Pet }
+import ./household { OwnTown }
 import ./names { is_as_given, name_all, own_names, reword }
-import ./rug { Hazard, Ruck, Rug }
+import ./rug { Occupant, Origin, Rug }
 
 pub const title = "The Country on the Rug"
 pub const grid_square = 180.0
@@ -31,62 +31,55 @@ fn full_stop_after(deed: Str) -> Str {
   if deed.ends_with(".") or deed.ends_with("!") or deed.ends_with("?") { "" } else { "." }
 }
 
-spec fn quotes_ruck(cause: Str, ruck: Ruck, pet: Pet?, who: Str) -> Bool {
-  if ruck.own_habit is some(habit) { return cause.starts_with("Raised when {who} {habit.deed}") }
-  if ruck.habit is :cat and pet is some(own) {
-    cause.ends_with(" up by {own.name}, whom {who} let in.")
+spec fn quotes_origin(cause: Str, origin: Origin, who: Str) -> Bool {
+  match origin {
+    :habit(habit, _) => cause.starts_with("Raised when {who} {habit.deed}")
+    :pet(pet) => cause.ends_with(" up by {pet.name}, whom {who} let in.")
+    :stock(_) => true
   }
 }
 
-fn how_raised(ruck: Ruck, pet: Pet?, who: Str) -> Text {
+fn how_raised(origin: Origin, who: Str) -> Text {
   claim result.contains(who)
-  claim quotes_ruck(result, ruck, pet, who)
+  claim quotes_origin(result, origin, who)
 
-  if ruck.own_habit is some(own) {
-    return "Raised when {who} {own.deed}{full_stop_after(own.deed)}"
-  }
-
-  match ruck.habit {
-    :knee => "Raised when {who} knelt on the felt for a better look."
-    :elbow => "Raised when {who} leaned on one elbow to give advice."
-    :sitting => "Raised when {who} sat down all at once."
-    :tugging => "Raised when {who} tried to pull the rug flat."
-    :sweeping => "Raised when {who} swept something under the rug."
-    :dancing => "Raised when {who} danced before the game had begun."
-    :cat if pet is some(own) => {
-      "{if own.kind is :cat { "Kneaded" } else { "Dug" }} up by {own.name}, whom {who} let in."
+  match origin {
+    :habit(habit, _) => "Raised when {who} {habit.deed}{full_stop_after(habit.deed)}"
+    :pet(pet) => {
+      "{if pet.kind is :cat { "Kneaded" } else { "Dug" }} up by {pet.name}, whom {who} let in."
     }
-    :cat => "Kneaded up by the cat, whom {who} let in."
+    :stock(:cat) => "Kneaded up by the cat, whom {who} let in."
+    :stock(:knee) => "Raised when {who} knelt on the felt for a better look."
+    :stock(:elbow) => "Raised when {who} leaned on one elbow to give advice."
+    :stock(:sitting) => "Raised when {who} sat down all at once."
+    :stock(:tugging) => "Raised when {who} tried to pull the rug flat."
+    :stock(:sweeping) => "Raised when {who} swept something under the rug."
+    :stock(:dancing) => "Raised when {who} danced before the game had begun."
   }
 }
 
-spec fn quotes_hazard(cause: Str, hazard: Hazard, pet: Pet?, who: Str) -> Bool {
-  if hazard.thing is some(thing) {
-    return cause.starts_with("Left here when {who} {thing.deed}")
-  }
-
-  if hazard.clutter is :cat and pet is some(own) {
-    cause.starts_with("{who} let in {own.name} the {own.kind.name}, ")
+spec fn quotes_occupant(cause: Str, occupant: Occupant, who: Str) -> Bool {
+  match occupant {
+    :thing(thing, _) => cause.starts_with("Left here when {who} {thing.deed}")
+    :pet(pet) => cause.starts_with("{who} let in {pet.name} the {pet.kind.name}, ")
+    :stock(_) => true
   }
 }
 
-fn how_left(hazard: Hazard, pet: Pet?, who: Str) -> Text {
+fn how_left(occupant: Occupant, who: Str) -> Text {
   claim result.contains(who)
-  claim quotes_hazard(result, hazard, pet, who)
+  claim quotes_occupant(result, occupant, who)
 
-  if hazard.thing is some(own) {
-    return "Left here when {who} {own.deed}{full_stop_after(own.deed)}"
-  }
-
-  match hazard.clutter {
-    :tea => "{who} put the tea down here, where it would be safe."
-    :cat if pet is some(own) => {
-      "{who} let in {own.name} the {own.kind.name}, who has not recognized any border since."
+  match occupant {
+    :thing(thing, _) => "Left here when {who} {thing.deed}{full_stop_after(thing.deed)}"
+    :pet(pet) => {
+      "{who} let in {pet.name} the {pet.kind.name}, who has not recognized any border since."
     }
-    :cat => "{who} let the cat in. It has not recognized any border since."
-    :slipper => "Kicked off by {who}, who is still looking for it."
-    :dumplings => "Set down by {who}, just for a moment."
-    :wool => "Dropped by {who} in the middle of a row."
+    :stock(:cat) => "{who} let the cat in. It has not recognized any border since."
+    :stock(:tea) => "{who} put the tea down here, where it would be safe."
+    :stock(:slipper) => "Kicked off by {who}, who is still looking for it."
+    :stock(:dumplings) => "Set down by {who}, just for a moment."
+    :stock(:wool) => "Dropped by {who} in the middle of a row."
   }
 }
 
@@ -168,8 +161,9 @@ spec fn accuses(cause: Str, feature: Feature, who: Str) -> Bool {
 // If the household had a say in this feature, the cause has its words.
 spec fn quotes(cause: Str, rug: Rug, feature: Feature, who: Str) -> Bool {
   match feature {
-    :range(i) => rug.rucks.get(i) is some(ruck) and quotes_ruck(cause, ruck, rug.pet, who)
-    :hazard(i) => rug.hazards.get(i) is some(hazard) and quotes_hazard(cause, hazard, rug.pet, who)
+    :range(i) => rug.rucks.get(i) is some(ruck) and quotes_origin(cause, ruck.origin, who)
+    :hazard(i) =>
+      rug.hazards.get(i) is some(hazard) and quotes_occupant(cause, hazard.occupant, who)
     :sea(_) | :road(_) | :town(_) | :pass(_) => true
   }
 }
@@ -194,8 +188,8 @@ fn Scribe.cause(self, landmark: Landmark) -> Text {
       range = @mention(:range(event.crossed_ruck(@game)))
       "Opened when {who}’s {@deed(event, "went over", "over")} {range}."
     }
-    :range(ruck) => how_raised(@game.rug.rucks[ruck], @game.rug.pet, who)
-    :hazard(hazard) => how_left(@game.rug.hazards[hazard], @game.rug.pet, who)
+    :range(ruck) => how_raised(@game.rug.rucks[ruck].origin, who)
+    :hazard(hazard) => how_left(@game.rug.hazards[hazard].occupant, who)
   }
 }
 

@@ -146,6 +146,12 @@ test "a habit's opening The is lowered in mid-sentence, and nothing else is" {
   expect entries.any(entry => entry.name == name)
 }
 
+// Puts the first player's first ruck down to this habit, in a game that has been played.
+fn give_first_habit(edit game: Game, habit: household.OwnHabit) {
+  edit ruck = game.rug.rucks[1]
+  ruck.origin = :habit(habit, ruck.origin.stand_in())
+}
+
 test "a landmark whose name the household takes gets another, and the rest keep theirs" (
   seed: Int,
   players: Couple,
@@ -156,7 +162,7 @@ test "a landmark whose name the household takes gets another, and the rest keep 
   stock = compile(game, family)
   for wanted in stock {
     var ours = copy game
-    ours.rug.rucks[1].own_habit = household.OwnHabit { name: wanted.name, deed: "slipped" }
+    give_first_habit(edit ours, household.OwnHabit { name: wanted.name, deed: "slipped" })
     entries = compile(ours, family)
     expect Set.of(entries.map(entry => copy entry.name)).size == entries.size
     for i, entry in entries {
@@ -269,7 +275,7 @@ fn expect_only_rival_renamed(seed: Int, family: Family, tea: Int, victim: u8) {
   var game = play(seed, family.size, 8, household.Household { tea })
   stock = compile(game, family)
   habit = household.OwnHabit { name: stock[Int(victim) % stock.size].name, deed: "slipped" }
-  game.rug.rucks[1].own_habit = habit
+  give_first_habit(edit game, habit)
   before = compile(game, family)
   for who in 0..family.size {
     ours = before.find_where(entry => entry.landmark.is_town_of(who)) else continue

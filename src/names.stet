@@ -3,9 +3,9 @@ import random { Rng }
 import ./country { Feature, Landmark }
 import ./family { Family }
 import ./game { Game }
-import ./household { OwnTown, Pet }
+import ./household { OwnTown }
 import ./luck
-import ./rug { Clutter, Habit, Player, Rug }
+import ./rug { Clutter, Habit, Occupant, Origin, Player, Rug, pet_hazard }
 import ./sea { is_at_sea }
 
 const ordinals: List<Text> = ["First", "Second", "Third", "Fourth", "Fifth", "Sixth", "Seventh"]
@@ -22,8 +22,9 @@ fn range_names(habit: Habit, who: Str) -> List<Text> {
   }
 }
 
-fn pass_names(habit: Habit, who: Str, pet: Pet?) -> List<Text> {
-  if habit is :cat { return ["Great {pet?.name else "Cat"} Pass"] }
+fn pass_names(range: Origin, who: Str) -> List<Text> {
+  if range is :pet(pet) { return ["Great {pet.name} Pass"] }
+  if range is :stock(:cat) { return ["Great Cat Pass"] }
   [
     "{who}’s Leap",
     "{who}’s Shortcut",
@@ -80,7 +81,7 @@ fn did_harm(game: Game, number: Int) -> Bool {
   })
 }
 
-fn road_names(game: Game, number: Int, who: Str, pet: Pet?) -> List<Text> {
+fn road_names(game: Game, number: Int, who: Str) -> List<Text> {
   bone = game.bones[number]
   endings = bone.legs.map(leg => leg.ending)
   if endings.has(:into_tea) {
@@ -100,33 +101,48 @@ fn road_names(game: Game, number: Int, who: Str, pet: Pet?) -> List<Text> {
   if endings.has(:off_hem) { names.push("{who}’s Overshoot") }
   if endings.any(ending => ending is :into_bone(_)) { names.push("{who}’s So-Called Accident") }
   if endings.count(ending => ending is :at_rest) > 1 { names.push("{who}’s Eviction") }
-  if endings.any(ending => ending is :off_hazard(i) and game.rug.hazards[i].clutter is :cat) {
-    names.push("{who}’s Apology to {pet?.name else "the Cat"}")
+  if endings.has(:off_hazard(pet_hazard)) {
+    animal = if game.rug.hazards[pet_hazard].occupant is :pet(pet) { pet.name } else { "the Cat" }
+    names.push("{who}’s Apology to {animal}")
   }
 
   names
 }
 
-fn candidates(game: Game, family: Family, landmark: Landmark, pet: Pet? = none) -> List<Text> {
+fn candidates(game: Game, family: Family, landmark: Landmark) -> List<Text> {
   who = family[landmark.culprit]
   match landmark.feature {
     :sea(_) => sea_names(who)
-    :road(bone) => road_names(game, bone, who, pet)
+    :road(bone) => road_names(game, bone, who)
     :town(event) => town_names(family, landmark.culprit, game.bones[event.struck_bone(game)].player)
-    :pass(event) => pass_names(game.rug.rucks[event.crossed_ruck(game)].habit, who, pet)
-    :range(ruck) => range_names(game.rug.rucks[ruck].habit, who)
-    :hazard(hazard) => hazard_names(game.rug.hazards[hazard].clutter, who)
+    :pass(event) => pass_names(game.rug.rucks[event.crossed_ruck(game)].origin, who)
+    :range(ruck) => range_names(game.rug.rucks[ruck].origin.stand_in(), who)
+    :hazard(hazard) => hazard_names(game.rug.hazards[hazard].occupant.stand_in(), who)
+  }
+}
+
+fn own_range_name(origin: Origin) -> Text? {
+  match origin {
+    :habit(habit, _) => habit.name
+    :pet(pet) => pet.mountain()
+    :stock(_) => none
+  }
+}
+
+fn own_hazard_name(occupant: Occupant) -> Text? {
+  match occupant {
+    :thing(thing, _) => thing.name
+    :pet(pet) => pet.territory()
+    :stock(_) => none
   }
 }
 
 // Returns the name that the household file gives each landmark, if it gives one.
 pub fn own_names(rug: Rug, landmarks: [Landmark], town: OwnTown?) -> List<Text?> {
   var names: List<Text?> = landmarks.map(landmark => match landmark.feature {
-    :range(i) if rug.rucks[i].own_habit is some(own) => own.name
-    :range(i) if rug.rucks[i].habit is :cat => rug.pet?.mountain()
-    :hazard(i) if rug.hazards[i].thing is some(own) => own.name
-    :hazard(i) if rug.hazards[i].clutter is :cat => rug.pet?.territory()
-    else => none
+    :range(i) => own_range_name(rug.rucks[i].origin)
+    :hazard(i) => own_hazard_name(rug.hazards[i].occupant)
+    :sea(_) | :road(_) | :town(_) | :pass(_) => none
   })
 
   if town is some(own) and landmarks.find_where(it => it.is_town_of(own.who)) is some(first) {
@@ -195,17 +211,11 @@ fn apologies(edit rng: Rng, landmarks: [Landmark]) -> Map<Int, Text> {
 }
 
 // A town that has an apology has no other choice.
-fn choices_for(
-  game: Game,
-  family: Family,
-  landmark: Landmark,
-  pet: Pet?,
-  apology: Text?,
-) -> List<Text> {
+fn choices_for(game: Game, family: Family, landmark: Landmark, apology: Text?) -> List<Text> {
   choices: List<Text> = if apology is some(name) {
     [name]
   } else {
-    candidates(game, family, landmark, pet)
+    candidates(game, family, landmark)
   }
 
   is_under_tea = landmark.feature is :town(_) and is_at_sea(game.coast, landmark.at)
@@ -221,15 +231,15 @@ fn stock_family(game: Game, family: Family, landmark: Landmark) -> Family {
 // If the household named this feature, that's its name.
 pub spec fn is_as_given(name: Str, rug: Rug, feature: Feature) -> Bool {
   match feature {
-    :range(i) if rug.rucks.get(i) is some(ruck) => {
-      if ruck.own_habit is some(habit) { return name == habit.name }
-      if ruck.habit is :cat and rug.pet is some(pet) { name == "Mount {pet.name}" }
+    :range(i) if rug.rucks.get(i) is some(ruck) => match ruck.origin {
+      :habit(habit, _) => name == habit.name
+      :pet(pet) => name == "Mount {pet.name}"
+      :stock(_) => true
     }
-    :hazard(i) if rug.hazards.get(i) is some(hazard) => {
-      if hazard.thing is some(thing) { return name == thing.name }
-      if hazard.clutter is :cat and rug.pet is some(pet) {
-        name == "Sovereign Territory of {pet.name}"
-      }
+    :hazard(i) if rug.hazards.get(i) is some(hazard) => match hazard.occupant {
+      :thing(thing, _) => name == thing.name
+      :pet(pet) => name == "Sovereign Territory of {pet.name}"
+      :stock(_) => true
     }
     else => true
   }
@@ -239,21 +249,17 @@ pub spec fn is_as_given(name: Str, rug: Rug, feature: Feature) -> Bool {
 type Namer { game: read Game, family: read Family, landmarks: [Landmark], sorry: Map<Int, Text> }
 
 fn Namer.choices(self, i: Int) -> List<Text> {
-  choices_for(@game, @family, @landmarks[i], @game.rug.pet, @sorry.get(i))
-}
-
-// Returns the choices that the landmark would have if there were no household.
-fn Namer.stock_choices(self, i: Int) -> List<Text> {
-  family = stock_family(@game, @family, @landmarks[i])
-  choices_for(@game, family, @landmarks[i], none, @sorry.get(i))
+  choices_for(@game, @family, @landmarks[i], @sorry.get(i))
 }
 
 // Returns the name that each landmark would like. The lots are drawn as if there were no household,
 // and only then spelled for it, since any other draw would change the names that come after.
 fn Namer.wishes(self, edit rng: Rng, own: [Text?]) -> List<Text> {
+  stock_game = Game { ..@game, rug: @game.rug.as_stock() }
   var wished = List<Text>(), taken = Set<Text>()
   for i, given in own {
-    stock = @stock_choices(i)
+    landmark = @landmarks[i]
+    stock = choices_for(stock_game, stock_family(@game, @family, landmark), landmark, @sorry.get(i))
     lot = draw_lot(edit rng, @family, stock, taken)
     taken.add(lot.spell(stock))
     wished.push(given else lot.spell(@choices(i)))

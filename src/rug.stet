@@ -39,9 +39,19 @@ pub spec fn first_ruck_of(player: Player) -> Int { pet_ruck + 1 + player }
 
 pub type Habit = knee | elbow | sitting | tugging | sweeping | dancing | cat
 
-// `culprit` made the ruck, or let in the cat that did. If there's an `own_habit`, the ruck is put
-// down to that, and not to the stock `habit`.
-pub data Ruck { spine: List<Point>, habit: Habit, culprit: Player, own_habit: OwnHabit? = none }
+// What raised a ruck.
+pub type Origin = stock(Habit) | pet(Pet) | habit(OwnHabit, instead_of: Habit)
+
+// Returns the stock habit that has this ruck when there's no household.
+pub fn Origin.stand_in(self) -> Habit {
+  match self {
+    :stock(habit) | :habit(_, habit) => habit
+    :pet(_) => :cat
+  }
+}
+
+// `culprit` made the ruck, or let in the animal that did.
+pub data Ruck { spine: List<Point>, origin: Origin, culprit: Player }
 
 pub fn Ruck.middle(self) -> Point { @spine[@spine.size / 2] }
 
@@ -59,15 +69,38 @@ pub table Clutter | spring: F64 | scatter: F64 {
   wool            | 0.9         | 0.5
 }
 
-// If there's a `thing`, that's what lies here, and `clutter` only says how bones bounce off it.
-pub data Hazard { clutter: Clutter, at: Point, culprit: Player, thing: Thing? = none }
+// What lies at a hazard. A further thing is one that's there instead of nothing.
+pub type Occupant = stock(Clutter) | pet(Pet) | thing(Thing, instead_of: Clutter?)
+
+// Returns the stock clutter that this bounces bones like, and that takes its turn when lots are
+// drawn for names.
+pub fn Occupant.stand_in(self) -> Clutter {
+  match self {
+    :stock(clutter) => clutter
+    :pet(_) => :cat
+    :thing(_, replaced) => replaced else :slipper
+  }
+}
+
+pub data Hazard { occupant: Occupant, at: Point, culprit: Player }
 
 pub data Rug {
   length: F64,
-  lowland: Point,         // This is the middle of the flat felt where the tea will run.
-  hazards: List<Hazard>,  // The tea comes first.
+  lowland: Point,  // This is the middle of the flat felt where the tea will run.
+  hazards: List<Hazard>,
   rucks: List<Ruck>,
-  pet: Pet? = none,  // This takes the stock cat's place, as a hazard and as the cause of a ruck.
+}
+
+// Returns the rug with a stand-in for all that's the household's.
+pub fn Rug.as_stock(self) -> Rug {
+  Rug {
+    ..self,
+    hazards: @hazards.map(hazard => Hazard {
+      ..hazard,
+      occupant: :stock(hazard.occupant.stand_in()),
+    }),
+    rucks: @rucks.map(ruck => Ruck { ..ruck, origin: :stock(ruck.origin.stand_in()) }),
+  }
 }
 
 pub fn Rug.tea(self) -> Point { @hazards[tea_hazard].at }
@@ -138,27 +171,32 @@ fn Rug.roomiest_spot(self, edit rng: Rng, tries: Int) -> Point {
   luck.best_of(edit rng, tries, (edit dice) => @anywhere(edit dice, 190.0), at => @room_at(at))
 }
 
-fn Rug.drop(edit self, edit rng: Rng, clutter: Clutter, culprit: Player) -> Point {
-  claim identical(@hazards, old @hazards + [Hazard { clutter, at: result, culprit }])
+fn Rug.drop(edit self, edit rng: Rng, occupant: Occupant, culprit: Player) -> Point {
+  claim identical(@hazards, old @hazards + [Hazard { occupant, at: result, culprit }])
 
   at = @roomiest_spot(edit rng, 60)
-  @hazards.push(Hazard { clutter, at, culprit })
+  @hazards.push(Hazard { occupant, at, culprit })
   at
 }
 
-// The cat lies at the end of the ruck that it kneaded up.
-fn Rug.let_cat_in(edit self, edit rng: Rng, culprit: Player) {
-  cat = @drop(edit rng, :cat, culprit)
+// The pet, or else the stock cat, lies at the end of the ruck that it raised.
+fn Rug.let_animal_in(edit self, edit rng: Rng, pet: Pet?, cat_owner: Player) {
+  (occupant, origin, culprit): (Occupant, Origin, Player) = match pet {
+    some(own) => (:pet(own), :pet(own), own.who)
+    none => (:stock(:cat), :stock(:cat), cat_owner)
+  }
+
+  bed = @drop(edit rng, occupant, culprit)
   spine = luck.best_of(
     edit rng,
     300,
     (edit dice) => {
-      paws = cat + direction(luck.angle(edit dice)) * 145.0
+      paws = bed + direction(luck.angle(edit dice)) * 145.0
       wrinkle(edit dice, paws)
     },
     spine => min(@room_along(spine), @room_along(spine[2..]) - 50.0),
   )
-  @rucks.push(Ruck { spine, habit: :cat, culprit })
+  @rucks.push(Ruck { spine, origin, culprit })
 }
 
 fn Rug.roomiest_wrinkle(self, edit rng: Rng) -> List<Point> {
@@ -174,7 +212,11 @@ fn Rug.roomiest_wrinkle(self, edit rng: Rng) -> List<Point> {
 }
 
 spec fn is_first_ruck(ruck: Ruck, player: Player, home: Household) -> Bool {
-  ruck.culprit == player and ruck.own_habit == home.habits.get(player)
+  ruck.culprit == player and match ruck.origin {
+    :habit(own, _) => home.habits.get(player) == own
+    :stock(_) => not home.habits.has(player)
+    :pet(_) => false
+  }
 }
 
 // Everyone rucks the felt in turn, so even someone who never gets a flick is to blame.
@@ -197,13 +239,14 @@ fn Rug.rumple(edit self, edit rng: Rng, players: Count, count: Int, home: Househ
     }
 
     spine = @roomiest_wrinkle(edit rng)
-    own_habit = if turn < players { home.habits.get(turn) } else { none }
-    @rucks.push(Ruck {
-      spine,
-      habit: habits[turn % habits.size],
-      culprit: turn % players,
-      own_habit,
-    })
+    stock = habits[turn % habits.size]
+    origin: Origin = if turn < players and home.habits.get(turn) is some(own) {
+      :habit(own, stock)
+    } else {
+      :stock(stock)
+    }
+
+    @rucks.push(Ruck { spine, origin, culprit: turn % players })
   }
 }
 
@@ -218,12 +261,12 @@ fn Rug.make_room(edit self, edit rng: Rng) -> Point {
 
 spec fn has_things(hazards: [Hazard], things: [Thing]) -> Bool {
   hazards.size >= thing_hazard(things.size) and every i in 0..things.size {
-    hazards[thing_hazard(i)].thing == things[i]
-      and hazards[thing_hazard(i)].culprit == things[i].who
+    hazard = hazards[thing_hazard(i)]
+    hazard.occupant is :thing(thing, _) and thing == things[i] and hazard.culprit == things[i].who
   }
 }
 
-// The things replace the stock hazards that follow the cat, and any further ones are added.
+// The things replace the stock hazards that follow the animal, and any further ones are added.
 fn Rug.leave_things(edit self, edit rng: Rng, things: [Thing]) {
   require @hazards.size >= first_thing
   claim identical(@hazards[pet_hazard], (old @hazards)[pet_hazard])
@@ -232,24 +275,34 @@ fn Rug.leave_things(edit self, edit rng: Rng, things: [Thing]) {
   for i, thing in things {
     slot = first_thing + i
     if slot < @hazards.size {
-      @hazards[slot] = Hazard { ..@hazards[slot], culprit: thing.who, thing }
+      Hazard { occupant, at, .. } = @hazards[slot]
+      @hazards[slot] = Hazard {
+        occupant: :thing(thing, occupant.stand_in()),
+        at,
+        culprit: thing.who,
+      }
     } else {
       at = @make_room(edit rng)
-      @hazards.push(Hazard { clutter: :slipper, at, culprit: thing.who, thing })
+      @hazards.push(Hazard { occupant: :thing(thing, none), at, culprit: thing.who })
     }
+  }
+}
+
+spec fn has_animal(hazard: Hazard, ruck: Ruck, pet: Pet?) -> Bool {
+  match pet {
+    some(own) => hazard.occupant == :pet(own)
+      and ruck.origin == :pet(own)
+      and hazard.culprit == own.who
+      and ruck.culprit == own.who
+    none => hazard.occupant == :stock(:cat) and ruck.origin == :stock(:cat)
   }
 }
 
 // The pet, the things and the players' habits are each in their place on the rug.
 pub spec fn is_lived_in(rug: Rug, players: Count, home: Household) -> Bool {
-  rug.pet == home.pet
-    and rug.rucks.size > players
+  rug.rucks.size > players
     and has_things(rug.hazards, home.things)
-    and (rug.rucks[pet_ruck].habit is :cat and rug.rucks[pet_ruck].own_habit is none)
-    and (rug.hazards[pet_hazard].clutter is :cat and rug.hazards[pet_hazard].thing is none)
-    and (if home.pet is some(pet) {
-      rug.rucks[pet_ruck].culprit == pet.who and rug.hazards[pet_hazard].culprit == pet.who
-    })
+    and has_animal(rug.hazards[pet_hazard], rug.rucks[pet_ruck], home.pet)
     and every player in 0..players {
       is_first_ruck(rug.rucks[first_ruck_of(player)], player, home)
     }
@@ -268,14 +321,14 @@ pub fn lay_out(seed: Int, players: Count, bones: Count, home: Household = Househ
     length / 2.0 + luck.between(edit rng, -90.0, 90.0),
   )
   bowl = lowland + direction(luck.angle(edit rng)) * 270.0
-  tea = Hazard { clutter: :tea, at: bowl, culprit: rng.below(players) }
-  var rug = Rug { length, lowland, hazards: [tea], rucks: [], pet: home.pet }
+  tea = Hazard { occupant: :stock(:tea), at: bowl, culprit: rng.below(players) }
+  var rug = Rug { length, lowland, hazards: [tea], rucks: [] }
 
   cat_owner = rng.below(players)
-  rug.let_cat_in(edit rng, home.pet?.who else cat_owner)
+  rug.let_animal_in(edit rng, home.pet, cat_owner)
   for clutter in rng.sample([Clutter.slipper, :dumplings, :wool], if bones > 12 { 3 } else { 2 }) {
     culprit = rng.below(players)
-    _ = rug.drop(edit rng, clutter, culprit)
+    _ = rug.drop(edit rng, :stock(clutter), culprit)
   }
 
   rug.rumple(edit rng, players, ruck_count, home)

@@ -51,10 +51,16 @@ test "things take the stock hazards' spots and bounces, and further ones are cle
   expect rug.hazards.size == max(stock.hazards.size, 2 + count)
   if rug.hazards.size == stock.hazards.size { expect rug.length == stock.length }
   for i, hazard in rug.hazards {
-    expect hazard.thing == home.things.get(i - 2)
+    replaced = stock.hazards.get(i)?.occupant.stand_in()
+    expect hazard.occupant.stand_in() == (replaced else :slipper)
+    if home.things.get(i - 2) is some(thing) {
+      expect hazard.occupant == :thing(thing, replaced) and hazard.culprit == thing.who
+    } else {
+      expect hazard == stock.hazards[i]
+    }
+
     if stock.hazards.get(i) is some(was) {
-      expect hazard.at == was.at and hazard.clutter == was.clutter
-      expect hazard.culprit == (hazard.thing?.who else was.culprit)
+      expect hazard.at == was.at
       continue
     }
 

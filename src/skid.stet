@@ -98,7 +98,7 @@ fn Motion.meet(edit self, edit rng: Rng, rug: Rug, contact: Contact) -> Ending {
   }
 
   if contact.ending is :off_hazard(i) {
-    clutter = rug.hazards[i].clutter
+    clutter = rug.hazards[i].occupant.stand_in()
     @rebound(edit rng, contact.normal, clutter.spring, clutter.scatter)
   } else {
     @rebound(edit rng, contact.normal, 0.9, 0.15)

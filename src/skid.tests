@@ -8,7 +8,7 @@ fn bare_rug() -> Rug {
 // The ruck runs from north to south, 600 from the west edge.
 fn rucked_rug() -> Rug {
   spine = range_of_points(point(600.0, 400.0), point(0.0, 48.0), 9)
-  Rug { ..bare_rug(), rucks: [Ruck { spine, habit: :knee, culprit: 0 }] }
+  Rug { ..bare_rug(), rucks: [Ruck { spine, origin: :stock(:knee), culprit: 0 }] }
 }
 
 fn range_of_points(first: Point, step: Point, count: Size) -> List<Point> {
@@ -49,7 +49,7 @@ test "a soft or glancing flick comes off a ruck" {
 }
 
 test "a bone comes off a hazard" {
-  slipper = Hazard { clutter: :slipper, at: point(600.0, 600.0), culprit: 0 }
+  slipper = Hazard { occupant: :stock(:slipper), at: point(600.0, 600.0), culprit: 0 }
   skids = flick(Rug { ..bare_rug(), hazards: [slipper] }, [], point(300.0, 600.0), 0.0, 500.0)
   expect endings(skids) == [:off_hazard(0), :at_rest]
 }

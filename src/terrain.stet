@@ -5,7 +5,7 @@ import ./geometry { Point, angle_of, direction, distance }
 import ./household { Picture, Species }
 import ./ink { Ink, Pose, Stamp, disc, group, off_register, outline, stamp, stroke }
 import ./luck
-import ./rug { Clutter, Hazard, Rug, hazard_radius }
+import ./rug { Clutter, Hazard, Occupant, Rug, hazard_radius }
 
 const foot_width = 132.0
 
@@ -81,7 +81,7 @@ pub fn mountains(rug: Rug, summits: [Peak]) -> Html {
   group("mountains", marks)
 }
 
-table likeness(clutter: Clutter) -> Stamp {
+table stock_likeness(clutter: Clutter) -> Stamp {
   :tea       => :bowl
   :cat       => :cat
   :slipper   => :slipper
@@ -106,10 +106,12 @@ table thing_likeness(picture: Picture) -> Stamp {
   :parcel    => :parcel
 }
 
-// Returns the picture that the household file gives this hazard, if it gives one.
-pub fn own_likeness(rug: Rug, which: Hazard) -> Stamp? {
-  if which.clutter is :cat { return rug.pet.map(pet => pet_likeness(pet.kind)) }
-  which.thing.map(thing => thing_likeness(thing.picture))
+fn likeness(occupant: Occupant) -> Stamp {
+  match occupant {
+    :stock(clutter) => stock_likeness(clutter)
+    :pet(pet) => pet_likeness(pet.kind)
+    :thing(thing, _) => thing_likeness(thing.picture)
+  }
 }
 
 fn hazard(rug: Rug, which: Hazard) -> Html {
@@ -120,15 +122,14 @@ fn hazard(rug: Rug, which: Hazard) -> Html {
   }
 
   marks.push(disc(which.at, hazard_radius - 8.0, :indigo))
-  if which.clutter is :tea {
+  if which.occupant is :stock(:tea) {
     // The bowl lies with its mouth toward the sea.
     degrees = angle_of(rug.lowland - which.at).to_degrees() + 90.0
     marks.push(disc(which.at, hazard_radius - 12.0, :blue))
     marks.push(stamp(:bowl, which.at, :cream, Pose { scale: 1.55, degrees }))
   } else {
     marks.push(disc(which.at, hazard_radius - 12.0, :cream))
-    picture = own_likeness(rug, which) else likeness(which.clutter)
-    marks.push(stamp(picture, which.at, pose: Pose { scale: 1.05 }))
+    marks.push(stamp(likeness(which.occupant), which.at, pose: Pose { scale: 1.05 }))
   }
 
   group("hazard", marks)
