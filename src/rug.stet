@@ -42,7 +42,7 @@ pub type Habit = knee | elbow | sitting | tugging | sweeping | dancing | cat
 // What raised a ruck.
 pub type Origin = stock(Habit) | pet(Pet) | habit(OwnHabit, instead_of: Habit)
 
-// Returns the stock habit that has this ruck when there's no household.
+// Returns the stock habit that stands in for this when names are drawn by lot.
 pub fn Origin.stand_in(self) -> Habit {
   match self {
     :stock(habit) | :habit(_, habit) => habit
@@ -69,11 +69,10 @@ pub table Clutter | spring: F64 | scatter: F64 {
   wool            | 0.9         | 0.5
 }
 
-// What lies at a hazard. A further thing is one that's there instead of nothing.
+// What lies at a hazard. A further thing has no `instead_of`, since it replaces no stock hazard.
 pub type Occupant = stock(Clutter) | pet(Pet) | thing(Thing, instead_of: Clutter?)
 
-// Returns the stock clutter that this bounces bones like, and that takes its turn when lots are
-// drawn for names.
+// Returns the stock clutter that stands in for this when a bone bounces or names are drawn by lot.
 pub fn Occupant.stand_in(self) -> Clutter {
   match self {
     :stock(clutter) => clutter
