@@ -116,9 +116,10 @@ fn Layout.search(self, request: Request, range: Int, budget: F64) -> Label? {
       for across in -range..=range by search_step {
         left = whole(at.x) + across - setting.width / 2
         plate = Rect { ..row, left, right: left + setting.width }
+        if not @page.bounds.holds(plate) { continue }
+
         drift = 0.3 * distance(middle(plate), at)
-        if drift + setting.cost >= least { continue }
-        if not @page.bounds.holds(plate) or not in_row.all(it => plate.misses(it)) { continue }
+        if drift + setting.cost >= least or not in_row.all(it => plate.misses(it)) { continue }
 
         target = nearest_on(request.course, middle(plate))
         gap = distance(nearest_in(plate, target), target)
